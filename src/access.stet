@@ -1,0 +1,12 @@
+// Who may see and do what. Handlers don't test the caller themselves.
+part of state
+
+// Someone who takes part in a game.
+pub check Viewer { pub readonly game_id: Text, pub readonly game: Game, member_id: Text }
+
+// To an outsider, a game doesn't exist.
+pub fn State.viewer(self, game_id: Str, member_id: Str) -> Viewer {
+  game = error.found(@games.get(game_id))
+  if game.instructor != member_id { fail error.not_found() }
+  Viewer { game_id, game, member_id }
+}

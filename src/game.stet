@@ -1,0 +1,16 @@
+// A game's settings, which everyone in it may see.
+
+pub type Title = Text where not it.is_blank() and it.size <= 200, "must have 1 to 200 bytes"
+pub type Days = Int where 2 <= it <= 60
+pub type DailyGrant = Int where 50 <= it <= 500
+
+// The longest day is a week, for a class that meets weekly.
+pub type DayMinutes = Int where 1 <= it <= 10_080
+
+pub data Game {
+  instructor: Text,
+  title: Title,
+  days: Days,
+  day_minutes: DayMinutes,
+  daily_grant: DailyGrant,
+}

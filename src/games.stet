@@ -1,0 +1,60 @@
+// The routes that set a game up and run it.
+import codec
+import error
+import json { Json }
+import server/http { Created, Reply, Request, Response, SignedIn }
+import server/verbs { Verbs }
+import ./game { DailyGrant, DayMinutes, Days, Game, Title }
+import ./state { database }
+
+const max_games_per_instructor = 200
+
+pub fn add_routes(edit router: http.Router<Text>) {
+  router.write("POST /games", create)
+  router.read("GET /games/:game", show)
+}
+
+data GameReply { id: Text, title: Text, days: Int, day_minutes: Int, daily_grant: Int }
+GameReply is Json { writes_null = true }
+
+fn game_reply(id: Str, game: Game) -> GameReply {
+  GameReply {
+    id,
+    title: game.title,
+    days: game.days,
+    day_minutes: game.day_minutes,
+    daily_grant: game.daily_grant,
+  }
+}
+
+data NewGame is Json {
+  title: Title,
+  days: Days = 14,
+  day_minutes: DayMinutes = 1_440,
+  daily_grant: DailyGrant = 300,
+}
+
+fn create(caller: SignedIn<Text>, request: Request, new: NewGame) -> Response {
+  // An id from `tx.new_id` starts with a counter, which could hint at a rival's private work.
+  id = codec.hex(Random.bytes(12))
+  database.write(request, caller, (state, tx) => {
+    if state.games.count_by(it => it.instructor, tx.user_id) >= max_games_per_instructor {
+      fail error.conflict("you have too many games", code: "too_many_games")
+    }
+
+    game = Game {
+      instructor: tx.user_id,
+      title: new.title,
+      days: new.days,
+      day_minutes: new.day_minutes,
+      daily_grant: new.daily_grant,
+    }
+
+    state.games.insert(id, game)
+    Created(game_reply(id, game)).respond()
+  })
+}
+
+fn show(caller: SignedIn<Text>, request: Request, game: Str) -> GameReply {
+  database.read(request, state => game_reply(game, state.viewer(game, caller.id).game))
+}

@@ -1,0 +1,27 @@
+// These tests break each rule in `State.rules` on purpose. The routes never do, so nothing else
+// would notice if a rule were weakened or removed.
+
+// Returns whether the rules let `user_id` make this edit to `before`.
+fn allows(before: State, user_id: Str, make_edit: fn(edit State)) -> Bool {
+  var after = copy before, tx = saved_state.fake_tx(user_id, Moment.epoch())
+  make_edit(edit after)
+  saved_state.run_rules(before, after, edit tx)
+  tx.broken_rule is none
+}
+
+fn new_game() -> Game {
+  Game { instructor: "prof", title: "Methods", days: 5, day_minutes: 60, daily_grant: 300 }
+}
+
+fn class() -> State {
+  var state = State {}
+  state.games.insert("g", new_game())
+  state
+}
+
+test "a game keeps its instructor and its settings" {
+  expect allows(class(), "prof", state => state.games.insert("h", new_game()))
+  expect not allows(class(), "ann", state => state.games.insert("h", new_game()))
+  expect not allows(class(), "prof", state => state.games.remove("g"))
+  expect not allows(class(), "prof", state => state.games.put("g", Game { ..new_game(), days: 9 }))
+}
