@@ -7,6 +7,16 @@ pub check Viewer { pub readonly game_id: Text, pub readonly game: Game, member_i
 // To an outsider, a game doesn't exist.
 pub fn State.viewer(self, game_id: Str, member_id: Str) -> Viewer {
   game = error.found(@games.get(game_id))
-  if game.instructor != member_id { fail error.not_found() }
+  if game.instructor != member_id and not @labs.has((game_id, member_id)) { fail error.not_found() }
   Viewer { game_id, game, member_id }
+}
+
+// Returns the game, if this member may run it.
+pub fn State.game_to_run(self, game_id: Str, member_id: Str) -> Game {
+  game = @viewer(game_id, member_id).game
+  if game.instructor != member_id {
+    fail error.forbidden("only the instructor can do that", code: "not_instructor")
+  }
+
+  game
 }

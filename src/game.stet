@@ -1,4 +1,4 @@
-// A game's settings, which everyone in it may see.
+// A game's settings and its labs, which everyone in it may see.
 
 pub type Title = Text where not it.is_blank() and it.size <= 200, "must have 1 to 200 bytes"
 pub type Days = Int where 2 <= it <= 60
@@ -14,3 +14,8 @@ pub data Game {
   day_minutes: DayMinutes,
   daily_grant: DailyGrant,
 }
+
+pub type LabName = Text where not it.is_blank() and it.size <= 80, "must have 1 to 80 bytes"
+
+// One student plays each lab.
+pub data Lab { name: LabName }

@@ -11,6 +11,7 @@ const max_games_per_instructor = 200
 
 pub fn add_routes(edit router: http.Router<Text>) {
   router.write("POST /games", create)
+  router.read("GET /games", list)
   router.read("GET /games/:game", show)
 }
 
@@ -57,4 +58,26 @@ fn create(caller: SignedIn<Text>, request: Request, new: NewGame) -> Response {
 
 fn show(caller: SignedIn<Text>, request: Request, game: Str) -> GameReply {
   database.read(request, state => game_reply(game, state.viewer(game, caller.id).game))
+}
+
+data Cursor is http.Query { from: Text = "" }
+
+// `next` continues `playing`, which has no quota.
+data GameList { teaching: List<GameReply>, playing: List<GameReply>, next: Text? }
+GameList is Json { writes_null = true }
+
+fn list(caller: SignedIn<Text>, request: Request, cursor: Cursor) -> GameList {
+  database.read(request, state => {
+    taught = state.games.all_with_key(it => it.instructor, caller.id).to_list()
+    labs = state.labs.all_with_key(it => it.member, caller.id)
+    page = labs.page<GameReply>(cursor.from, 100, ((id, _), _) => {
+      game_reply(id, state.viewer(id, caller.id).game)
+    })
+
+    GameList {
+      teaching: taught.map(((id, game)) => game_reply(id, game)),
+      playing: page.items,
+      next: page.next,
+    }
+  })
 }

@@ -2,7 +2,7 @@
 import json
 import server/access_test { Customer }
 import server/request_search
-import server/scenarios { TestClient, anonymous, as_user, kill, start }
+import server/scenarios { Reply, TestClient, anonymous, as_user, kill, start }
 
 fn with_server(scene: fn()) { scenarios.run(main, scene) }
 
@@ -14,6 +14,26 @@ fn log_in(name: Str) -> TestClient {
   as_user(name)
     .with_login(anonymous().post("/login", "name={name}&password={name}+password", :form))
 }
+
+// `game` is the game's path.
+data Class { game: Text, prof: TestClient, ann: TestClient, bo: TestClient }
+
+fn enroll(prof: TestClient, game: Str, student: Str, lab: Str) -> Reply {
+  prof.post("{game}/labs", json.object().put("student", student).put("name", lab).finish())
+}
+
+// Each name begins with `prefix`, so that two classes can share a server.
+fn new_class(prefix: Str = "") -> Class {
+  prof = sign_up("{prefix}prof")
+  settings = json.object().put("title", "{prefix}Methods").put("days", 6).put("daily_grant", 500)
+  game = "/games/{prof.post("/games", settings.finish()).text_at("id")}"
+  (ann, bo) = (sign_up("{prefix}ann"), sign_up("{prefix}bo"))
+  expect enroll(prof, game, "{prefix}ann", "{prefix}Ann Lab").status() == 201
+  expect enroll(prof, game, "{prefix}bo", "{prefix}Bo Lab").status() == 201
+  Class { game, prof, ann, bo }
+}
+
+fn refusal(reply: Reply) -> (Int, Text) { (reply.status(), reply.text_at("error")) }
 
 // ## Games
 
@@ -52,18 +72,37 @@ test "an instructor has at most 200 games" with scenarios {
   })
 }
 
+test "the instructor enrolls each student once, under a name of their own" with scenarios {
+  with_server(() => {
+    Class { game, prof, ann, .. } = new_class()
+    cy = sign_up("cy")
+    expect refusal(enroll(ann, game, "cy", "Cy Lab")) == (403, "not_instructor")
+    expect refusal(enroll(prof, game, "ann", "Second Lab")) == (409, "already_in_game")
+    expect refusal(enroll(prof, game, "prof", "Prof Lab")) == (409, "already_in_game")
+    expect refusal(enroll(prof, game, "cy", "ann lab")) == (409, "name_taken")
+    expect enroll(prof, game, "nobody", "Cy Lab").status() == 400
+    expect cy.get("{game}/labs").status() == 404
+    expect ann.get("{game}/labs").text_at("labs.1.name") == "Bo Lab"
+    expect ann.get("/games").text_at("playing.0.title") == "Methods"
+    expect prof.get("/games").int_at("teaching.size") == 1
+    expect cy.get("/games").int_at("playing.size") == 0
+  })
+}
+
 // ## Every route
 
 // A customer is one class. The next tests find each route by themselves.
 fn set_up_class(name: Str) -> Customer {
-  (prof, spare) = (sign_up(name), log_in(name))
-  _ = prof.post("/games", json.object().put("title", "{name}'s class").finish())
-  Customer { people: [prof], leavers: [(spare, spare.new_request("POST", "/logout", ""))] }
+  Class { prof, ann, bo, .. } = new_class(name)
+  spare = log_in("{name}prof")
+  Customer { people: [prof, ann, bo], leavers: [(spare, spare.new_request("POST", "/logout", ""))] }
 }
 
 test "each route keeps classes apart" with scenarios {
   set_time_limit(5m)
-  access_test.run(with_server, set_up_class)
+
+  // A student may take several classes, so any instructor may enroll any account by its name.
+  access_test.run(with_server, set_up_class, [:shared_input("POST /games/:game/labs", "student")])
 }
 
 test "no sequence of requests breaks a rule" (seed: request_search.Seed) with scenarios {

@@ -4,7 +4,7 @@ part access
 import error
 import server/saved_state { Tx }
 import server/store
-import ./game { Game }
+import ./game { Game, Lab }
 
 pub data GameIndexes { instructor: store.Index<Text> }
 
@@ -12,7 +12,20 @@ pub GameIndexes is store.Indexes<Text, Game> {
   fn add_keys(edit self, _id: Text, game: Game) { @instructor.add(game.instructor) }
 }
 
-pub type State { pub games: store.Table<Text, Game, store.InMemory, GameIndexes> = store.Table() }
+// A game's id, and the id of the member who plays the lab.
+pub type LabKey = (Text, Text)
+
+pub data LabIndexes { member: store.Index<Text> }
+
+pub LabIndexes is store.Indexes<LabKey, Lab> {
+  fn add_keys(edit self, key: LabKey, _lab: Lab) { @member.add(key.1) }
+}
+
+pub type State {
+  pub games: store.Table<Text, Game, store.InMemory, GameIndexes> = store.Table(),
+  pub labs: store.Table<LabKey, Lab, store.InMemory, LabIndexes> = store.Table(),
+}
+
 pub State is store.Tables
 
 pub const database = saved_state.Database<State>.new()
@@ -23,7 +36,7 @@ pub State is saved_state.Stored {
   // This runs after every change, whichever route or job made it.
   fn rules(before: State, after: State, edit tx: Tx) {
     // A new table won't compile until it's listed here.
-    State { games } = after
+    State { games, labs } = after
 
     settings_are_fixed = games.all_changes(before.games, (_, was, now) => {
       was is none and now?.instructor == tx.user_id
@@ -32,5 +45,12 @@ pub State is saved_state.Stored {
     kept_settings =
       tx.keeps_rule("a game keeps its instructor and its settings", settings_are_fixed)
     proved require kept_settings
+
+    only_enrolled = labs.all_changes(before.labs, ((game_id, member_id), was, _) => {
+      was is none and games.get(game_id)?.instructor == tx.user_id and member_id != tx.user_id
+    })
+
+    kept_roster = tx.keeps_rule("only the instructor adds a lab, and can't play one", only_enrolled)
+    proved require kept_roster
   }
 }

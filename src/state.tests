@@ -16,6 +16,8 @@ fn new_game() -> Game {
 fn class() -> State {
   var state = State {}
   state.games.insert("g", new_game())
+  state.labs.insert(("g", "ann"), Lab { name: "Ann Lab" })
+  state.labs.insert(("g", "bo"), Lab { name: "Bo Lab" })
   state
 }
 
@@ -24,4 +26,12 @@ test "a game keeps its instructor and its settings" {
   expect not allows(class(), "ann", state => state.games.insert("h", new_game()))
   expect not allows(class(), "prof", state => state.games.remove("g"))
   expect not allows(class(), "prof", state => state.games.put("g", Game { ..new_game(), days: 9 }))
+}
+
+test "only the instructor adds a lab, and can't play one" {
+  lab = Lab { name: "New Lab" }
+  expect allows(class(), "prof", state => state.labs.insert(("g", "cy"), lab))
+  expect not allows(class(), "cy", state => state.labs.insert(("g", "cy"), lab))
+  expect not allows(class(), "prof", state => state.labs.insert(("g", "prof"), lab))
+  expect not allows(class(), "prof", state => state.labs.remove(("g", "ann")))
 }
