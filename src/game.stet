@@ -1,4 +1,5 @@
 // A game's settings and its labs, which everyone in it may see.
+import ./world { Variable }
 
 pub type Title = Text where not it.is_blank() and it.size <= 200, "must have 1 to 200 bytes"
 pub type Days = Int where 2 <= it <= 60
@@ -13,6 +14,7 @@ pub data Game {
   days: Days,
   day_minutes: DayMinutes,
   daily_grant: DailyGrant,
+  variables: List<Variable>,  // in alphabetical order, which says nothing of what causes what
 }
 
 pub type LabName = Text where not it.is_blank() and it.size <= 80, "must have 1 to 80 bytes"

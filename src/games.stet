@@ -2,20 +2,31 @@
 import codec
 import error
 import json { Json }
+import random
 import server/http { Created, Reply, Request, Response, SignedIn }
 import server/verbs { Verbs }
 import ./game { DailyGrant, DayMinutes, Days, Game, Title }
 import ./state { database }
+import ./world { VariableCount, World }
 
 const max_games_per_instructor = 200
 
 pub fn add_routes(edit router: http.Router<Text>) {
+  // allow(mass-assignment): the instructor may write all of the World
   router.write("POST /games", create)
   router.read("GET /games", list)
   router.read("GET /games/:game", show)
 }
 
-data GameReply { id: Text, title: Text, days: Int, day_minutes: Int, daily_grant: Int }
+data GameReply {
+  id: Text,
+  title: Text,
+  days: Int,
+  day_minutes: Int,
+  daily_grant: Int,
+  variables: List<Text>,
+}
+
 GameReply is Json { writes_null = true }
 
 fn game_reply(id: Str, game: Game) -> GameReply {
@@ -25,6 +36,7 @@ fn game_reply(id: Str, game: Game) -> GameReply {
     days: game.days,
     day_minutes: game.day_minutes,
     daily_grant: game.daily_grant,
+    variables: game.variables.map(name => Text(name)),
   }
 }
 
@@ -33,11 +45,25 @@ data NewGame is Json {
   days: Days = 14,
   day_minutes: DayMinutes = 1_440,
   daily_grant: DailyGrant = 300,
+  variable_count: VariableCount? = none,
+  world: World? = none,
+}
+
+// The instructor may write the world, or leave it to be invented.
+fn NewGame.make_world(self) -> World {
+  if @world is some(written) {
+    error.check(@variable_count is none, "send either world or variable_count")
+    return written
+  }
+
+  var rng = random.new(Random.bytes(8).load_le64(0))
+  world.invent(@variable_count else 8, edit rng)
 }
 
 fn create(caller: SignedIn<Text>, request: Request, new: NewGame) -> Response {
   // An id from `tx.new_id` starts with a counter, which could hint at a rival's private work.
   id = codec.hex(Random.bytes(12))
+  hidden = new.make_world()
   database.write(request, caller, (state, tx) => {
     if state.games.count_by(it => it.instructor, tx.user_id) >= max_games_per_instructor {
       fail error.conflict("you have too many games", code: "too_many_games")
@@ -49,9 +75,10 @@ fn create(caller: SignedIn<Text>, request: Request, new: NewGame) -> Response {
       days: new.days,
       day_minutes: new.day_minutes,
       daily_grant: new.daily_grant,
+      variables: hidden.variables.sorted(),
     }
 
-    state.games.insert(id, game)
+    state.add_game(id, game, hidden)
     Created(game_reply(id, game)).respond()
   })
 }

@@ -22,11 +22,19 @@ fn enroll(prof: TestClient, game: Str, student: Str, lab: Str) -> Reply {
   prof.post("{game}/labs", json.object().put("student", student).put("name", lab).finish())
 }
 
+// Rain raises moss, which raises snails, which lower kale. Nothing touches owls.
+const garden = `
+  {"variables":["rain","moss","snails","kale","owls"],"links":[
+    {"cause":"rain","outcome":"moss","strength":100},
+    {"cause":"moss","outcome":"snails","strength":100},
+    {"cause":"snails","outcome":"kale","strength":-100}]}
+  `
+
 // Each name begins with `prefix`, so that two classes can share a server.
 fn new_class(prefix: Str = "") -> Class {
   prof = sign_up("{prefix}prof")
-  settings = json.object().put("title", "{prefix}Methods").put("days", 6).put("daily_grant", 500)
-  game = "/games/{prof.post("/games", settings.finish()).text_at("id")}"
+  settings = "\{\"title\":\"{prefix}Methods\",\"days\":6,\"daily_grant\":500,\"world\":{garden}}"
+  game = "/games/{prof.post("/games", settings).text_at("id")}"
   (ann, bo) = (sign_up("{prefix}ann"), sign_up("{prefix}bo"))
   expect enroll(prof, game, "{prefix}ann", "{prefix}Ann Lab").status() == 201
   expect enroll(prof, game, "{prefix}bo", "{prefix}Bo Lab").status() == 201
@@ -45,8 +53,17 @@ test "a game outlasts a crash, and an outsider can't see it" with scenarios {
     start([])
     expect prof.get(game).text_at("title") == "Methods"
     expect prof.get(game).int_at("daily_grant") == 300
+    expect prof.get(game).int_at("variables.size") == 8
     expect sign_up("eve").get(game).status() == 404
     expect anonymous().get(game).status() == 401
+  })
+}
+
+test "a game lists its variables, but not their links or their causal order" with scenarios {
+  with_server(() => {
+    Class { game, ann, .. } = new_class()
+    expect ann.get(game).json_at("variables") == `["kale","moss","owls","rain","snails"]`
+    expect not ann.get(game).contains("strength")
   })
 }
 
@@ -58,6 +75,9 @@ test "a game's settings have to be in range" with scenarios {
       `{"title":"a","days":1}`,
       `{"title":"a","day_minutes":0}`,
       `{"title":"a","daily_grant":501}`,
+      `{"title":"a","variable_count":13}`,
+      `{"title":"a","world":{"variables":["a","a"],"links":[]}}`,
+      `{"title":"a","variable_count":2,"world":{"variables":["a","b"],"links":[]}}`,
     ] {
       expect prof.post("/games", body).status() == 400
     }
@@ -94,6 +114,7 @@ test "the instructor enrolls each student once, under a name of their own" with 
 // A customer is one class. The next tests find each route by themselves.
 fn set_up_class(name: Str) -> Customer {
   Class { prof, ann, bo, .. } = new_class(name)
+  _ = prof.post("/games", `{"title":"Spare","variable_count":3,"day_minutes":60}`)
   spare = log_in("{name}prof")
   Customer { people: [prof, ann, bo], leavers: [(spare, spare.new_request("POST", "/logout", ""))] }
 }

@@ -5,6 +5,7 @@ import error
 import server/saved_state { Tx }
 import server/store
 import ./game { Game, Lab }
+import ./world { World }
 
 pub data GameIndexes { instructor: store.Index<Text> }
 
@@ -21,9 +22,11 @@ pub LabIndexes is store.Indexes<LabKey, Lab> {
   fn add_keys(edit self, key: LabKey, _lab: Lab) { @member.add(key.1) }
 }
 
+// Everyone in a game may see its `pub` rows. The rest are secret, and access.stet hands them out.
 pub type State {
   pub games: store.Table<Text, Game, store.InMemory, GameIndexes> = store.Table(),
   pub labs: store.Table<LabKey, Lab, store.InMemory, LabIndexes> = store.Table(),
+  worlds: store.Table<Text, World> = store.Table(),  // by game
 }
 
 pub State is store.Tables
@@ -36,7 +39,7 @@ pub State is saved_state.Stored {
   // This runs after every change, whichever route or job made it.
   fn rules(before: State, after: State, edit tx: Tx) {
     // A new table won't compile until it's listed here.
-    State { games, labs } = after
+    State { games, labs, worlds } = after
 
     settings_are_fixed = games.all_changes(before.games, (_, was, now) => {
       was is none and now?.instructor == tx.user_id
@@ -52,5 +55,14 @@ pub State is saved_state.Stored {
 
     kept_roster = tx.keeps_rule("only the instructor adds a lab, and can't play one", only_enrolled)
     proved require kept_roster
+
+    truth_is_fixed = worlds.all_old_rows(before.worlds, _ => false)
+    kept_truth = tx.keeps_rule("a world never changes", truth_is_fixed)
+    proved require kept_truth
   }
+}
+
+pub fn State.add_game(edit self, id: Str, take game: Game, take world: World) {
+  @games.insert(id, game)
+  @worlds.insert(id, world)
 }

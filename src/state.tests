@@ -10,12 +10,19 @@ fn allows(before: State, user_id: Str, make_edit: fn(edit State)) -> Bool {
 }
 
 fn new_game() -> Game {
-  Game { instructor: "prof", title: "Methods", days: 5, day_minutes: 60, daily_grant: 300 }
+  Game {
+    instructor: "prof",
+    title: "Methods",
+    days: 5,
+    day_minutes: 60,
+    daily_grant: 300,
+    variables: ["moss", "rain"],
+  }
 }
 
 fn class() -> State {
   var state = State {}
-  state.games.insert("g", new_game())
+  state.add_game("g", new_game(), World { variables: ["rain", "moss"], links: [] })
   state.labs.insert(("g", "ann"), Lab { name: "Ann Lab" })
   state.labs.insert(("g", "bo"), Lab { name: "Bo Lab" })
   state
@@ -34,4 +41,9 @@ test "only the instructor adds a lab, and can't play one" {
   expect not allows(class(), "cy", state => state.labs.insert(("g", "cy"), lab))
   expect not allows(class(), "prof", state => state.labs.insert(("g", "prof"), lab))
   expect not allows(class(), "prof", state => state.labs.remove(("g", "ann")))
+}
+
+test "a world never changes" {
+  other = World { variables: ["moss", "rain"], links: [] }
+  expect not allows(class(), "prof", state => state.worlds.put("g", other))
 }
