@@ -20,3 +20,7 @@ pub fn State.game_to_run(self, game_id: Str, member_id: Str) -> Game {
 
   game
 }
+
+fn may_end_day(game: Game, tx: Tx) -> Bool {
+  tx.user_id == game.instructor or (game.day_ends_at is some(due) and due <= tx.now)
+}

@@ -1,4 +1,4 @@
-// A game's settings and its labs, which everyone in it may see.
+// A game's settings, its calendar and its labs, which everyone in it may see.
 import ./world { Variable }
 
 pub type Title = Text where not it.is_blank() and it.size <= 200, "must have 1 to 200 bytes"
@@ -15,6 +15,27 @@ pub data Game {
   day_minutes: DayMinutes,
   daily_grant: DailyGrant,
   variables: List<Variable>,  // in alphabetical order, which says nothing of what causes what
+  // Deadlines go by this count and never by the clock, which can be set back. Day 0 is for
+  // enrolling, and lasts until the instructor ends it.
+  day: Size = 0,
+  day_ends_at: Moment? = none,
+} where day <= days
+
+pub fn Game.has_tomorrow(self) -> Bool { @day < @days }
+
+// The last day has no end, so labs can publish until the reveal.
+pub fn Game.start_next_day(edit self, now: Moment) {
+  require @has_tomorrow()
+
+  @day += 1
+  length = Duration.from_seconds(@day_minutes * 60)
+  @day_ends_at = if @has_tomorrow() { next_deadline(@day_ends_at, length, now) } else { none }
+}
+
+// Days keep to their schedule, unless one was ended early or the server was down for a whole day.
+// So an outage never burns through the days that labs had left.
+fn next_deadline(last: Moment?, length: Duration, now: Moment) -> Moment {
+  if last is some(due) and due <= now < due + length { due + length } else { now + length }
 }
 
 pub type LabName = Text where not it.is_blank() and it.size <= 80, "must have 1 to 80 bytes"

@@ -4,9 +4,11 @@ import error
 import json { Json }
 import random
 import server/http { Created, Reply, Request, Response, SignedIn }
+import server/jobs
+import server/saved_state { Tx }
 import server/verbs { Verbs }
 import ./game { DailyGrant, DayMinutes, Days, Game, Title }
-import ./state { database }
+import ./state { database, State }
 import ./world { VariableCount, World }
 
 const max_games_per_instructor = 200
@@ -16,6 +18,10 @@ pub fn add_routes(edit router: http.Router<Text>) {
   router.write("POST /games", create)
   router.read("GET /games", list)
   router.read("GET /games/:game", show)
+  router.write("PUT /games/:game/day", set_day)
+  router.background(() => {
+    jobs.when_due(database, state => state.games.times(it => it.day_ends), end_day_on_time)
+  })
 }
 
 data GameReply {
@@ -25,6 +31,8 @@ data GameReply {
   day_minutes: Int,
   daily_grant: Int,
   variables: List<Text>,
+  day: Int,
+  day_ends_at: Moment?,
 }
 
 GameReply is Json { writes_null = true }
@@ -37,6 +45,8 @@ fn game_reply(id: Str, game: Game) -> GameReply {
     day_minutes: game.day_minutes,
     daily_grant: game.daily_grant,
     variables: game.variables.map(name => Text(name)),
+    day: game.day,
+    day_ends_at: game.day_ends_at,
   }
 }
 
@@ -107,4 +117,28 @@ fn list(caller: SignedIn<Text>, request: Request, cursor: Cursor) -> GameList {
       next: page.next,
     }
   })
+}
+
+data NextDay is Json { day: Int }
+
+// The request names the day, so that a double click, or a race with the clock, can't skip one.
+fn set_day(caller: SignedIn<Text>, request: Request, game: Str, next: NextDay) -> Response {
+  database.write(request, caller, (state, tx) => {
+    current = state.game_to_run(game, tx.user_id)
+    if next.day != current.day {
+      if next.day != current.day + 1 or not current.has_tomorrow() {
+        fail error.conflict("that isn't the game's next day", code: "not_next_day")
+      }
+
+      state.end_day(tx, game)
+    }
+
+    http.json_of(200, game_reply(game, state.viewer(game, tx.user_id).game))
+  })
+}
+
+fn end_day_on_time(edit state: State, edit tx: Tx, id: Str) {
+  is_due = state.games.get(id)?.day_ends_at is some(due) and due <= tx.now
+  if not is_due { panic("a step only runs once its row is due") }
+  state.end_day(tx, id)
 }

@@ -2,7 +2,7 @@
 import json
 import server/access_test { Customer }
 import server/request_search
-import server/scenarios { Reply, TestClient, anonymous, as_user, kill, start }
+import server/scenarios { Reply, TestClient, anonymous, as_user, day, kill, minute, start, wait }
 
 fn with_server(scene: fn()) { scenarios.run(main, scene) }
 
@@ -40,6 +40,8 @@ fn new_class(prefix: Str = "") -> Class {
   expect enroll(prof, game, "{prefix}bo", "{prefix}Bo Lab").status() == 201
   Class { game, prof, ann, bo }
 }
+
+fn Class.go_to_day(self, number: Int) -> Reply { @prof.put("{@game}/day", "\{\"day\":{number}}") }
 
 fn refusal(reply: Reply) -> (Int, Text) { (reply.status(), reply.text_at("error")) }
 
@@ -109,11 +111,56 @@ test "the instructor enrolls each student once, under a name of their own" with 
   })
 }
 
+// ## Days
+
+test "days pass by themselves, from the instructor's start to the last day" with scenarios {
+  with_server(() => {
+    class = new_class()
+    Class { game, ann, .. } = class
+    wait(2 * day)
+    expect ann.get(game).int_at("day") == 0
+    expect class.go_to_day(1).is_time_near("day_ends_at", day)
+    wait(day - minute)
+    expect ann.get(game).int_at("day") == 1
+    wait(2 * minute)
+    expect ann.get(game).int_at("day") == 2
+    wait(9 * day)
+    expect ann.get(game).int_at("day") == 6
+    expect ann.get(game).json_at("day_ends_at") == "null"
+    expect refusal(class.go_to_day(7)) == (409, "not_next_day")
+  })
+}
+
+test "only the instructor ends a day early, and never two at once" with scenarios {
+  with_server(() => {
+    class = new_class()
+    expect class.ann.put("{class.game}/day", `{"day":1}`).status() == 403
+    expect refusal(class.go_to_day(2)) == (409, "not_next_day")
+    expect class.go_to_day(1).int_at("day") == 1
+    expect class.go_to_day(1).int_at("day") == 1
+    expect refusal(class.go_to_day(0)) == (409, "not_next_day")
+  })
+}
+
+test "a long outage costs the class one day" with scenarios {
+  with_server(() => {
+    class = new_class()
+    _ = class.go_to_day(1)
+    kill()
+    wait(4 * day)
+    start([])
+    wait(minute)
+    expect class.ann.get(class.game).int_at("day") == 2
+  })
+}
+
 // ## Every route
 
 // A customer is one class. The next tests find each route by themselves.
 fn set_up_class(name: Str) -> Customer {
-  Class { prof, ann, bo, .. } = new_class(name)
+  class = new_class(name)
+  Class { prof, ann, bo, .. } = class
+  _ = class.go_to_day(1)
   _ = prof.post("/games", `{"title":"Spare","variable_count":3,"day_minutes":60}`)
   spare = log_in("{name}prof")
   Customer { people: [prof, ann, bo], leavers: [(spare, spare.new_request("POST", "/logout", ""))] }

@@ -7,10 +7,13 @@ import server/store
 import ./game { Game, Lab }
 import ./world { World }
 
-pub data GameIndexes { instructor: store.Index<Text> }
+pub data GameIndexes { instructor: store.Index<Text>, day_ends: store.Due }
 
 pub GameIndexes is store.Indexes<Text, Game> {
-  fn add_keys(edit self, _id: Text, game: Game) { @instructor.add(game.instructor) }
+  fn add_keys(edit self, _id: Text, game: Game) {
+    @instructor.add(game.instructor)
+    @day_ends.add(game.day_ends_at)
+  }
 }
 
 // A game's id, and the id of the member who plays the lab.
@@ -41,13 +44,23 @@ pub State is saved_state.Stored {
     // A new table won't compile until it's listed here.
     State { games, labs, worlds } = after
 
-    settings_are_fixed = games.all_changes(before.games, (_, was, now) => {
-      was is none and now?.instructor == tx.user_id
+    settings_are_fixed = games.all_changes(before.games, (_, was, now) => match (was, now) {
+      (none, some(new)) => new.instructor == tx.user_id
+      (some(a), some(b)) => b == Game { ..a, day: b.day, day_ends_at: b.day_ends_at }
+      _ => false
     })
 
     kept_settings =
       tx.keeps_rule("a game keeps its instructor and its settings", settings_are_fixed)
     proved require kept_settings
+
+    days_in_order = games.all_changes(before.games, (_, was, now) => match (was, now) {
+      (some(a), some(b)) => b.day == a.day or (b.day == a.day + 1 and may_end_day(a, tx))
+      _ => true
+    })
+
+    kept_days = tx.keeps_rule("a day ends on time, or when the instructor says", days_in_order)
+    proved require kept_days
 
     only_enrolled = labs.all_changes(before.labs, ((game_id, member_id), was, _) => {
       was is none and games.get(game_id)?.instructor == tx.user_id and member_id != tx.user_id
@@ -65,4 +78,10 @@ pub State is saved_state.Stored {
 pub fn State.add_game(edit self, id: Str, take game: Game, take world: World) {
   @games.insert(id, game)
   @worlds.insert(id, world)
+}
+
+pub fn State.end_day(edit self, tx: Tx, id: Str) {
+  var game = @games.get(id) else panic("a game is never removed")
+  game.start_next_day(tx.now)
+  @games.put(id, game)
 }

@@ -47,3 +47,15 @@ test "a world never changes" {
   other = World { variables: ["moss", "rain"], links: [] }
   expect not allows(class(), "prof", state => state.worlds.put("g", other))
 }
+
+test "a day ends on time, or when the instructor says" {
+  var state = class()
+  state.games.put("g", Game { ..new_game(), day: 1, day_ends_at: Moment.epoch() + 1h })
+  expect allows(state, "prof", after => after.games.put("g", Game { ..new_game(), day: 2 }))
+  expect not allows(state, "ann", after => after.games.put("g", Game { ..new_game(), day: 2 }))
+  expect not allows(state, "prof", after => after.games.put("g", Game { ..new_game(), day: 3 }))
+  expect not allows(state, "prof", after => after.games.put("g", Game { ..new_game(), day: 0 }))
+
+  state.games.put("g", Game { ..new_game(), day: 1, day_ends_at: Moment.epoch() })
+  expect allows(state, "", after => after.games.put("g", Game { ..new_game(), day: 2 }))
+}
