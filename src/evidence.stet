@@ -1,0 +1,85 @@
+// Significance tests by shuffling, for one sample or for several that are pooled.
+//
+// A sample's *gap* is the sum of its treated readings less the sum of its controls. If the
+// treatment does nothing, any other split of the same subjects was as likely, so the test counts
+// how many random splits have a gap at least as wide. To pool samples, it adds up their gaps, and
+// also their first shuffles, their second ones and so on. A subject is never shuffled into another
+// lab's sample.
+import json { Json }
+import random
+
+// With the real split, that makes 1,000, so a p-value is a whole number of thousandths.
+const shuffles = 999
+
+pub type PValue = Decimal(3)
+pub type Points = Decimal(1)
+
+const significance_level: PValue = 0.05
+
+pub type Direction = raises | lowers | no_effect
+pub Direction is Json
+
+pub fn direction_of(effect: Int) -> Direction {
+  if effect > 0 { :raises } else if effect < 0 { :lowers } else { :no_effect }
+}
+
+// One outcome's readings in one study. The seed is drawn with them, so that asking for the test
+// again can't give a luckier p-value.
+pub data Sample { treated: List<i32>, control: List<i32>, shuffle_seed: u64 }
+  where treated.size == control.size and treated.size >= 1
+
+// `group_size` is the number of subjects on each side, over all of the samples.
+pub data Evidence { samples: Size, group_size: Size, gap: Int, shuffled_gaps: List<Int> }
+  where shuffled_gaps.size == shuffles
+
+// `effect` is the difference between the groups' means. `finding` is no_effect unless the test is
+// significant.
+pub data Analysis is Json {
+  samples: Int,
+  group_size: Int,
+  effect: Points,
+  p: PValue,
+  finding: Direction,
+}
+
+pub fn Evidence.empty() -> Evidence {
+  Evidence { samples: 0, group_size: 0, gap: 0, shuffled_gaps: List.filled(shuffles, 0) }
+}
+
+pub fn Sample.evidence(self) -> Evidence {
+  group_size = @treated.size
+  var subjects = @treated + @control, rng = random.new(@shuffle_seed), shuffled_gaps = List<Int>()
+  total = subjects.sum(reading => Int(reading))
+  for _ in 0..shuffles {
+    // Half of a Fisher-Yates shuffle is enough, since whoever is left over is a control.
+    var treated_total = 0
+    for at in 0..group_size {
+      subjects.swap(at, at + rng.below(subjects.size - at))
+      treated_total += subjects[at]
+    }
+
+    shuffled_gaps.push(2 * treated_total - total)
+  }
+
+  gap = 2 * @treated.sum(reading => Int(reading)) - total
+  Evidence { samples: 1, group_size, gap, shuffled_gaps }
+}
+
+pub fn Evidence.add(edit self, other: Evidence) {
+  @samples += other.samples
+  @group_size += other.group_size
+  @gap += other.gap
+  @shuffled_gaps = List.filled_by(shuffles, at => @shuffled_gaps[at] + other.shuffled_gaps[at])
+}
+
+// The test is two-sided, and a tie counts against significance. Returns none if there's no sample.
+pub fn Evidence.analysis(self) -> Analysis? {
+  effect = try Points.from_ratio(@gap, @group_size, :half_even)
+  p = PValue.units(1 + @shuffled_gaps.count(gap => gap.abs() >= @gap.abs()))
+  finding = if p <= significance_level { direction_of(@gap) } else { :no_effect }
+  Analysis { samples: @samples, group_size: @group_size, effect, p, finding }
+}
+
+pub fn Sample.analysis(self) -> Analysis {
+  @evidence().analysis() else panic("a sample has subjects")
+}
