@@ -21,6 +21,23 @@ pub fn State.game_to_run(self, game_id: Str, member_id: Str) -> Game {
   game
 }
 
+// The right to act as one lab, and to see its private work.
+pub check Seat { pub readonly lab: LabKey, pub readonly game: Game }
+
+pub fn State.seat(self, game_id: Str, member_id: Str) -> Seat {
+  claim if succeeds { result.lab.0 == game_id and result.lab.1 == member_id }
+  claim if succeeds { @labs.has(result.lab) and @games.get(game_id) == result.game }
+
+  game = @viewer(game_id, member_id).game
+  if not @labs.has((game_id, member_id)) {
+    fail error.forbidden("only a lab can do that", code: "not_a_lab")
+  }
+
+  Seat { lab: (game_id, member_id), game }
+}
+
+fn Seat.study_key(self, number: Int) -> StudyKey { (@lab.0, @lab.1, number) }
+
 fn may_end_day(game: Game, tx: Tx) -> Bool {
   tx.user_id == game.instructor or (game.day_ends_at is some(due) and due <= tx.now)
 }

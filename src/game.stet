@@ -21,6 +21,9 @@ pub data Game {
   day_ends_at: Moment? = none,
 } where day <= days
 
+// Every lab has had this much so far, even one that was enrolled late.
+pub fn Game.granted(self) -> Size { @day * @daily_grant }
+
 pub fn Game.has_tomorrow(self) -> Bool { @day < @days }
 
 // The last day has no end, so labs can publish until the reveal.
@@ -39,6 +42,9 @@ fn next_deadline(last: Moment?, length: Duration, now: Moment) -> Moment {
 }
 
 pub type LabName = Text where not it.is_blank() and it.size <= 80, "must have 1 to 80 bytes"
+
+// A game's id, and the id of the member who plays the lab.
+pub type LabKey = (Text, Text)
 
 // One student plays each lab.
 pub data Lab { name: LabName }

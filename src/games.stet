@@ -97,7 +97,7 @@ fn show(caller: SignedIn<Text>, request: Request, game: Str) -> GameReply {
   database.read(request, state => game_reply(game, state.viewer(game, caller.id).game))
 }
 
-data Cursor is http.Query { from: Text = "" }
+pub data Cursor is http.Query { from: Text = "" }
 
 // `next` continues `playing`, which has no quota.
 data GameList { teaching: List<GameReply>, playing: List<GameReply>, next: Text? }

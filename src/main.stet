@@ -12,11 +12,13 @@ import ./accounts
 import ./games
 import ./labs
 import ./state { database }
+import ./studies
 
 fn add_routes(edit router: http.Router<Text>) {
   accounts.add_routes(edit router)
   games.add_routes(edit router)
   labs.add_routes(edit router)
+  studies.add_routes(edit router)
   router.health("/healthz", () => true)
 }
 

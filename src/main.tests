@@ -1,5 +1,6 @@
 // These tests run the real server on a simulated network, disk and clock.
 import json
+import tasks
 import server/access_test { Customer }
 import server/request_search
 import server/scenarios { Reply, TestClient, anonymous, as_user, day, kill, minute, start, wait }
@@ -42,6 +43,13 @@ fn new_class(prefix: Str = "") -> Class {
 }
 
 fn Class.go_to_day(self, number: Int) -> Reply { @prof.put("{@game}/day", "\{\"day\":{number}}") }
+
+fn Class.order(self, lab: TestClient, cause: Str, outcomes: List<Text>, group_size: Int) -> Reply {
+  design = json.object().put("cause", cause).put("outcomes", outcomes).put("group_size", group_size)
+  lab.post("{@game}/studies", design.finish())
+}
+
+fn Class.balance(self, lab: TestClient) -> Int { lab.get("{@game}/budget").int_at("balance") }
 
 fn refusal(reply: Reply) -> (Int, Text) { (reply.status(), reply.text_at("error")) }
 
@@ -154,6 +162,68 @@ test "a long outage costs the class one day" with scenarios {
   })
 }
 
+// ## Studies
+
+test "a lab can spend its grants to the last credit, and no further" with scenarios {
+  with_server(() => {
+    class = new_class()
+    ann = class.ann
+    expect refusal(class.order(ann, "rain", ["moss"], 10)) == (409, "not_started")
+    _ = class.go_to_day(1)
+    expect class.order(ann, "rain", ["moss", "owls"], 50).int_at("cost") == 220
+    expect refusal(class.order(ann, "rain", ["moss"], 131)) == (409, "over_budget")
+    expect class.order(ann, "rain", ["moss"], 130).int_at("number") == 2
+    expect class.balance(ann) == 0
+    for number in 2..=6 { _ = class.go_to_day(number) }
+    expect class.balance(ann) == 2_500 and class.balance(class.bo) == 3_000
+    expect refusal(class.order(ann, "rain", ["moss"], 10)) == (409, "last_day")
+  })
+}
+
+test "a study needs a sound design, and only its lab can see it" with scenarios {
+  with_server(() => {
+    class = new_class()
+    Class { game, prof, ann, bo } = class
+    _ = class.go_to_day(1)
+    expect refusal(class.order(ann, "rain", ["yeti"], 10)) == (400, "unknown_variable")
+    expect refusal(class.order(ann, "yeti", ["rain"], 10)) == (400, "unknown_variable")
+    expect refusal(class.order(ann, "rain", ["rain"], 10)) == (400, "own_outcome")
+    expect class.order(ann, "rain", ["moss", "moss"], 10).status() == 400
+    expect class.order(ann, "rain", [], 10).status() == 400
+    expect class.order(ann, "rain", ["moss"], 9).status() == 400
+    expect refusal(class.order(prof, "rain", ["moss"], 10)) == (403, "not_a_lab")
+    expect class.order(ann, "rain", ["moss"], 10).status() == 201
+    expect ann.get("{game}/studies").text_at("studies.0.cause") == "rain"
+    expect bo.get("{game}/studies").int_at("studies.size") == 0
+    expect bo.get("{game}/studies/1").status() == 404
+    expect prof.get("{game}/studies/1").status() == 403
+  })
+}
+
+test "a lab has at most 20 studies running" with scenarios {
+  with_server(() => {
+    class = new_class()
+    for number in 1..=2 { _ = class.go_to_day(number) }
+    for _ in 0..20 {
+      expect class.order(class.ann, "rain", ["moss"], 10).status() == 201
+    }
+
+    expect refusal(class.order(class.ann, "rain", ["moss"], 10)) == (409, "too_many_running")
+  })
+}
+
+test "orders that race can't overspend" with scenarios {
+  with_server(() => {
+    class = new_class()
+    _ = class.go_to_day(1)
+    statuses = simulate(only: [], () => {
+      tasks.map_index(3, _ => class.order(class.ann, "rain", ["moss"], 100).status())
+    })
+
+    expect statuses.sorted() == [201, 201, 409] and class.balance(class.ann) == 60
+  })
+}
+
 // ## Every route
 
 // A customer is one class. The next tests find each route by themselves.
@@ -161,6 +231,7 @@ fn set_up_class(name: Str) -> Customer {
   class = new_class(name)
   Class { prof, ann, bo, .. } = class
   _ = class.go_to_day(1)
+  for lab in [ann, bo] { _ = class.order(lab, "rain", ["moss", "snails"], 30) }
   _ = prof.post("/games", `{"title":"Spare","variable_count":3,"day_minutes":60}`)
   spare = log_in("{name}prof")
   Customer { people: [prof, ann, bo], leavers: [(spare, spare.new_request("POST", "/logout", ""))] }

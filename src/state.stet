@@ -1,10 +1,11 @@
 // The stored data, and the rules that every change to it has to follow.
-part access
+part access, notebooks
 
 import error
 import server/saved_state { Tx }
 import server/store
-import ./game { Game, Lab }
+import ./game { Game, Lab, LabKey }
+import ./study { Design, Study }
 import ./world { World }
 
 pub data GameIndexes { instructor: store.Index<Text>, day_ends: store.Due }
@@ -16,20 +17,29 @@ pub GameIndexes is store.Indexes<Text, Game> {
   }
 }
 
-// A game's id, and the id of the member who plays the lab.
-pub type LabKey = (Text, Text)
-
 pub data LabIndexes { member: store.Index<Text> }
 
 pub LabIndexes is store.Indexes<LabKey, Lab> {
   fn add_keys(edit self, key: LabKey, _lab: Lab) { @member.add(key.1) }
 }
 
-// Everyone in a game may see its `pub` rows. The rest are secret, and access.stet hands them out.
+// A LabKey, and the study's number within that lab.
+pub type StudyKey = (Text, Text, Int)
+
+pub data StudyIndexes { running: store.Index<LabKey> }
+
+pub StudyIndexes is store.Indexes<StudyKey, Study> {
+  fn add_keys(edit self, _key: StudyKey, study: Study) { @running.add(study.lab) }
+}
+
+// Everyone in a game may see its `pub` rows. The rest are secret, and are only handed out in
+// return for one of the checks in access.stet.
 pub type State {
   pub games: store.Table<Text, Game, store.InMemory, GameIndexes> = store.Table(),
   pub labs: store.Table<LabKey, Lab, store.InMemory, LabIndexes> = store.Table(),
   worlds: store.Table<Text, World> = store.Table(),  // by game
+  studies: store.Table<StudyKey, Study, store.InMemory, StudyIndexes> = store.Table(),
+  spending: store.Table<LabKey, Size> = store.Table(),
 }
 
 pub State is store.Tables
@@ -42,7 +52,7 @@ pub State is saved_state.Stored {
   // This runs after every change, whichever route or job made it.
   fn rules(before: State, after: State, edit tx: Tx) {
     // A new table won't compile until it's listed here.
-    State { games, labs, worlds } = after
+    State { games, labs, worlds, studies, spending } = after
 
     settings_are_fixed = games.all_changes(before.games, (_, was, now) => match (was, now) {
       (none, some(new)) => new.instructor == tx.user_id
@@ -72,6 +82,31 @@ pub State is saved_state.Stored {
     truth_is_fixed = worlds.all_old_rows(before.worlds, _ => false)
     kept_truth = tx.keeps_rule("a world never changes", truth_is_fixed)
     proved require kept_truth
+
+    own_orders = studies.all_changes(before.studies, ((game_id, member_id, _), was, now) => {
+      was is none and now?.lab == (game_id, member_id) and member_id == tx.user_id
+    })
+
+    kept_own_orders = tx.keeps_rule("a lab orders only its own studies", own_orders)
+    proved require kept_own_orders
+
+    paid_once = studies.totals_match(
+      before.studies,
+      key: study => study.lab,
+      amount: study => study.design.cost(),
+      totals: spending,
+      totals_before: before.spending,
+      total: spent => spent,
+    )
+    kept_paid_once = tx.keeps_rule("a lab has spent just what its studies cost", paid_once)
+    proved require kept_paid_once
+
+    within_grant = spending.all_changes(before.spending, ((game_id, _), _, spent) => {
+      games.get(game_id) is some(game) and (spent else 0) <= game.day * game.daily_grant
+    })
+
+    kept_within_grant = tx.keeps_rule("a lab spends no more than its grants", within_grant)
+    proved require kept_within_grant
   }
 }
 

@@ -59,3 +59,34 @@ test "a day ends on time, or when the instructor says" {
   state.games.put("g", Game { ..new_game(), day: 1, day_ends_at: Moment.epoch() })
   expect allows(state, "", after => after.games.put("g", Game { ..new_game(), day: 2 }))
 }
+
+// It costs 200, of the 300 that Ann has on the first day.
+fn new_study() -> Study {
+  design = Design { cause: "rain", outcomes: ["moss"], group_size: 90 }
+  Study { lab: ("g", "ann"), design, ordered_on_day: 1 }
+}
+
+fn first_day() -> State {
+  var state = class()
+  state.games.put("g", Game { ..new_game(), day: 1 })
+  state
+}
+
+fn add_study(edit state: State, number: Int, spent: Size) {
+  state.studies.insert(("g", "ann", number), new_study())
+  state.spending.put(("g", "ann"), spent)
+}
+
+test "a lab orders only its own studies" {
+  expect allows(first_day(), "ann", state => add_study(edit state, 1, 200))
+  expect not allows(first_day(), "bo", state => add_study(edit state, 1, 200))
+}
+
+test "a lab has spent just what its studies cost, and no more than its grants" {
+  expect not allows(first_day(), "ann", state => add_study(edit state, 1, 199))
+  expect not allows(first_day(), "ann", state => add_study(edit state, 1, 201))
+  expect not allows(first_day(), "ann", state => {
+    add_study(edit state, 1, 200)
+    add_study(edit state, 2, 400)
+  })
+}

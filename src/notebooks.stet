@@ -1,0 +1,48 @@
+// Each lab's private work: its studies and its spending. Everything here takes the lab's own Seat.
+part of state
+
+// This bounds the work of one night.
+const max_running_per_lab = 20
+
+pub fn State.spent(self, seat: Seat) -> Size { @spending.get(seat.lab) else 0 }
+
+pub fn State.study(self, seat: Seat, number: Int) -> Study {
+  claim if succeeds {
+    @studies.row(seat.study_key(number)) is some(stored) and identical(stored, result)
+  }
+
+  error.found(@studies.get(seat.study_key(number)))
+}
+
+pub fn State.studies_of(self, seat: Seat) -> store.Iter<StudyKey, Study, store.InMemory> {
+  from self
+  claim not result.has_started
+
+  @studies.all().under(seat.lab)
+}
+
+// Returns the new study's number.
+pub fn State.order_study(edit self, seat: Seat, take design: Design) -> Int {
+  game = seat.game
+  if game.day == 0 {
+    fail error.conflict("the game hasn't started", code: "not_started")
+  }
+
+  if not game.has_tomorrow() {
+    fail error.conflict("the results would come after the last day", code: "last_day")
+  }
+
+  spent = @spent(seat) + design.cost()
+  if spent > game.granted() {
+    fail error.conflict("the lab can't afford that", code: "over_budget")
+  }
+
+  if @studies.count_by(it => it.running, seat.lab) >= max_running_per_lab {
+    fail error.conflict("the lab has too many studies running", code: "too_many_running")
+  }
+
+  number = @studies.count_under(seat.lab) + 1
+  @studies.insert(seat.study_key(number), Study { lab: seat.lab, design, ordered_on_day: game.day })
+  @spending.put(seat.lab, spent)
+  number
+}

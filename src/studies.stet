@@ -1,0 +1,82 @@
+// The routes for a lab's own studies. No path leads to another lab's.
+import error
+import json { Json }
+import server/http { Created, Reply, Request, Response, SignedIn }
+import server/verbs { Verbs }
+import ./games { Cursor }
+import ./state { database }
+import ./study { Design, GroupSize, Outcomes, Study }
+import ./world { Variable }
+
+pub fn add_routes(edit router: http.Router<Text>) {
+  router.read("GET /games/:game/budget", budget)
+  router.write("POST /games/:game/studies", order)
+  router.read("GET /games/:game/studies", list)
+  router.read("GET /games/:game/studies/:number", show)
+}
+
+data Budget is Json { granted: Int, spent: Int, balance: Int }
+
+fn budget(caller: SignedIn<Text>, request: Request, game: Str) -> Budget {
+  database.read(request, state => {
+    seat = state.seat(game, caller.id)
+    (granted, spent) = (seat.game.granted(), state.spent(seat))
+    Budget { granted, spent, balance: granted - spent }
+  })
+}
+
+data StudyReply {
+  number: Int,
+  cause: Variable,
+  outcomes: Outcomes,
+  group_size: Int,
+  cost: Int,
+  ordered_on_day: Int,
+}
+
+StudyReply is Json { writes_null = true }
+
+fn study_reply(number: Int, study: Study) -> StudyReply {
+  StudyReply {
+    number,
+    cause: study.design.cause,
+    outcomes: study.design.outcomes,
+    group_size: study.design.group_size,
+    cost: study.design.cost(),
+    ordered_on_day: study.ordered_on_day,
+  }
+}
+
+data Order is Json { cause: Variable, outcomes: Outcomes, group_size: GroupSize }
+
+fn Order.design(self, variables: [Variable]) -> Design {
+  is_known = variables.has(@cause) and @outcomes.all(outcome => variables.has(outcome))
+  error.check(is_known, "this world has no such variable", code: "unknown_variable")
+  error.check(not @outcomes.has(@cause), "a cause can't be its own outcome", code: "own_outcome")
+  Design { cause: @cause, outcomes: @outcomes, group_size: @group_size }
+}
+
+fn order(caller: SignedIn<Text>, request: Request, game: Str, wanted: Order) -> Response {
+  database.write(request, caller, (state, tx) => {
+    seat = state.seat(game, tx.user_id)
+    number = state.order_study(seat, wanted.design(seat.game.variables))
+    Created(study_reply(number, state.study(seat, number))).respond()
+  })
+}
+
+data StudyList { studies: List<StudyReply>, next: Text? }
+StudyList is Json { writes_null = true }
+
+fn list(caller: SignedIn<Text>, request: Request, game: Str, cursor: Cursor) -> StudyList {
+  database.read(request, state => {
+    studies = state.studies_of(state.seat(game, caller.id))
+    page = studies.page<StudyReply>(cursor.from, 100, (key, study) => study_reply(key.2, study))
+    StudyList { studies: page.items, next: page.next }
+  })
+}
+
+fn show(caller: SignedIn<Text>, request: Request, game: Str, number: Int) -> StudyReply {
+  database.read(request, state => {
+    study_reply(number, state.study(state.seat(game, caller.id), number))
+  })
+}
