@@ -3,7 +3,9 @@ import json
 import tasks
 import server/access_test { Customer }
 import server/request_search
-import server/scenarios { Reply, TestClient, anonymous, as_user, day, kill, minute, start, wait }
+import server/scenarios {
+  Reply, TestClient, anonymous, as_user, day, kill, minute, power_loss, start, wait,
+}
 
 fn with_server(scene: fn()) { scenarios.run(main, scene) }
 
@@ -209,6 +211,34 @@ test "a lab has at most 20 studies running" with scenarios {
     }
 
     expect refusal(class.order(class.ann, "rain", ["moss"], 10)) == (409, "too_many_running")
+    _ = class.go_to_day(3)
+    expect class.order(class.ann, "rain", ["moss"], 10).status() == 201
+  })
+}
+
+test "results come the next day, follow the world, and never change" with scenarios {
+  with_server(() => {
+    class = new_class()
+    Class { game, ann, bo, .. } = class
+    _ = class.go_to_day(1)
+    for lab in [ann, bo] { _ = class.order(lab, "rain", ["moss", "kale", "owls"], 80) }
+    wait(day - minute)
+    expect ann.get("{game}/studies/1").json_at("results") == "null"
+    expect refusal(ann.get("{game}/studies/1/data")) == (409, "still_running")
+
+    wait(2 * minute)
+    study = ann.get("{game}/studies/1")
+    expect study.text_at("results.moss.finding") == "raises"
+    expect study.text_at("results.kale.finding") == "lowers"
+    expect study.json_at("results.owls.effect").to_float() is some(effect) and effect.abs() < 60.0
+    readings = ann.get("{game}/studies/1/data")
+    expect readings.int_at("owls.treated.size") == 80
+    expect readings.body != bo.get("{game}/studies/1/data").body
+
+    power_loss()
+    start([])
+    wait(day)
+    expect ann.get("{game}/studies/1").body == study.body
   })
 }
 
@@ -232,6 +262,7 @@ fn set_up_class(name: Str) -> Customer {
   Class { prof, ann, bo, .. } = class
   _ = class.go_to_day(1)
   for lab in [ann, bo] { _ = class.order(lab, "rain", ["moss", "snails"], 30) }
+  _ = class.go_to_day(2)
   _ = prof.post("/games", `{"title":"Spare","variable_count":3,"day_minutes":60}`)
   spare = log_in("{name}prof")
   Customer { people: [prof, ann, bo], leavers: [(spare, spare.new_request("POST", "/logout", ""))] }

@@ -2,6 +2,8 @@
 part access, notebooks
 
 import error
+import random
+import sha256
 import server/saved_state { Tx }
 import server/store
 import ./game { Game, Lab, LabKey }
@@ -29,7 +31,9 @@ pub type StudyKey = (Text, Text, Int)
 pub data StudyIndexes { running: store.Index<LabKey> }
 
 pub StudyIndexes is store.Indexes<StudyKey, Study> {
-  fn add_keys(edit self, _key: StudyKey, study: Study) { @running.add(study.lab) }
+  fn add_keys(edit self, _key: StudyKey, study: Study) {
+    if study.samples is none { @running.add(study.lab) }
+  }
 }
 
 // Everyone in a game may see its `pub` rows. The rest are secret, and are only handed out in
@@ -84,11 +88,25 @@ pub State is saved_state.Stored {
     proved require kept_truth
 
     own_orders = studies.all_changes(before.studies, ((game_id, member_id, _), was, now) => {
-      was is none and now?.lab == (game_id, member_id) and member_id == tx.user_id
+      was is not none or (now?.lab == (game_id, member_id) and member_id == tx.user_id)
     })
 
     kept_own_orders = tx.keeps_rule("a lab orders only its own studies", own_orders)
     proved require kept_own_orders
+
+    data_is_fixed = studies.all_changes(before.studies, ((game_id, _, _), was, now) => {
+      day_ended = games.get(game_id)?.day != before.games.get(game_id)?.day
+      match (was, now) {
+        (none, some(new)) => new.samples is none
+        (some(a), some(b)) => b.design == a.design
+          and b.lab == a.lab
+          and (b.samples == a.samples or (a.samples is none and day_ended))
+        _ => false
+      }
+    })
+
+    kept_data = tx.keeps_rule("a study's data is drawn once, overnight", data_is_fixed)
+    proved require kept_data
 
     paid_once = studies.totals_match(
       before.studies,
@@ -119,4 +137,5 @@ pub fn State.end_day(edit self, tx: Tx, id: Str) {
   var game = @games.get(id) else panic("a game is never removed")
   game.start_next_day(tx.now)
   @games.put(id, game)
+  @run_studies(id, Random.bytes(32))
 }

@@ -90,3 +90,34 @@ test "a lab has spent just what its studies cost, and no more than its grants" {
     add_study(edit state, 2, 400)
   })
 }
+
+fn with_samples(take study: Study, seed: Int) -> Study {
+  var rng = random.new(seed)
+  study.samples = study.design.run(World { variables: ["rain", "moss"], links: [] }, edit rng)
+  study
+}
+
+// Ann's first study is `study`, and it's paid for.
+fn holding(study: Study) -> State {
+  var state = first_day()
+  add_study(edit state, 1, 200)
+  set_study(edit state, study)
+  state
+}
+
+fn set_study(edit state: State, study: Study) { state.studies.put(("g", "ann", 1), study) }
+
+fn set_study_overnight(edit state: State, study: Study) {
+  state.games.put("g", Game { ..new_game(), day: 2 })
+  set_study(edit state, study)
+}
+
+test "a study's data is drawn once, overnight" {
+  (running, done) = (new_study(), with_samples(new_study(), 1))
+  redrawn = with_samples(new_study(), 2)
+  expect allows(holding(running), "prof", state => set_study_overnight(edit state, done))
+  expect not allows(holding(running), "ann", state => set_study(edit state, done))
+  expect not allows(holding(done), "prof", state => set_study_overnight(edit state, redrawn))
+  expect not allows(holding(done), "ann", state => set_study(edit state, running))
+  expect not allows(first_day(), "ann", state => state = holding(done))
+}

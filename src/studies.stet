@@ -3,6 +3,7 @@ import error
 import json { Json }
 import server/http { Created, Reply, Request, Response, SignedIn }
 import server/verbs { Verbs }
+import ./evidence { Analysis }
 import ./games { Cursor }
 import ./state { database }
 import ./study { Design, GroupSize, Outcomes, Study }
@@ -13,6 +14,7 @@ pub fn add_routes(edit router: http.Router<Text>) {
   router.write("POST /games/:game/studies", order)
   router.read("GET /games/:game/studies", list)
   router.read("GET /games/:game/studies/:number", show)
+  router.read("GET /games/:game/studies/:number/data", show_data)
 }
 
 data Budget is Json { granted: Int, spent: Int, balance: Int }
@@ -32,6 +34,7 @@ data StudyReply {
   group_size: Int,
   cost: Int,
   ordered_on_day: Int,
+  results: Map<Text, Analysis>?,  // by outcome
 }
 
 StudyReply is Json { writes_null = true }
@@ -44,6 +47,9 @@ fn study_reply(number: Int, study: Study) -> StudyReply {
     group_size: study.design.group_size,
     cost: study.design.cost(),
     ordered_on_day: study.ordered_on_day,
+    results: study.samples.map(samples => {
+      Map.of_pairs(samples.map((outcome, sample) => (outcome, sample.analysis())))
+    }),
   }
 }
 
@@ -78,5 +84,22 @@ fn list(caller: SignedIn<Text>, request: Request, game: Str, cursor: Cursor) -> 
 fn show(caller: SignedIn<Text>, request: Request, game: Str, number: Int) -> StudyReply {
   database.read(request, state => {
     study_reply(number, state.study(state.seat(game, caller.id), number))
+  })
+}
+
+data Readings is Json { treated: List<i32>, control: List<i32> }
+
+// The raw readings by outcome, for a lab that wants to analyze them itself.
+fn show_data(
+  caller: SignedIn<Text>,
+  request: Request,
+  game: Str,
+  number: Int,
+) -> Map<Text, Readings> {
+  database.read(request, state => {
+    samples = state.study(state.seat(game, caller.id), number).finished_samples()
+    Map.of_pairs(samples.map((outcome, sample) => {
+      (outcome, Readings { treated: sample.treated, control: sample.control })
+    }))
   })
 }

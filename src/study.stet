@@ -2,8 +2,11 @@
 //
 // It raises one variable by 100 points for a treated group, leaves a control group alone, and
 // measures some other variables in both.
+import error
+import random { Rng }
+import ./evidence { Sample }
 import ./game { LabKey }
-import ./world { Variable }
+import ./world { Variable, World }
 
 pub type GroupSize = Int where 10 <= it <= 500
 
@@ -18,4 +21,29 @@ const setup_cost = 20
 // Each reading costs a credit.
 pub fn Design.cost(self) -> Size { setup_cost + 2 * @group_size * @outcomes.size }
 
-pub data Study { lab: LabKey, design: Design, ordered_on_day: Size }
+// Returns a sample for each outcome.
+pub fn Design.run(self, truth: World, edit rng: Rng) -> Map<Text, Sample> {
+  var samples = Map<Text, Sample>()
+  for outcome in @outcomes {
+    effect = truth.effect(@cause, outcome)
+    samples[outcome] = Sample {
+      treated: List.filled_by(@group_size, _ => world.measure(effect, edit rng)),
+      control: List.filled_by(@group_size, _ => world.measure(0, edit rng)),
+      shuffle_seed: rng.next(),
+    }
+  }
+
+  samples
+}
+
+pub data Study {
+  lab: LabKey,
+  design: Design,
+  ordered_on_day: Size,
+  // By outcome. Until the day ends, no data exists, and nor does a seed that it could be made from.
+  samples: Map<Text, Sample>? = none,
+}
+
+pub fn Study.finished_samples(self) -> Map<Text, Sample> {
+  @samples else fail error.conflict("the results come when the day ends", code: "still_running")
+}
