@@ -4,7 +4,7 @@ import tasks
 import server/access_test { Customer }
 import server/request_search
 import server/scenarios {
-  Reply, TestClient, anonymous, as_user, day, kill, minute, power_loss, start, wait,
+  Reply, TestClient, anonymous, as_user, day, kill, minute, move_clock, power_loss, start, wait,
 }
 
 fn with_server(scene: fn()) { scenarios.run(main, scene) }
@@ -33,6 +33,11 @@ const garden = `
     {"cause":"snails","outcome":"kale","strength":-100}]}
   `
 
+const planned_order = `
+  {"cause":"rain","outcomes":["moss"],"group_size":40,
+    "prediction":{"outcome":"moss","expects":"raises"}}
+  `
+
 // Each name begins with `prefix`, so that two classes can share a server.
 fn new_class(prefix: Str = "") -> Class {
   prof = sign_up("{prefix}prof")
@@ -49,6 +54,11 @@ fn Class.go_to_day(self, number: Int) -> Reply { @prof.put("{@game}/day", "\{\"d
 fn Class.order(self, lab: TestClient, cause: Str, outcomes: List<Text>, group_size: Int) -> Reply {
   design = json.object().put("cause", cause).put("outcomes", outcomes).put("group_size", group_size)
   lab.post("{@game}/studies", design.finish())
+}
+
+fn Class.predict(self, lab: TestClient, study: Int, outcome: Str, expects: Str) -> Reply {
+  prediction = json.object().put("outcome", outcome).put("expects", expects)
+  lab.post("{@game}/studies/{study}/prediction", prediction.finish())
 }
 
 fn Class.balance(self, lab: TestClient) -> Int { lab.get("{@game}/budget").int_at("balance") }
@@ -254,6 +264,54 @@ test "orders that race can't overspend" with scenarios {
   })
 }
 
+// ## Predictions
+
+test "a prediction counts only before the data exists, whatever the clock says" with scenarios {
+  with_server(() => {
+    class = new_class()
+    ann = class.ann
+    _ = class.go_to_day(1)
+    for _ in 0..3 { _ = class.order(ann, "rain", ["moss", "owls"], 10) }
+    wait(day - minute)
+    expect refusal(class.predict(ann, 1, "kale", "raises")) == (400, "not_measured")
+    expect class.predict(ann, 1, "moss", "raises").json_at("prediction.in_advance") == "true"
+    expect refusal(class.predict(ann, 1, "owls", "raises")) == (409, "already_predicted")
+
+    wait(2 * minute)
+    expect class.predict(ann, 2, "moss", "raises").json_at("prediction.in_advance") == "false"
+    move_clock(-day)
+    expect class.predict(ann, 3, "moss", "raises").json_at("prediction.in_advance") == "false"
+    expect ann.get("{class.game}/studies/1").json_at("prediction.in_advance") == "true"
+  })
+}
+
+test "an order can carry its prediction, and costs nothing if that's refused" with scenarios {
+  with_server(() => {
+    class = new_class()
+    _ = class.go_to_day(1)
+    path = "{class.game}/studies"
+    expect class.ann.post(path, planned_order.replace(`["moss"]`, `["owls"]`)).status() == 400
+    expect class.balance(class.ann) == 500
+    expect class.ann.post(path, planned_order).json_at("prediction.in_advance") == "true"
+  })
+}
+
+test "a lab that glimpses its data as the day ends can't then predict in advance" with scenarios {
+  with_server(() => {
+    class = new_class()
+    _ = class.go_to_day(1)
+    _ = class.order(class.ann, "rain", ["moss"], 10)
+    _ = simulate(only: [], () => tasks.map_index(2, who => {
+      if who == 0 { return class.go_to_day(2) }
+      has_seen = class.ann.get("{class.game}/studies/1/data").status() == 200
+      filed = class.predict(class.ann, 1, "moss", "raises")
+      in_advance = filed.json_at("prediction.in_advance") == "true"
+      expect not (has_seen and in_advance) and in_advance == (filed.json_at("results") == "null")
+      filed
+    }))
+  })
+}
+
 // ## Every route
 
 // A customer is one class. The next tests find each route by themselves.
@@ -261,7 +319,12 @@ fn set_up_class(name: Str) -> Customer {
   class = new_class(name)
   Class { prof, ann, bo, .. } = class
   _ = class.go_to_day(1)
-  for lab in [ann, bo] { _ = class.order(lab, "rain", ["moss", "snails"], 30) }
+  for lab in [ann, bo] {
+    _ = lab.post("{class.game}/studies", planned_order)
+    _ = class.order(lab, "moss", ["snails", "kale"], 40)
+  }
+
+  _ = class.predict(ann, 2, "snails", "raises")
   _ = class.go_to_day(2)
   _ = prof.post("/games", `{"title":"Spare","variable_count":3,"day_minutes":60}`)
   spare = log_in("{name}prof")

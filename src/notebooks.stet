@@ -47,6 +47,12 @@ pub fn State.order_study(edit self, seat: Seat, take design: Design) -> Int {
   number
 }
 
+pub fn State.predict(edit self, seat: Seat, number: Int, outcome: Variable, expects: Direction) {
+  var study = @study(seat, number)
+  study.predict(outcome, expects)
+  @studies.put(seat.study_key(number), study)
+}
+
 // Draws the data for every study that's running in this game. Each has a generator of its own, so
 // one lab's readings say nothing of another's, or of whether it ran anything.
 fn State.run_studies(edit self, game_id: Str, night_seed: [u8]) {

@@ -6,9 +6,10 @@ import random
 import sha256
 import server/saved_state { Tx }
 import server/store
+import ./evidence { Direction }
 import ./game { Game, Lab, LabKey }
 import ./study { Design, Study }
-import ./world { World }
+import ./world { Variable, World }
 
 pub data GameIndexes { instructor: store.Index<Text>, day_ends: store.Due }
 
@@ -107,6 +108,18 @@ pub State is saved_state.Stored {
 
     kept_data = tx.keeps_rule("a study's data is drawn once, overnight", data_is_fixed)
     proved require kept_data
+
+    honest_plans = studies.all_changes(before.studies, ((_, member_id, _), was, now) => {
+      data_exists = was?.samples is not none or now?.samples is not none
+      now?.prediction == was?.prediction
+        or (was?.prediction is none
+          and member_id == tx.user_id
+          and now?.prediction?.is_in_advance == not data_exists)
+    })
+
+    kept_plans =
+      tx.keeps_rule("a prediction is final, and in advance only before the data", honest_plans)
+    proved require kept_plans
 
     paid_once = studies.totals_match(
       before.studies,

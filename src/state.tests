@@ -121,3 +121,21 @@ test "a study's data is drawn once, overnight" {
   expect not allows(holding(done), "ann", state => set_study(edit state, running))
   expect not allows(first_day(), "ann", state => state = holding(done))
 }
+
+fn with_prediction(take study: Study, is_in_advance: Bool, expects: Direction = :raises) -> Study {
+  study.prediction = study.Prediction { outcome: "moss", expects, is_in_advance }
+  study
+}
+
+test "a prediction is final, and in advance only before the data" {
+  (running, done) = (new_study(), with_samples(new_study(), 1))
+  (planned, backdated) = (with_prediction(running, true), with_prediction(done, true))
+  (late, changed) = (with_prediction(done, false), with_prediction(running, true, :lowers))
+  expect allows(holding(running), "ann", state => set_study(edit state, planned))
+  expect allows(holding(done), "ann", state => set_study(edit state, late))
+  expect not allows(holding(running), "bo", state => set_study(edit state, planned))
+  expect not allows(holding(done), "ann", state => set_study(edit state, backdated))
+  expect not allows(holding(late), "ann", state => set_study(edit state, backdated))
+  expect not allows(holding(planned), "ann", state => set_study(edit state, changed))
+  expect not allows(holding(planned), "ann", state => set_study(edit state, running))
+}

@@ -3,7 +3,7 @@ import error
 import json { Json }
 import server/http { Created, Reply, Request, Response, SignedIn }
 import server/verbs { Verbs }
-import ./evidence { Analysis }
+import ./evidence { Analysis, Direction }
 import ./games { Cursor }
 import ./state { database }
 import ./study { Design, GroupSize, Outcomes, Study }
@@ -15,6 +15,7 @@ pub fn add_routes(edit router: http.Router<Text>) {
   router.read("GET /games/:game/studies", list)
   router.read("GET /games/:game/studies/:number", show)
   router.read("GET /games/:game/studies/:number/data", show_data)
+  router.write("POST /games/:game/studies/:number/prediction", predict)
 }
 
 data Budget is Json { granted: Int, spent: Int, balance: Int }
@@ -27,6 +28,8 @@ fn budget(caller: SignedIn<Text>, request: Request, game: Str) -> Budget {
   })
 }
 
+data PredictionReply is Json { outcome: Variable, expects: Direction, in_advance: Bool }
+
 data StudyReply {
   number: Int,
   cause: Variable,
@@ -34,6 +37,7 @@ data StudyReply {
   group_size: Int,
   cost: Int,
   ordered_on_day: Int,
+  prediction: PredictionReply?,
   results: Map<Text, Analysis>?,  // by outcome
 }
 
@@ -47,13 +51,25 @@ fn study_reply(number: Int, study: Study) -> StudyReply {
     group_size: study.design.group_size,
     cost: study.design.cost(),
     ordered_on_day: study.ordered_on_day,
+    prediction: study.prediction.map(filed => PredictionReply {
+      outcome: filed.outcome,
+      expects: filed.expects,
+      in_advance: filed.is_in_advance,
+    }),
     results: study.samples.map(samples => {
       Map.of_pairs(samples.map((outcome, sample) => (outcome, sample.analysis())))
     }),
   }
 }
 
-data Order is Json { cause: Variable, outcomes: Outcomes, group_size: GroupSize }
+data NewPrediction is Json { outcome: Variable, expects: Direction }
+
+data Order is Json {
+  cause: Variable,
+  outcomes: Outcomes,
+  group_size: GroupSize,
+  prediction: NewPrediction? = none,
+}
 
 fn Order.design(self, variables: [Variable]) -> Design {
   is_known = variables.has(@cause) and @outcomes.all(outcome => variables.has(outcome))
@@ -66,6 +82,21 @@ fn order(caller: SignedIn<Text>, request: Request, game: Str, wanted: Order) -> 
   database.write(request, caller, (state, tx) => {
     seat = state.seat(game, tx.user_id)
     number = state.order_study(seat, wanted.design(seat.game.variables))
+    if wanted.prediction is some(new) { state.predict(seat, number, new.outcome, new.expects) }
+    Created(study_reply(number, state.study(seat, number))).respond()
+  })
+}
+
+fn predict(
+  caller: SignedIn<Text>,
+  request: Request,
+  game: Str,
+  number: Int,
+  new: NewPrediction,
+) -> Response {
+  database.write(request, caller, (state, tx) => {
+    seat = state.seat(game, tx.user_id)
+    state.predict(seat, number, new.outcome, new.expects)
     Created(study_reply(number, state.study(seat, number))).respond()
   })
 }

@@ -4,7 +4,7 @@
 // measures some other variables in both.
 import error
 import random { Rng }
-import ./evidence { Sample }
+import ./evidence { Direction, Sample }
 import ./game { LabKey }
 import ./world { Variable, World }
 
@@ -36,14 +36,37 @@ pub fn Design.run(self, truth: World, edit rng: Rng) -> Map<Text, Sample> {
   samples
 }
 
+// A prediction is about one outcome, so a lab that measures many can't call them all planned.
+pub data Prediction { outcome: Variable, expects: Direction, is_in_advance: Bool }
+
 pub data Study {
   lab: LabKey,
   design: Design,
   ordered_on_day: Size,
   // By outcome. Until the day ends, no data exists, and nor does a seed that it could be made from.
   samples: Map<Text, Sample>? = none,
+  prediction: Prediction? = none,
 }
 
 pub fn Study.finished_samples(self) -> Map<Text, Sample> {
   @samples else fail error.conflict("the results come when the day ends", code: "still_running")
+}
+
+// A late prediction is kept, but doesn't count.
+pub fn Study.predict(edit self, outcome: Variable, expects: Direction) {
+  claim succeeds == (old @prediction is none and @design.outcomes.has(outcome))
+  claim if succeeds {
+    @prediction == Prediction { outcome, expects, is_in_advance: @samples is none }
+  }
+
+  if not @design.outcomes.has(outcome) { fail not_measured() }
+  if @prediction is not none {
+    fail error.conflict("a prediction can't be changed", code: "already_predicted")
+  }
+
+  @prediction = Prediction { outcome, expects, is_in_advance: @samples is none }
+}
+
+fn not_measured() -> error.Error {
+  error.bad_request("the study doesn't measure that outcome", code: "not_measured")
 }
