@@ -46,7 +46,13 @@ pub fn Evidence.empty() -> Evidence {
   Evidence { samples: 0, group_size: 0, gap: 0, shuffled_gaps: List.filled(shuffles, 0) }
 }
 
+pub fn Sample.gap(self) -> Int {
+  @treated.sum(reading => Int(reading)) - @control.sum(reading => Int(reading))
+}
+
 pub fn Sample.evidence(self) -> Evidence {
+  claim result.samples == 1 and result.group_size == @treated.size and result.gap == @gap()
+
   group_size = @treated.size
   var subjects = @treated + @control, rng = random.new(@shuffle_seed), shuffled_gaps = List<Int>()
   total = subjects.sum(reading => Int(reading))
@@ -61,8 +67,7 @@ pub fn Sample.evidence(self) -> Evidence {
     shuffled_gaps.push(2 * treated_total - total)
   }
 
-  gap = 2 * @treated.sum(reading => Int(reading)) - total
-  Evidence { samples: 1, group_size, gap, shuffled_gaps }
+  Evidence { samples: 1, group_size, gap: @gap(), shuffled_gaps }
 }
 
 pub fn Evidence.add(edit self, other: Evidence) {

@@ -10,15 +10,19 @@ import server/members
 import server/saved_state
 import ./accounts
 import ./games
+import ./journal
 import ./labs
 import ./state { database }
 import ./studies
+import ./submissions
 
 fn add_routes(edit router: http.Router<Text>) {
   accounts.add_routes(edit router)
   games.add_routes(edit router)
   labs.add_routes(edit router)
   studies.add_routes(edit router)
+  submissions.add_routes(edit router)
+  journal.add_routes(edit router)
   router.health("/healthz", () => true)
 }
 

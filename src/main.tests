@@ -61,6 +61,14 @@ fn Class.predict(self, lab: TestClient, study: Int, outcome: Str, expects: Str) 
   lab.post("{@game}/studies/{study}/prediction", prediction.finish())
 }
 
+fn Class.shelve(self, lab: TestClient, study: Int) -> Reply {
+  lab.post("{@game}/studies/{study}/shelve", "")
+}
+
+fn Class.note(self, lab: TestClient, study: Int, outcome: Str) -> Reply {
+  lab.post("{@game}/notes", json.object().put("study", study).put("outcome", outcome).finish())
+}
+
 fn Class.balance(self, lab: TestClient) -> Int { lab.get("{@game}/budget").int_at("balance") }
 
 fn refusal(reply: Reply) -> (Int, Text) { (reply.status(), reply.text_at("error")) }
@@ -312,6 +320,51 @@ test "a lab that glimpses its data as the day ends can't then predict in advance
   })
 }
 
+// ## Publishing and pooling
+
+test "published samples are pooled by question, and shelved ones aren't" with scenarios {
+  with_server(() => {
+    class = new_class()
+    Class { game, prof, ann, bo } = class
+    _ = class.go_to_day(1)
+    _ = class.order(ann, "rain", ["moss", "owls"], 30)
+    _ = class.order(bo, "rain", ["moss"], 50)
+    expect refusal(class.note(ann, 1, "moss")) == (409, "still_running")
+    expect refusal(class.shelve(ann, 1)) == (409, "still_running")
+    _ = class.go_to_day(2)
+
+    expect refusal(class.note(ann, 1, "kale")) == (400, "not_measured")
+    paper = class.note(ann, 1, "moss")
+    expect paper.json_at("result") == ann.get("{game}/studies/1").json_at("results.moss")
+    expect refusal(class.note(ann, 1, "moss")) == (409, "already_published")
+    expect refusal(class.shelve(ann, 1)) == (409, "already_published")
+    expect class.shelve(bo, 1).text_at("status") == "shelved"
+    expect bo.get("{game}/papers").text_at("papers.0.lab") == "Ann Lab"
+    expect prof.get("{game}/evidence").json_at("evidence.0.pooled") == paper.json_at("result")
+    expect prof.get("{game}/evidence/rain/owls").status() == 404
+
+    expect class.note(bo, 1, "moss").int_at("number") == 2
+    expect bo.get("{game}/studies/1").text_at("status") == "published"
+    pool = prof.get("{game}/evidence/rain/moss")
+    expect pool.int_at("pooled.group_size") == 80 and pool.json_at("papers") == "[1,2]"
+  })
+}
+
+test "a paper is planned only for the outcome that was predicted in time" with scenarios {
+  with_server(() => {
+    class = new_class()
+    ann = class.ann
+    _ = class.go_to_day(1)
+    for _ in 0..2 { _ = class.order(ann, "rain", ["moss", "owls"], 10) }
+    _ = class.predict(ann, 1, "moss", "raises")
+    _ = class.go_to_day(2)
+    _ = class.predict(ann, 2, "moss", "raises")
+    expect class.note(ann, 1, "moss").json_at("planned") == "true"
+    expect class.note(ann, 1, "owls").json_at("planned") == "false"
+    expect class.note(ann, 2, "moss").json_at("planned") == "false"
+  })
+}
+
 // ## Every route
 
 // A customer is one class. The next tests find each route by themselves.
@@ -324,8 +377,11 @@ fn set_up_class(name: Str) -> Customer {
     _ = class.order(lab, "moss", ["snails", "kale"], 40)
   }
 
-  _ = class.predict(ann, 2, "snails", "raises")
+  _ = class.predict(ann, 2, "snails", "no_effect")
   _ = class.go_to_day(2)
+  _ = class.note(ann, 2, "kale")
+  _ = class.shelve(bo, 2)
+  _ = ann.get("{class.game}/evidence/moss/kale")
   _ = prof.post("/games", `{"title":"Spare","variable_count":3,"day_minutes":60}`)
   spare = log_in("{name}prof")
   Customer { people: [prof, ann, bo], leavers: [(spare, spare.new_request("POST", "/logout", ""))] }

@@ -53,6 +53,17 @@ pub fn State.predict(edit self, seat: Seat, number: Int, outcome: Variable, expe
   @studies.put(seat.study_key(number), study)
 }
 
+pub fn State.shelve(edit self, seat: Seat, number: Int) {
+  var study = @study(seat, number)
+  _ = study.finished_samples()
+  if study.fate == :published {
+    fail error.conflict("a paper can't be withdrawn", code: "already_published")
+  }
+
+  study.fate = :shelved
+  @studies.put(seat.study_key(number), study)
+}
+
 // Draws the data for every study that's running in this game. Each has a generator of its own, so
 // one lab's readings say nothing of another's, or of whether it ran anything.
 fn State.run_studies(edit self, game_id: Str, night_seed: [u8]) {

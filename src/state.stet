@@ -1,13 +1,14 @@
 // The stored data, and the rules that every change to it has to follow.
-part access, notebooks
+part access, notebooks, publishing
 
 import error
 import random
 import sha256
 import server/saved_state { Tx }
 import server/store
-import ./evidence { Direction }
+import ./evidence { Direction, Evidence, Sample }
 import ./game { Game, Lab, LabKey }
+import ./paper { Kind, Paper }
 import ./study { Design, Study }
 import ./world { Variable, World }
 
@@ -37,11 +38,23 @@ pub StudyIndexes is store.Indexes<StudyKey, Study> {
   }
 }
 
+// A game's id, a cause and an outcome.
+pub type QuestionKey = (Text, Text, Text)
+
+// A QuestionKey, a lab's member and the number of its study. So a sample has just one key.
+pub type SampleKey = (Text, Text, Text, Text, Int)
+
+// What one sample has added to its question's pool.
+data Pooled { question: QuestionKey, paper: Int, group_size: Size, gap: Int }
+
 // Everyone in a game may see its `pub` rows. The rest are secret, and are only handed out in
 // return for one of the checks in access.stet.
 pub type State {
   pub games: store.Table<Text, Game, store.InMemory, GameIndexes> = store.Table(),
   pub labs: store.Table<LabKey, Lab, store.InMemory, LabIndexes> = store.Table(),
+  pub papers: store.Table<(Text, Int), Paper> = store.Table(),  // by game and number
+  pub pools: store.Table<QuestionKey, Evidence> = store.Table(),
+  pooled: store.Table<SampleKey, Pooled> = store.Table(),
   worlds: store.Table<Text, World> = store.Table(),  // by game
   studies: store.Table<StudyKey, Study, store.InMemory, StudyIndexes> = store.Table(),
   spending: store.Table<LabKey, Size> = store.Table(),
@@ -57,7 +70,7 @@ pub State is saved_state.Stored {
   // This runs after every change, whichever route or job made it.
   fn rules(before: State, after: State, edit tx: Tx) {
     // A new table won't compile until it's listed here.
-    State { games, labs, worlds, studies, spending } = after
+    State { games, labs, papers, pools, pooled, worlds, studies, spending } = after
 
     settings_are_fixed = games.all_changes(before.games, (_, was, now) => match (was, now) {
       (none, some(new)) => new.instructor == tx.user_id
@@ -138,7 +151,75 @@ pub State is saved_state.Stored {
 
     kept_within_grant = tx.keeps_rule("a lab spends no more than its grants", within_grant)
     proved require kept_within_grant
+
+    own_choice = studies.all_changes(before.studies, ((_, member_id, _), was, now) => {
+      now?.fate == was?.fate or (member_id == tx.user_id and was?.fate != :published)
+    })
+
+    kept_own_choice = tx.keeps_rule("only its lab publishes a study, and that's final", own_choice)
+    proved require kept_own_choice
+
+    true_papers = papers.all_changes(before.papers, ((game_id, _), was, now) => {
+      was is none
+        and now is some(paper)
+        and paper.author == tx.user_id
+        and studies.get((game_id, paper.author, paper.study)) is some(study)
+        and reports(paper, study)
+    })
+
+    kept_papers = tx.keeps_rule("a paper is final, and reports a published study", true_papers)
+    proved require kept_papers
+
+    only_published = pooled.all_changes(before.pooled, (key, was, now) => {
+      (game_id, cause, outcome, author, number) = key
+      was is none
+        and now is some(row)
+        and row.question == (game_id, cause, outcome)
+        and studies.get((game_id, author, number)) is some(study)
+        and study.design.cause == cause
+        and is_published_sample(row, study, outcome)
+    })
+
+    kept_only_published = tx.keeps_rule("only a published sample is pooled", only_published)
+    proved require kept_only_published
+
+    counted_once = after.pools_add_up(before, _ => 1, pool => pool.samples)
+      and after.pools_add_up(before, row => row.group_size, pool => pool.group_size)
+      and after.pools_add_up(before, row => row.gap, pool => pool.gap)
+      and pools.all_changes(
+        before.pools,
+        (_, was, now) => (now?.samples else 0) > (was?.samples else 0),
+      )
+    kept_counted_once = tx.keeps_rule("a pool counts each of its samples once", counted_once)
+    proved require kept_counted_once
   }
+}
+
+fn reports(paper: Paper, study: Study) -> Bool {
+  was_predicted = study.prediction is some(prediction)
+    and prediction.is_in_advance
+    and prediction.outcome == paper.outcome
+  study.fate == :published
+    and study.design.cause == paper.cause
+    and (was_predicted or not paper.is_planned)
+}
+
+fn is_published_sample(row: Pooled, study: Study, outcome: Str) -> Bool {
+  study.fate == :published
+    and study.samples is some(samples)
+    and samples.get(outcome) is some(sample)
+    and row.group_size == sample.treated.size
+    and row.gap == sample.gap()
+}
+
+// Returns whether each pool's `total` has moved by just the `amount` of the samples that it gained.
+inline fn State.pools_add_up(
+  self,
+  before: State,
+  amount: fn(Pooled) -> Int,
+  total: fn(Evidence) -> Int,
+) -> Bool {
+  @pooled.totals_match(before.pooled, row => row.question, amount, @pools, before.pools, total)
 }
 
 pub fn State.add_game(edit self, id: Str, take game: Game, take world: World) {

@@ -139,3 +139,45 @@ test "a prediction is final, and in advance only before the data" {
   expect not allows(holding(planned), "ann", state => set_study(edit state, changed))
   expect not allows(holding(planned), "ann", state => set_study(edit state, running))
 }
+
+const question: QuestionKey = ("g", "rain", "moss")
+
+fn finished() -> State { holding(with_samples(new_study(), 1)) }
+
+fn publish_note(edit state: State) { _ = state.publish(state.seat("g", "ann"), 1, "moss", :note) }
+
+// Returns whether the rules let Ann publish, if `tamper` is part of the same change.
+fn allows_publishing(tamper: fn(edit State)) -> Bool {
+  allows(finished(), "ann", state => {
+    publish_note(edit state) catch _ { panic("the study can be published") }
+    tamper(edit state)
+  })
+}
+
+test "a paper is final, and can't be from a shelved study or pretend to be planned" {
+  expect allows_publishing(_ => {})
+  expect not allows_publishing(state => {
+    _ = state.papers.update(("g", 1), paper => paper.is_planned = true)
+  })
+
+  expect not allows_publishing(state => {
+    _ = state.studies.update(("g", "ann", 1), study => study.fate = :shelved)
+  })
+
+  var published = finished()
+  publish_note(edit published)
+  expect not allows(published, "ann", state => state.papers.remove(("g", 1)))
+  expect not allows(published, "ann", state => set_study(edit state, with_samples(new_study(), 1)))
+}
+
+test "a pool counts each published sample once, and nothing else" {
+  expect not allows_publishing(state => {
+    _ = state.pools.update(question, pool => pool.add(copy pool))
+  })
+
+  expect not allows_publishing(state => _ = state.pools.update(question, pool => pool.gap += 1))
+  expect not allows_publishing(state => {
+    state.papers.clear()
+    _ = state.studies.update(("g", "ann", 1), study => study.fate = :shelved)
+  })
+}

@@ -16,6 +16,7 @@ pub fn add_routes(edit router: http.Router<Text>) {
   router.read("GET /games/:game/studies/:number", show)
   router.read("GET /games/:game/studies/:number/data", show_data)
   router.write("POST /games/:game/studies/:number/prediction", predict)
+  router.write("POST /games/:game/studies/:number/shelve", shelve)
 }
 
 data Budget is Json { granted: Int, spent: Int, balance: Int }
@@ -37,6 +38,7 @@ data StudyReply {
   group_size: Int,
   cost: Int,
   ordered_on_day: Int,
+  status: Text,
   prediction: PredictionReply?,
   results: Map<Text, Analysis>?,  // by outcome
 }
@@ -51,6 +53,7 @@ fn study_reply(number: Int, study: Study) -> StudyReply {
     group_size: study.design.group_size,
     cost: study.design.cost(),
     ordered_on_day: study.ordered_on_day,
+    status: if study.samples is none { "running" } else { study.fate.name },
     prediction: study.prediction.map(filed => PredictionReply {
       outcome: filed.outcome,
       expects: filed.expects,
@@ -98,6 +101,14 @@ fn predict(
     seat = state.seat(game, tx.user_id)
     state.predict(seat, number, new.outcome, new.expects)
     Created(study_reply(number, state.study(seat, number))).respond()
+  })
+}
+
+fn shelve(caller: SignedIn<Text>, request: Request, game: Str, number: Int) -> Response {
+  database.write(request, caller, (state, tx) => {
+    seat = state.seat(game, tx.user_id)
+    state.shelve(seat, number)
+    http.json_of(200, study_reply(number, state.study(seat, number)))
   })
 }
 

@@ -39,6 +39,9 @@ pub fn Design.run(self, truth: World, edit rng: Rng) -> Map<Text, Sample> {
 // A prediction is about one outcome, so a lab that measures many can't call them all planned.
 pub data Prediction { outcome: Variable, expects: Direction, is_in_advance: Bool }
 
+// A study is published once any of its outcomes is. Undecided ones are as private as shelved ones.
+pub type Fate = undecided | shelved | published
+
 pub data Study {
   lab: LabKey,
   design: Design,
@@ -46,10 +49,21 @@ pub data Study {
   // By outcome. Until the day ends, no data exists, and nor does a seed that it could be made from.
   samples: Map<Text, Sample>? = none,
   prediction: Prediction? = none,
+  fate: Fate = :undecided,
 }
 
 pub fn Study.finished_samples(self) -> Map<Text, Sample> {
   @samples else fail error.conflict("the results come when the day ends", code: "still_running")
+}
+
+pub fn Study.sample(self, outcome: Str) -> Sample {
+  @finished_samples().get(outcome) else fail not_measured()
+}
+
+// What the lab expected of this outcome, if it said so in advance.
+pub fn Study.planned(self, outcome: Str) -> Direction? {
+  prediction = try @prediction
+  if prediction.is_in_advance and prediction.outcome == outcome { prediction.expects } else { none }
 }
 
 // A late prediction is kept, but doesn't count.

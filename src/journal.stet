@@ -1,0 +1,90 @@
+// The routes that show the public record: papers and pooled evidence.
+import error
+import json { Json }
+import server/http { Request, SignedIn }
+import server/verbs { Verbs }
+import ./evidence { Analysis }
+import ./games { Cursor }
+import ./paper { Paper }
+import ./state { database, QuestionKey, State }
+
+pub fn add_routes(edit router: http.Router<Text>) {
+  router.read("GET /games/:game/papers", list_papers)
+  router.read("GET /games/:game/evidence", list_evidence)
+  router.read("GET /games/:game/evidence/:cause/:outcome", show_evidence)
+}
+
+pub fn lab_name(state: State, game_id: Str, member_id: Str) -> Text {
+  state.labs.get((game_id, member_id))?.name else panic("a lab is never removed")
+}
+
+pub data PaperReply is Json {
+  number: Int,
+  kind: Text,
+  lab: Text,
+  day: Int,
+  cause: Text,
+  outcome: Text,
+  result: Analysis,
+  planned: Bool,
+}
+
+pub fn paper_reply(state: State, game_id: Str, number: Int) -> PaperReply {
+  paper: Paper = state.papers.get((game_id, number)) else panic("a paper is never removed")
+  PaperReply {
+    number,
+    kind: paper.kind.name,
+    lab: lab_name(state, game_id, paper.author),
+    day: paper.day,
+    cause: paper.cause,
+    outcome: paper.outcome,
+    result: paper.result,
+    planned: paper.is_planned,
+  }
+}
+
+data PaperList { papers: List<PaperReply>, next: Text? }
+PaperList is Json { writes_null = true }
+
+fn list_papers(caller: SignedIn<Text>, request: Request, game: Str, cursor: Cursor) -> PaperList {
+  database.read(request, state => {
+    papers = state.papers.all().under(state.viewer(game, caller.id).game_id)
+    page = papers.page<PaperReply>(
+      cursor.from,
+      100,
+      ((_, number), _) => paper_reply(state, game, number),
+    )
+    PaperList { papers: page.items, next: page.next }
+  })
+}
+
+data PoolReply is Json { cause: Text, outcome: Text, pooled: Analysis }
+data PoolList is Json { evidence: List<PoolReply> }
+
+fn list_evidence(caller: SignedIn<Text>, request: Request, game: Str) -> PoolList {
+  database.read(request, state => {
+    pools = state.pools.all().under(state.viewer(game, caller.id).game_id).to_list()
+    PoolList {
+      evidence: pools.filter_map((((_, cause, outcome), pool)) => {
+        PoolReply { cause, outcome, pooled: try pool.analysis() }
+      }),
+    }
+  })
+}
+
+// `papers` has one paper for each sample.
+data PoolDetail is Json { pooled: Analysis, papers: List<Int> }
+
+fn show_evidence(
+  caller: SignedIn<Text>,
+  request: Request,
+  game: Str,
+  cause: Str,
+  outcome: Str,
+) -> PoolDetail {
+  database.read(request, state => {
+    question: QuestionKey = (state.viewer(game, caller.id).game_id, cause, outcome)
+    pool = error.found(state.pools.get(question))
+    PoolDetail { pooled: error.found(pool.analysis()), papers: state.pooled_papers(question) }
+  })
+}
