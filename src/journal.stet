@@ -33,7 +33,10 @@ pub fn paper_reply(state: State, game_id: Str, number: Int) -> PaperReply {
   paper: Paper = state.papers.get((game_id, number)) else panic("a paper is never removed")
   PaperReply {
     number,
-    kind: paper.kind.name,
+    kind: match paper.kind {
+      :note => "note"
+      :discovery(_) => "claim"
+    },
     lab: lab_name(state, game_id, paper.author),
     day: paper.day,
     cause: paper.cause,

@@ -9,6 +9,7 @@ import server/http
 import server/members
 import server/saved_state
 import ./accounts
+import ./claims
 import ./games
 import ./journal
 import ./labs
@@ -23,6 +24,7 @@ fn add_routes(edit router: http.Router<Text>) {
   studies.add_routes(edit router)
   submissions.add_routes(edit router)
   journal.add_routes(edit router)
+  claims.add_routes(edit router)
   router.health("/healthz", () => true)
 }
 

@@ -69,6 +69,17 @@ fn Class.note(self, lab: TestClient, study: Int, outcome: Str) -> Reply {
   lab.post("{@game}/notes", json.object().put("study", study).put("outcome", outcome).finish())
 }
 
+fn Class.make_claim(
+  self,
+  lab: TestClient,
+  study: Int,
+  outcome: Str,
+  builds_on: List<Int> = [],
+) -> Reply {
+  body = json.object().put("study", study).put("outcome", outcome).put("builds_on", builds_on)
+  lab.post("{@game}/claims", body.finish())
+}
+
 fn Class.balance(self, lab: TestClient) -> Int { lab.get("{@game}/budget").int_at("balance") }
 
 fn refusal(reply: Reply) -> (Int, Text) { (reply.status(), reply.text_at("error")) }
@@ -365,6 +376,59 @@ test "a paper is planned only for the outcome that was predicted in time" with s
   })
 }
 
+// ## Claims
+
+// Ann has run rain on moss and owls, and snails on kale. Bo has run rain on moss, and moss on
+// snails.
+fn class_with_results() -> Class {
+  class = new_class()
+  for number in 1..=2 { _ = class.go_to_day(number) }
+  _ = class.order(class.ann, "rain", ["moss", "owls"], 60)
+  _ = class.order(class.ann, "snails", ["kale"], 60)
+  _ = class.order(class.bo, "rain", ["moss"], 60)
+  _ = class.order(class.bo, "moss", ["snails"], 60)
+  _ = class.predict(class.ann, 1, "moss", "raises")
+  _ = class.predict(class.ann, 2, "kale", "raises")
+  _ = class.go_to_day(3)
+  class
+}
+
+test "the first significant result makes a claim, which may build on related ones" with scenarios {
+  with_server(() => {
+    class = class_with_results()
+    Class { game, prof, ann, bo } = class
+    expect refusal(class.make_claim(ann, 1, "owls")) == (409, "not_significant")
+    first = class.make_claim(ann, 1, "moss")
+    expect first.text_at("direction") == "raises" and first.int_at("standing") == 20
+    expect refusal(class.make_claim(bo, 1, "moss")) == (409, "scooped")
+
+    expect class.make_claim(bo, 2, "snails", [2]).status() == 400
+    expect class.make_claim(bo, 2, "snails", [1, 1]).status() == 400
+    expect class.make_claim(bo, 2, "snails", [1]).int_at("standing") == 14
+    expect refusal(class.make_claim(ann, 2, "kale", [1])) == (400, "unrelated")
+
+    // She predicted the opposite.
+    third = class.make_claim(ann, 2, "kale", [2])
+    expect third.json_at("planned") == "false" and third.json_at("leans_on") == "[1,2]"
+    expect prof.get("{game}/claims/3").body == third.body
+    expect prof.get("{game}/claims").int_at("claims.size") == 3
+    expect bo.get("{game}/standings").json_at("standings")
+      == `[{"lab":"Ann Lab","reputation":34},{"lab":"Bo Lab","reputation":14}]`
+  })
+}
+
+test "when two labs race to the same claim, one is scooped" with scenarios {
+  with_server(() => {
+    class = class_with_results()
+    statuses = simulate(only: [], () => {
+      tasks.map([class.ann, class.bo], lab => class.make_claim(lab, 1, "moss").status())
+    })
+
+    expect statuses.sorted() == [201, 409]
+    expect class.prof.get("{class.game}/evidence/rain/moss").int_at("pooled.samples") == 1
+  })
+}
+
 // ## Every route
 
 // A customer is one class. The next tests find each route by themselves.
@@ -380,6 +444,8 @@ fn set_up_class(name: Str) -> Customer {
   _ = class.predict(ann, 2, "snails", "no_effect")
   _ = class.go_to_day(2)
   _ = class.note(ann, 2, "kale")
+  _ = class.make_claim(ann, 1, "moss")
+  _ = class.make_claim(ann, 2, "snails", [2])
   _ = class.shelve(bo, 2)
   _ = ann.get("{class.game}/evidence/moss/kale")
   _ = prof.post("/games", `{"title":"Spare","variable_count":3,"day_minutes":60}`)

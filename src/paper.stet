@@ -2,8 +2,12 @@
 import ./evidence { Analysis }
 import ./world { Variable }
 
-// A note puts a result on the record, and claims nothing.
-pub type Kind = note
+// The claims that a claim builds on, and all that it leans on through any chain of those. A claim
+// can only build on earlier ones, so this never changes.
+pub data Footing { builds_on: List<Int>, leans_on: Set<Int> }
+
+// A note puts a result on the record, and a discovery makes a claim of it.
+pub type Kind = note | discovery(Footing)
 
 // A paper reports one outcome of one study. `study` is the author's own number for it, which stays
 // private, since a gap in those would count the shelved ones.
@@ -15,5 +19,5 @@ pub data Paper {
   outcome: Variable,
   result: Analysis,
   is_planned: Bool,
-  kind: Kind,
+  kind: Kind = :note,
 }

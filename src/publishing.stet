@@ -1,34 +1,58 @@
 // The one way from a lab's private work to the public record.
 part of state
 
-// Returns the new paper's number. A shelved study can still be published.
-pub fn State.publish(
+// Each of these returns the new paper's number. A shelved study can still be published.
+
+pub fn State.publish_note(edit self, seat: Seat, number: Int, outcome: Variable) -> Int {
+  paper = @draft(seat, number, outcome)
+  if @pooled.has(sample_key(seat.lab.0, paper)) {
+    fail error.conflict("that result is already on the record", code: "already_published")
+  }
+
+  @publish(seat, paper)
+}
+
+pub fn State.publish_claim(
   edit self,
   seat: Seat,
   number: Int,
   outcome: Variable,
-  take kind: Kind,
+  builds_on: [Int],
 ) -> Int {
-  (game_id, author) = seat.lab
-  var study = @study(seat, number)
-  sample = study.sample(outcome)
-  cause = study.design.cause
-  paper_number = @papers.count_under(game_id) + 1
-  @papers.insert((game_id, paper_number), Paper {
-    author,
+  var paper = @draft(seat, number, outcome)
+  paper.kind = :discovery(@literature(seat.lab.0).review_claim(paper, builds_on))
+
+  // A lab that predicted the opposite, or no effect, didn't plan this claim.
+  paper.is_planned = @study(seat, number).planned(outcome) == paper.result.finding
+  @publish(seat, paper)
+}
+
+fn State.draft(self, seat: Seat, number: Int, outcome: Variable) -> Paper {
+  study = @study(seat, number)
+  Paper {
+    author: seat.lab.1,
     study: number,
     day: seat.game.day,
-    cause,
+    cause: study.design.cause,
     outcome,
-    result: sample.analysis(),
+    result: study.sample(outcome).analysis(),
     is_planned: study.planned(outcome) is not none,
-    kind,
-  })
+  }
+}
 
-  @pool_once((game_id, cause, outcome, author, number), sample, paper_number)
+fn State.publish(edit self, seat: Seat, paper: Paper) -> Int {
+  game_id = seat.lab.0
+  var study = @study(seat, paper.study)
+  number = @papers.count_under(game_id) + 1
+  @papers.insert((game_id, number), paper)
+  @pool_once(sample_key(game_id, paper), study.sample(paper.outcome), number)
   study.fate = :published
-  @studies.put(seat.study_key(number), study)
-  paper_number
+  @studies.put(seat.study_key(paper.study), study)
+  number
+}
+
+fn sample_key(game_id: Str, paper: Paper) -> SampleKey {
+  (game_id, paper.cause, paper.outcome, paper.author, paper.study)
 }
 
 // A sample may be in several papers, but only the first adds it to the pool.
@@ -47,11 +71,20 @@ fn State.pool_once(edit self, key: SampleKey, sample: Sample, paper: Int) {
   })
 }
 
-pub fn State.has_published(self, seat: Seat, number: Int, outcome: Str) -> Bool {
-  @pooled.has((seat.lab.0, @study(seat, number).design.cause, outcome, seat.lab.1, number))
-}
-
 // The papers by which each sample entered a pool, in the order that they were published.
 pub fn State.pooled_papers(self, question: QuestionKey) -> List<Int> {
   @pooled.all().under(question).values().map(row => row.paper).sorted()
+}
+
+pub fn State.literature(self, game_id: Str) -> Literature {
+  var claims = List<Claim>()
+  for row in @papers.all_with_key(it => it.debate, game_id) {
+    paper = row.value()
+    match paper.kind {
+      :discovery(footing) => claims.push(Claim { number: row.key().1, paper, footing })
+      :note => panic("a note isn't in this index")
+    }
+  }
+
+  Literature { claims }
 }

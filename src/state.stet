@@ -8,7 +8,8 @@ import server/saved_state { Tx }
 import server/store
 import ./evidence { Direction, Evidence, Sample }
 import ./game { Game, Lab, LabKey }
-import ./paper { Kind, Paper }
+import ./literature { Claim, Literature }
+import ./paper { Paper }
 import ./study { Design, Study }
 import ./world { Variable, World }
 
@@ -38,6 +39,18 @@ pub StudyIndexes is store.Indexes<StudyKey, Study> {
   }
 }
 
+// A game's id, and the paper's number within that game.
+pub type PaperKey = (Text, Int)
+
+// `debate` has each game's papers that bear on standing.
+pub data PaperIndexes { debate: store.Index<Text> }
+
+pub PaperIndexes is store.Indexes<PaperKey, Paper> {
+  fn add_keys(edit self, key: PaperKey, paper: Paper) {
+    if paper.kind is not :note { @debate.add(key.0) }
+  }
+}
+
 // A game's id, a cause and an outcome.
 pub type QuestionKey = (Text, Text, Text)
 
@@ -52,7 +65,7 @@ data Pooled { question: QuestionKey, paper: Int, group_size: Size, gap: Int }
 pub type State {
   pub games: store.Table<Text, Game, store.InMemory, GameIndexes> = store.Table(),
   pub labs: store.Table<LabKey, Lab, store.InMemory, LabIndexes> = store.Table(),
-  pub papers: store.Table<(Text, Int), Paper> = store.Table(),  // by game and number
+  pub papers: store.Table<PaperKey, Paper, store.InMemory, PaperIndexes> = store.Table(),
   pub pools: store.Table<QuestionKey, Evidence> = store.Table(),
   pooled: store.Table<SampleKey, Pooled> = store.Table(),
   worlds: store.Table<Text, World> = store.Table(),  // by game
@@ -199,6 +212,7 @@ fn reports(paper: Paper, study: Study) -> Bool {
   was_predicted = study.prediction is some(prediction)
     and prediction.is_in_advance
     and prediction.outcome == paper.outcome
+    and (paper.kind is not :discovery(_) or prediction.expects == paper.result.finding)
   study.fate == :published
     and study.design.cause == paper.cause
     and (was_predicted or not paper.is_planned)

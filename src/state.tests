@@ -144,7 +144,7 @@ const question: QuestionKey = ("g", "rain", "moss")
 
 fn finished() -> State { holding(with_samples(new_study(), 1)) }
 
-fn publish_note(edit state: State) { _ = state.publish(state.seat("g", "ann"), 1, "moss", :note) }
+fn publish_note(edit state: State) { _ = state.publish_note(state.seat("g", "ann"), 1, "moss") }
 
 // Returns whether the rules let Ann publish, if `tamper` is part of the same change.
 fn allows_publishing(tamper: fn(edit State)) -> Bool {

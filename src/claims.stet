@@ -1,0 +1,74 @@
+// The routes that show the field's claims, and how each lab stands.
+import error
+import json { Json }
+import server/http { Request, SignedIn }
+import server/verbs { Verbs }
+import ./evidence { Analysis, Direction }
+import ./journal { lab_name }
+import ./literature { Claim }
+import ./state { database, State }
+
+pub fn add_routes(edit router: http.Router<Text>) {
+  router.read("GET /games/:game/claims", list)
+  router.read("GET /games/:game/claims/:number", show)
+  router.read("GET /games/:game/standings", standings)
+}
+
+pub data ClaimReply is Json {
+  number: Int,
+  lab: Text,
+  cause: Text,
+  outcome: Text,
+  direction: Direction,
+  result: Analysis,
+  planned: Bool,
+  builds_on: List<Int>,
+  leans_on: List<Int>,
+  standing: Int,
+}
+
+pub fn claim_reply(state: State, game_id: Str, made: Claim) -> ClaimReply {
+  ClaimReply {
+    number: made.number,
+    lab: lab_name(state, game_id, made.paper.author),
+    cause: made.paper.cause,
+    outcome: made.paper.outcome,
+    direction: made.direction(),
+    result: made.paper.result,
+    planned: made.paper.is_planned,
+    builds_on: made.footing.builds_on,
+    leans_on: made.footing.leans_on.keys().sorted(),
+    standing: made.standing(),
+  }
+}
+
+data ClaimList is Json { claims: List<ClaimReply> }
+
+// This needs no pages, since each question has at most two claims.
+fn list(caller: SignedIn<Text>, request: Request, game: Str) -> ClaimList {
+  database.read(request, state => {
+    field = state.literature(state.viewer(game, caller.id).game_id)
+    ClaimList { claims: field.claims.map(made => claim_reply(state, game, made)) }
+  })
+}
+
+fn show(caller: SignedIn<Text>, request: Request, game: Str, number: Int) -> ClaimReply {
+  database.read(request, state => {
+    field = state.literature(state.viewer(game, caller.id).game_id)
+    claim_reply(state, game, error.found(field.find(number)))
+  })
+}
+
+data LabStanding is Json { lab: Text, reputation: Int }
+data Standings is Json { standings: List<LabStanding> }
+
+fn standings(caller: SignedIn<Text>, request: Request, game: Str) -> Standings {
+  database.read(request, state => {
+    field = state.literature(state.viewer(game, caller.id).game_id)
+    labs = state.labs.all().under(game).to_list().map((((_, member_id), lab)) => {
+      LabStanding { lab: lab.name, reputation: field.reputation(member_id) }
+    })
+
+    Standings { standings: labs.sorted_by(it => (-it.reputation, it.lab[..])) }
+  })
+}
