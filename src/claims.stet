@@ -5,7 +5,7 @@ import server/http { Request, SignedIn }
 import server/verbs { Verbs }
 import ./evidence { Analysis, Direction }
 import ./journal { lab_name }
-import ./literature { Claim }
+import ./literature { Claim, Literature }
 import ./state { database, State }
 
 pub fn add_routes(edit router: http.Router<Text>) {
@@ -13,6 +13,8 @@ pub fn add_routes(edit router: http.Router<Text>) {
   router.read("GET /games/:game/claims/:number", show)
   router.read("GET /games/:game/standings", standings)
 }
+
+data ReplicationReply is Json { lab: Text, held: Bool, planned: Bool }
 
 pub data ClaimReply is Json {
   number: Int,
@@ -24,10 +26,22 @@ pub data ClaimReply is Json {
   planned: Bool,
   builds_on: List<Int>,
   leans_on: List<Int>,
+  replications: List<ReplicationReply>,
+  shaken_by: List<Int>,  // those in `leans_on` that have failed a replication
   standing: Int,
 }
 
-pub fn claim_reply(state: State, game_id: Str, made: Claim) -> ClaimReply {
+pub fn claim_reply(state: State, game_id: Str, field: Literature, made: Claim) -> ClaimReply {
+  var replications = List<ReplicationReply>(), shaken_by = Set<Int>()
+  for tried in field.replications {
+    if tried.target == made.number {
+      lab = lab_name(state, game_id, tried.lab)
+      replications.push(ReplicationReply { lab, held: tried.has_held, planned: tried.is_planned })
+    } else if not tried.has_held and made.footing.leans_on.has(tried.target) {
+      shaken_by.add(tried.target)
+    }
+  }
+
   ClaimReply {
     number: made.number,
     lab: lab_name(state, game_id, made.paper.author),
@@ -38,7 +52,9 @@ pub fn claim_reply(state: State, game_id: Str, made: Claim) -> ClaimReply {
     planned: made.paper.is_planned,
     builds_on: made.footing.builds_on,
     leans_on: made.footing.leans_on.keys().sorted(),
-    standing: made.standing(),
+    replications,
+    shaken_by: shaken_by.keys().sorted(),
+    standing: made.standing(field.replications),
   }
 }
 
@@ -48,14 +64,14 @@ data ClaimList is Json { claims: List<ClaimReply> }
 fn list(caller: SignedIn<Text>, request: Request, game: Str) -> ClaimList {
   database.read(request, state => {
     field = state.literature(state.viewer(game, caller.id).game_id)
-    ClaimList { claims: field.claims.map(made => claim_reply(state, game, made)) }
+    ClaimList { claims: field.claims.map(made => claim_reply(state, game, field, made)) }
   })
 }
 
 fn show(caller: SignedIn<Text>, request: Request, game: Str, number: Int) -> ClaimReply {
   database.read(request, state => {
     field = state.literature(state.viewer(game, caller.id).game_id)
-    claim_reply(state, game, error.found(field.find(number)))
+    claim_reply(state, game, field, error.found(field.find(number)))
   })
 }
 

@@ -27,6 +27,7 @@ pub data PaperReply is Json {
   outcome: Text,
   result: Analysis,
   planned: Bool,
+  challenges: Int?,  // the claim's number
 }
 
 pub fn paper_reply(state: State, game_id: Str, number: Int) -> PaperReply {
@@ -36,6 +37,7 @@ pub fn paper_reply(state: State, game_id: Str, number: Int) -> PaperReply {
     kind: match paper.kind {
       :note => "note"
       :discovery(_) => "claim"
+      :challenge(_) => "challenge"
     },
     lab: lab_name(state, game_id, paper.author),
     day: paper.day,
@@ -43,6 +45,7 @@ pub fn paper_reply(state: State, game_id: Str, number: Int) -> PaperReply {
     outcome: paper.outcome,
     result: paper.result,
     planned: paper.is_planned,
+    challenges: if paper.kind is :challenge(target) { target } else { none },
   }
 }
 

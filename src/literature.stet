@@ -1,6 +1,6 @@
 // The field's claims, which of them lean on which, and the standing that each has.
 import error
-import ./evidence { Direction }
+import ./evidence { Analysis, Direction }
 import ./paper { Footing, Paper }
 
 // A claim has the number of the paper that made it.
@@ -33,29 +33,121 @@ fn Claim.can_support(self, cause: Str, outcome: Str) -> Bool {
   shares_variable and not is_same_question
 }
 
+// ## Replications
+
+// One lab's try at the claim numbered `target`.
+pub data Replication { lab: Text, target: Int, has_held: Bool, is_planned: Bool }
+
+// A smaller study would fail too often by chance, which would make sabotage cheap.
+pub fn Claim.is_fairly_tested_by(self, result: Analysis) -> Bool {
+  result.group_size >= @paper.result.group_size
+}
+
+pub fn Claim.replication(self, lab: Str, result: Analysis, is_planned: Bool) -> Replication {
+  Replication { lab, target: @number, has_held: result.finding == @direction(), is_planned }
+}
+
 // ## Standing
 
 const claim_points = 10
 const points_per_foundation = 4
+const replication_points = 5
+const shaken_foundation_points = 2
+
+// A challenger earns the same whether or not the claim holds, so hiding a success doesn't pay.
+const challenger_points = 3
 
 fn weight(is_planned: Bool) -> Int {
   if is_planned { 2 } else { 1 }
 }
 
-pub fn Claim.standing(self) -> Int {
-  claim_points * weight(@paper.is_planned) + points_per_foundation * @footing.builds_on.size
+// Returns what one replication adds to this claim's standing, however many chains lead to it.
+fn Claim.impact_of(self, replication: Replication) -> Int {
+  points = if replication.target == @number {
+    if replication.has_held { replication_points } else { -replication_points }
+  } else if not replication.has_held and @footing.leans_on.has(replication.target) {
+    -shaken_foundation_points
+  } else {
+    0
+  }
+
+  points * weight(replication.is_planned)
+}
+
+// There's no floor, so no claim is ever too weak to be weakened.
+pub fn Claim.standing(self, replications: [Replication]) -> Int {
+  claim_points * weight(@paper.is_planned)
+    + points_per_foundation * @footing.builds_on.size
+    + replications.sum(replication => @impact_of(replication))
+}
+
+// `after` has one more replication than `before`, at any position.
+pub proof fn what_a_replication_does(
+  made: Claim,
+  before: [Replication],
+  after: [Replication],
+  at: Size,
+) {
+  require at < after.size and before == after[..at] + after[at + 1..]
+
+  spec new = after[at]
+  spec is_at_stake = new.target == made.number or made.footing.leans_on.has(new.target)
+
+  // A failure weakens the claim, and every claim that leans on it.
+  claim if is_at_stake and not new.has_held { made.standing(after) < made.standing(before) }
+
+  // No claim is ever hurt by a success, or by the fate of one that it doesn't lean on.
+  claim if new.has_held { made.standing(after) >= made.standing(before) }
+  claim if not is_at_stake { made.standing(after) == made.standing(before) }
 }
 
 // ## A whole game's claims
 
-pub data Literature { claims: List<Claim> }
+pub data Literature { claims: List<Claim> = [], replications: List<Replication> = [] }
 
 pub fn Literature.find(self, number: Int) -> Claim? {
   @claims.first_where(it => it.number == number)
 }
 
-pub fn Literature.reputation(self, lab: Str) -> Int {
-  @claims.filter(it => it.paper.author == lab).sum(it => it.standing())
+// A claim has to be added before its challenges.
+pub fn Literature.add(edit self, number: Int, paper: Paper) {
+  match paper.kind {
+    :note => {}
+    :discovery(footing) => @claims.push(Claim { number, paper, footing })
+    :challenge(target) => {
+      original = @find(target) else panic("a challenge comes after its claim")
+      @replications.push(original.replication(paper.author, paper.result, paper.is_planned))
+    }
+  }
+}
+
+pub fn Literature.challenge_points(self, lab: Str) -> Int {
+  @replications.sum(it => if it.lab == lab { challenger_points * weight(it.is_planned) } else { 0 })
+}
+
+pub fn Literature.claim_points(self, lab: Str) -> Int {
+  @claims.sum(it => if it.paper.author == lab { it.standing(@replications) } else { 0 })
+}
+
+pub fn Literature.reputation(self, lab: Str) -> Int { @claim_points(lab) + @challenge_points(lab) }
+
+// Fails with the reason, unless this paper may challenge the claim.
+pub fn Literature.review_challenge(self, draft: Paper, original: Claim) {
+  if draft.author == original.paper.author {
+    fail error.conflict("a lab can't challenge its own claim", code: "own_claim")
+  }
+
+  if draft.cause != original.paper.cause {
+    fail error.bad_request("the study is about another cause", code: "other_cause")
+  }
+
+  if not original.is_fairly_tested_by(draft.result) {
+    fail error.conflict("a replication must be as large as the original", code: "too_small")
+  }
+
+  if @replications.any(it => it.lab == draft.author and it.target == original.number) {
+    fail error.conflict("a lab can challenge a claim only once", code: "already_challenged")
+  }
 }
 
 // Returns the footing of the claim that this paper would make, or fails with why it can't.

@@ -80,6 +80,10 @@ fn Class.make_claim(
   lab.post("{@game}/claims", body.finish())
 }
 
+fn Class.challenge(self, lab: TestClient, study: Int, target: Int) -> Reply {
+  lab.post("{@game}/claims/{target}/challenges", json.object().put("study", study).finish())
+}
+
 fn Class.balance(self, lab: TestClient) -> Int { lab.get("{@game}/budget").int_at("balance") }
 
 fn refusal(reply: Reply) -> (Int, Text) { (reply.status(), reply.text_at("error")) }
@@ -429,6 +433,46 @@ test "when two labs race to the same claim, one is scooped" with scenarios {
   })
 }
 
+// ## Challenges
+
+test "a rival challenges a claim once, with a large enough study of the same question"
+    with scenarios {
+  with_server(() => {
+    class = class_with_results()
+    Class { game, ann, bo, .. } = class
+    _ = class.order(bo, "rain", ["moss"], 59)
+    _ = class.order(bo, "snails", ["moss"], 60)
+    _ = class.go_to_day(4)
+    _ = class.make_claim(ann, 1, "moss")
+    expect refusal(class.challenge(ann, 1, 1)) == (409, "own_claim")
+    expect refusal(class.challenge(bo, 2, 1)) == (400, "not_measured")
+    expect refusal(class.challenge(bo, 3, 1)) == (409, "too_small")
+    expect refusal(class.challenge(bo, 4, 1)) == (400, "other_cause")
+    expect class.challenge(bo, 1, 2).status() == 404
+
+    tested = class.challenge(bo, 1, 1)
+    expect tested.json_at("replications") == `[{"lab":"Bo Lab","held":true,"planned":false}]`
+    expect tested.int_at("standing") == 25
+    expect refusal(class.challenge(bo, 1, 1)) == (409, "already_challenged")
+    expect ann.get("{game}/standings").int_at("standings.1.reputation") == 3
+    expect ann.get("{game}/papers").int_at("papers.1.challenges") == 1
+  })
+}
+
+test "a sample that's sent as a note and a challenge at once is pooled once" with scenarios {
+  with_server(() => {
+    class = class_with_results()
+    _ = class.make_claim(class.ann, 1, "moss")
+    replies = simulate(only: [], () => tasks.map_index(3, i => {
+      if i == 0 { class.challenge(class.bo, 1, 1) } else { class.note(class.bo, 1, "moss") }
+    }))
+
+    expect replies[0].status() == 201 and replies.any(reply => reply.status() == 409)
+    pool = class.prof.get("{class.game}/evidence/rain/moss")
+    expect pool.int_at("pooled.group_size") == 120 and pool.json_at("papers") == "[1,2]"
+  })
+}
+
 // ## Every route
 
 // A customer is one class. The next tests find each route by themselves.
@@ -446,6 +490,8 @@ fn set_up_class(name: Str) -> Customer {
   _ = class.note(ann, 2, "kale")
   _ = class.make_claim(ann, 1, "moss")
   _ = class.make_claim(ann, 2, "snails", [2])
+  _ = class.make_claim(ann, 2, "kale", [2, 3])
+  _ = class.challenge(bo, 1, 2)
   _ = class.shelve(bo, 2)
   _ = ann.get("{class.game}/evidence/moss/kale")
   _ = prof.post("/games", `{"title":"Spare","variable_count":3,"day_minutes":60}`)

@@ -6,8 +6,9 @@ import ./world { Variable }
 // can only build on earlier ones, so this never changes.
 pub data Footing { builds_on: List<Int>, leans_on: Set<Int> }
 
-// A note puts a result on the record, and a discovery makes a claim of it.
-pub type Kind = note | discovery(Footing)
+// A note puts a result on the record, a discovery makes a claim of it, and a challenge sets it
+// against a rival's claim.
+pub type Kind = note | discovery(Footing) | challenge(target: Int)
 
 // A paper reports one outcome of one study. `study` is the author's own number for it, which stays
 // private, since a gap in those would count the shelved ones.

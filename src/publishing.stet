@@ -27,6 +27,15 @@ pub fn State.publish_claim(
   @publish(seat, paper)
 }
 
+pub fn State.publish_challenge(edit self, seat: Seat, number: Int, target: Int) -> Int {
+  field = @literature(seat.lab.0)
+  original = error.found(field.find(target))
+  var paper = @draft(seat, number, original.paper.outcome)
+  field.review_challenge(paper, original)
+  paper.kind = :challenge(target)
+  @publish(seat, paper)
+}
+
 fn State.draft(self, seat: Seat, number: Int, outcome: Variable) -> Paper {
   study = @study(seat, number)
   Paper {
@@ -77,14 +86,7 @@ pub fn State.pooled_papers(self, question: QuestionKey) -> List<Int> {
 }
 
 pub fn State.literature(self, game_id: Str) -> Literature {
-  var claims = List<Claim>()
-  for row in @papers.all_with_key(it => it.debate, game_id) {
-    paper = row.value()
-    match paper.kind {
-      :discovery(footing) => claims.push(Claim { number: row.key().1, paper, footing })
-      :note => panic("a note isn't in this index")
-    }
-  }
-
-  Literature { claims }
+  var field = Literature {}
+  for row in @papers.all_with_key(it => it.debate, game_id) { field.add(row.key().1, row.value()) }
+  field
 }

@@ -8,7 +8,7 @@ import server/saved_state { Tx }
 import server/store
 import ./evidence { Direction, Evidence, Sample }
 import ./game { Game, Lab, LabKey }
-import ./literature { Claim, Literature }
+import ./literature { Literature }
 import ./paper { Paper }
 import ./study { Design, Study }
 import ./world { Variable, World }

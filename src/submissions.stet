@@ -2,14 +2,15 @@
 import json { Json }
 import server/http { Created, Reply, Request, Response, SignedIn }
 import server/verbs { Verbs }
-import ./claims { claim_reply }
+import ./claims { ClaimReply, claim_reply }
 import ./journal { paper_reply }
-import ./state { database }
+import ./state { database, State }
 import ./world { Variable }
 
 pub fn add_routes(edit router: http.Router<Text>) {
   router.write("POST /games/:game/notes", publish_note)
   router.write("POST /games/:game/claims", publish_claim)
+  router.write("POST /games/:game/claims/:number/challenges", publish_challenge)
 }
 
 data NewNote is Json { study: Int, outcome: Variable }
@@ -31,7 +32,27 @@ fn publish_claim(caller: SignedIn<Text>, request: Request, game: Str, new: NewCl
   database.write(request, caller, (state, tx) => {
     seat = state.seat(game, tx.user_id)
     number = state.publish_claim(seat, new.study, new.outcome, new.builds_on)
-    made = state.literature(game).find(number) else panic("it has just been published")
-    Created(claim_reply(state, game, made)).respond()
+    Created(latest_on_claim(state, game, number)).respond()
   })
+}
+
+data NewChallenge is Json { study: Int }
+
+// The reply is the claim, as it stands after the challenge.
+fn publish_challenge(
+  caller: SignedIn<Text>,
+  request: Request,
+  game: Str,
+  number: Int,
+  new: NewChallenge,
+) -> Response {
+  database.write(request, caller, (state, tx) => {
+    _ = state.publish_challenge(state.seat(game, tx.user_id), new.study, number)
+    Created(latest_on_claim(state, game, number)).respond()
+  })
+}
+
+fn latest_on_claim(state: State, game_id: Str, number: Int) -> ClaimReply {
+  field = state.literature(game_id)
+  claim_reply(state, game_id, field, field.find(number) else panic("a paper has just named it"))
 }
