@@ -36,6 +36,13 @@ pub fn State.seat(self, game_id: Str, member_id: Str) -> Seat {
   Seat { lab: (game_id, member_id), game }
 }
 
+// The same, for a lab that wants to change something.
+pub fn State.seat_to_play(self, game_id: Str, member_id: Str) -> Seat {
+  seat = @seat(game_id, member_id)
+  seat.game.check_open()
+  seat
+}
+
 fn Seat.study_key(self, number: Int) -> StudyKey { (@lab.0, @lab.1, number) }
 
 fn may_end_day(game: Game, tx: Tx) -> Bool {

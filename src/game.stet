@@ -1,4 +1,5 @@
 // A game's settings, its calendar and its labs, which everyone in it may see.
+import error
 import ./world { Variable }
 
 pub type Title = Text where not it.is_blank() and it.size <= 200, "must have 1 to 200 bytes"
@@ -19,12 +20,13 @@ pub data Game {
   // enrolling, and lasts until the instructor ends it.
   day: Size = 0,
   day_ends_at: Moment? = none,
-} where day <= days
+  is_revealed: Bool = false,
+} where day <= days and not (is_revealed and day_ends_at is not none)
 
 // Every lab has had this much so far, even one that was enrolled late.
 pub fn Game.granted(self) -> Size { @day * @daily_grant }
 
-pub fn Game.has_tomorrow(self) -> Bool { @day < @days }
+pub fn Game.has_tomorrow(self) -> Bool { @day < @days and not @is_revealed }
 
 // The last day has no end, so labs can publish until the reveal.
 pub fn Game.start_next_day(edit self, now: Moment) {
@@ -33,6 +35,10 @@ pub fn Game.start_next_day(edit self, now: Moment) {
   @day += 1
   length = Duration.from_seconds(@day_minutes * 60)
   @day_ends_at = if @has_tomorrow() { next_deadline(@day_ends_at, length, now) } else { none }
+}
+
+pub fn Game.check_open(self) {
+  if @is_revealed { fail error.conflict("the game is over", code: "game_over") }
 }
 
 // Days keep to their schedule, unless one was ended early or the server was down for a whole day.

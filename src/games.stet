@@ -19,6 +19,7 @@ pub fn add_routes(edit router: http.Router<Text>) {
   router.read("GET /games", list)
   router.read("GET /games/:game", show)
   router.write("PUT /games/:game/day", set_day)
+  router.write("POST /games/:game/reveal", reveal_game)
   router.background(() => {
     jobs.when_due(database, state => state.games.times(it => it.day_ends), end_day_on_time)
   })
@@ -33,6 +34,7 @@ data GameReply {
   variables: List<Text>,
   day: Int,
   day_ends_at: Moment?,
+  revealed: Bool,
 }
 
 GameReply is Json { writes_null = true }
@@ -47,6 +49,7 @@ fn game_reply(id: Str, game: Game) -> GameReply {
     variables: game.variables.map(name => Text(name)),
     day: game.day,
     day_ends_at: game.day_ends_at,
+    revealed: game.is_revealed,
   }
 }
 
@@ -125,6 +128,7 @@ data NextDay is Json { day: Int }
 fn set_day(caller: SignedIn<Text>, request: Request, game: Str, next: NextDay) -> Response {
   database.write(request, caller, (state, tx) => {
     current = state.game_to_run(game, tx.user_id)
+    current.check_open()
     if next.day != current.day {
       if next.day != current.day + 1 or not current.has_tomorrow() {
         fail error.conflict("that isn't the game's next day", code: "not_next_day")
@@ -141,4 +145,15 @@ fn end_day_on_time(edit state: State, edit tx: Tx, id: Str) {
   is_due = state.games.get(id)?.day_ends_at is some(due) and due <= tx.now
   if not is_due { panic("a step only runs once its row is due") }
   state.end_day(tx, id)
+}
+
+// A study that's still running never gets its data.
+fn reveal_game(caller: SignedIn<Text>, request: Request, game: Str) -> Response {
+  database.write(request, caller, (state, tx) => {
+    current = state.game_to_run(game, tx.user_id)
+    current.check_open()
+    ended = Game { ..current, is_revealed: true, day_ends_at: none }
+    state.games.put(game, ended)
+    http.json_of(200, game_reply(game, ended))
+  })
 }

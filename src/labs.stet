@@ -20,7 +20,7 @@ data LabReply is Json { name: Text }
 // The instructor names each student, so that nobody draws a second grant with a second account.
 fn enroll(caller: SignedIn<Text>, request: Request, game: Str, new: NewLab) -> Response {
   database.write(request, caller, (state, tx) => {
-    _ = state.game_to_run(game, tx.user_id)
+    state.game_to_run(game, tx.user_id).check_open()
     student = error.check_field("student", tx.members.by_name(new.student), "has no account")
     if student.id == tx.user_id or state.labs.has((game, student.id)) {
       fail error.conflict("that person is already in this game", code: "already_in_game")

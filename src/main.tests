@@ -84,6 +84,8 @@ fn Class.challenge(self, lab: TestClient, study: Int, target: Int) -> Reply {
   lab.post("{@game}/claims/{target}/challenges", json.object().put("study", study).finish())
 }
 
+fn Class.end(self) -> Reply { @prof.post("{@game}/reveal", "") }
+
 fn Class.balance(self, lab: TestClient) -> Int { lab.get("{@game}/budget").int_at("balance") }
 
 fn refusal(reply: Reply) -> (Int, Text) { (reply.status(), reply.text_at("error")) }
@@ -470,6 +472,37 @@ test "a sample that's sent as a note and a challenge at once is pooled once" wit
     expect replies[0].status() == 201 and replies.any(reply => reply.status() == 409)
     pool = class.prof.get("{class.game}/evidence/rain/moss")
     expect pool.int_at("pooled.group_size") == 120 and pool.json_at("papers") == "[1,2]"
+  })
+}
+
+// ## The reveal
+
+test "the instructor's reveal ends the game for good" with scenarios {
+  with_server(() => {
+    class = class_with_results()
+    Class { game, prof, ann, bo } = class
+    _ = class.make_claim(ann, 1, "moss")
+    _ = class.order(ann, "rain", ["kale"], 10)
+    _ = sign_up("cy")
+    expect ann.post("{game}/reveal", "").status() == 403
+    expect class.end().json_at("revealed") == "true"
+    for reply in [
+      class.end(),
+      class.go_to_day(4),
+      enroll(prof, game, "cy", "Cy Lab"),
+      class.order(ann, "rain", ["moss"], 10),
+      class.predict(ann, 3, "kale", "lowers"),
+      class.shelve(bo, 1),
+      class.note(bo, 1, "moss"),
+      class.make_claim(bo, 2, "snails"),
+      class.challenge(bo, 1, 1),
+    ] {
+      expect refusal(reply) == (409, "game_over")
+    }
+
+    wait(2 * day)
+    expect ann.get(game).int_at("day") == 3
+    expect ann.get("{game}/studies/3").json_at("results") == "null"
   })
 }
 

@@ -87,7 +87,8 @@ pub State is saved_state.Stored {
 
     settings_are_fixed = games.all_changes(before.games, (_, was, now) => match (was, now) {
       (none, some(new)) => new.instructor == tx.user_id
-      (some(a), some(b)) => b == Game { ..a, day: b.day, day_ends_at: b.day_ends_at }
+      (some(a), some(b)) => b
+        == Game { ..a, day: b.day, day_ends_at: b.day_ends_at, is_revealed: b.is_revealed }
       _ => false
     })
 
@@ -102,6 +103,21 @@ pub State is saved_state.Stored {
 
     kept_days = tx.keeps_rule("a day ends on time, or when the instructor says", days_in_order)
     proved require kept_days
+
+    instructor_reveals = games.all_changes(before.games, (_, was, now) => {
+      now?.is_revealed != true or was?.instructor == tx.user_id
+    })
+
+    kept_reveal = tx.keeps_rule("only the instructor reveals a game", instructor_reveals)
+    proved require kept_reveal
+
+    is_frozen = games.all_changes(before.games, (id, _, _) => not before.is_over(id))
+      and labs.all_changes(before.labs, (key, _, _) => not before.is_over(key.0))
+      and studies.all_changes(before.studies, (key, _, _) => not before.is_over(key.0))
+      and papers.all_changes(before.papers, (key, _, _) => not before.is_over(key.0))
+      and pools.all_changes(before.pools, (key, _, _) => not before.is_over(key.0))
+    kept_frozen = tx.keeps_rule("nothing changes after the reveal", is_frozen)
+    proved require kept_frozen
 
     only_enrolled = labs.all_changes(before.labs, ((game_id, member_id), was, _) => {
       was is none and games.get(game_id)?.instructor == tx.user_id and member_id != tx.user_id
@@ -207,6 +223,8 @@ pub State is saved_state.Stored {
     proved require kept_counted_once
   }
 }
+
+fn State.is_over(self, game_id: Str) -> Bool { @games.get(game_id)?.is_revealed == true }
 
 fn reports(paper: Paper, study: Study) -> Bool {
   was_predicted = study.prediction is some(prediction)

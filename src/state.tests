@@ -181,3 +181,21 @@ test "a pool counts each published sample once, and nothing else" {
     _ = state.studies.update(("g", "ann", 1), study => study.fate = :shelved)
   })
 }
+
+test "only the instructor reveals a game, and then nothing changes" {
+  ended = Game { ..new_game(), day: 1, is_revealed: true }
+  expect allows(finished(), "prof", state => state.games.put("g", ended))
+  expect not allows(finished(), "ann", state => state.games.put("g", ended))
+
+  var over = finished()
+  over.games.put("g", ended)
+  expect not allows(over, "prof", state => state.games.put("g", Game {
+    ..ended,
+    is_revealed: false,
+  }))
+
+  expect not allows(over, "prof", state => state.labs.insert(("g", "cy"), Lab { name: "Cy Lab" }))
+  expect not allows(over, "ann", state => publish_note(edit state) catch _ {
+    panic("it has results")
+  })
+}

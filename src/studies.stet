@@ -83,7 +83,7 @@ fn Order.design(self, variables: [Variable]) -> Design {
 
 fn order(caller: SignedIn<Text>, request: Request, game: Str, wanted: Order) -> Response {
   database.write(request, caller, (state, tx) => {
-    seat = state.seat(game, tx.user_id)
+    seat = state.seat_to_play(game, tx.user_id)
     number = state.order_study(seat, wanted.design(seat.game.variables))
     if wanted.prediction is some(new) { state.predict(seat, number, new.outcome, new.expects) }
     Created(study_reply(number, state.study(seat, number))).respond()
@@ -98,7 +98,7 @@ fn predict(
   new: NewPrediction,
 ) -> Response {
   database.write(request, caller, (state, tx) => {
-    seat = state.seat(game, tx.user_id)
+    seat = state.seat_to_play(game, tx.user_id)
     state.predict(seat, number, new.outcome, new.expects)
     Created(study_reply(number, state.study(seat, number))).respond()
   })
@@ -106,7 +106,7 @@ fn predict(
 
 fn shelve(caller: SignedIn<Text>, request: Request, game: Str, number: Int) -> Response {
   database.write(request, caller, (state, tx) => {
-    seat = state.seat(game, tx.user_id)
+    seat = state.seat_to_play(game, tx.user_id)
     state.shelve(seat, number)
     http.json_of(200, study_reply(number, state.study(seat, number)))
   })

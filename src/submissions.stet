@@ -17,7 +17,7 @@ data NewNote is Json { study: Int, outcome: Variable }
 
 fn publish_note(caller: SignedIn<Text>, request: Request, game: Str, new: NewNote) -> Response {
   database.write(request, caller, (state, tx) => {
-    number = state.publish_note(state.seat(game, tx.user_id), new.study, new.outcome)
+    number = state.publish_note(state.seat_to_play(game, tx.user_id), new.study, new.outcome)
     Created(paper_reply(state, game, number)).respond()
   })
 }
@@ -30,7 +30,7 @@ data NewClaim is Json { study: Int, outcome: Variable, builds_on: Foundations = 
 
 fn publish_claim(caller: SignedIn<Text>, request: Request, game: Str, new: NewClaim) -> Response {
   database.write(request, caller, (state, tx) => {
-    seat = state.seat(game, tx.user_id)
+    seat = state.seat_to_play(game, tx.user_id)
     number = state.publish_claim(seat, new.study, new.outcome, new.builds_on)
     Created(latest_on_claim(state, game, number)).respond()
   })
@@ -47,7 +47,7 @@ fn publish_challenge(
   new: NewChallenge,
 ) -> Response {
   database.write(request, caller, (state, tx) => {
-    _ = state.publish_challenge(state.seat(game, tx.user_id), new.study, number)
+    _ = state.publish_challenge(state.seat_to_play(game, tx.user_id), new.study, number)
     Created(latest_on_claim(state, game, number)).respond()
   })
 }
