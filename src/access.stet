@@ -45,6 +45,20 @@ pub fn State.seat_to_play(self, game_id: Str, member_id: Str) -> Seat {
 
 fn Seat.study_key(self, number: Int) -> StudyKey { (@lab.0, @lab.1, number) }
 
+// The right to see a game's true effects, and every lab's studies.
+pub check Unsealed { pub readonly game_id: Text, pub readonly game: Game }
+
+pub fn State.unseal(self, game_id: Str, member_id: Str) -> Unsealed {
+  claim if succeeds { @games.get(result.game_id)?.is_revealed == true }
+
+  game = @viewer(game_id, member_id).game
+  if not game.is_revealed {
+    fail error.conflict("the report is sealed until the reveal", code: "not_revealed")
+  }
+
+  Unsealed { game_id, game }
+}
+
 fn may_end_day(game: Game, tx: Tx) -> Bool {
   tx.user_id == game.instructor or (game.day_ends_at is some(due) and due <= tx.now)
 }

@@ -13,6 +13,7 @@ import ./claims
 import ./games
 import ./journal
 import ./labs
+import ./report
 import ./state { database }
 import ./studies
 import ./submissions
@@ -25,6 +26,7 @@ fn add_routes(edit router: http.Router<Text>) {
   submissions.add_routes(edit router)
   journal.add_routes(edit router)
   claims.add_routes(edit router)
+  report.add_routes(edit router)
   router.health("/healthz", () => true)
 }
 

@@ -506,6 +506,39 @@ test "the instructor's reveal ends the game for good" with scenarios {
   })
 }
 
+test "the report sets the field's beliefs beside the truth and the shelved results" with scenarios {
+  with_server(() => {
+    class = class_with_results()
+    Class { game, prof, ann, bo } = class
+    paper = class.make_claim(ann, 1, "moss")
+    _ = class.shelve(bo, 1)
+    for client in [prof, ann] {
+      expect refusal(client.get("{game}/report")) == (409, "not_revealed")
+      expect refusal(client.get("{game}/report/shelved")) == (409, "not_revealed")
+    }
+
+    _ = class.end()
+    final = prof.get("{game}/report")
+    expect bo.get("{game}/report").body == final.body
+    expect final.json_at("summary.verdicts")
+      == `{"right":1,"missed":0,"false_positive":0,"wrong_direction":0,"no_data":6}`
+    expect final.int_at("summary.verdicts_with_shelved.right") == 4
+    expect final.int_at("summary.shelved_samples") == 4 and final.int_at("links.size") == 3
+
+    // This one is about rain and moss.
+    shelved = bo.get("{game}/studies/1").json_at("results.moss")
+    expect final.int_at("questions.3.true_effect") == 100
+    expect final.json_at("questions.3.published") == paper.json_at("result")
+    expect final.json_at("questions.3.shelved") == shelved
+    expect final.int_at("questions.3.combined.group_size") == 120
+
+    drawers = prof.get("{game}/report/shelved")
+    expect drawers.int_at("shelved.size") == 4 and drawers.body.contains(shelved)
+    expect not drawers.body.contains(paper.json_at("result"))
+    expect prof.get("{game}/evidence/rain/moss").int_at("pooled.samples") == 1
+  })
+}
+
 // ## Every route
 
 // A customer is one class. The next tests find each route by themselves.
@@ -527,7 +560,16 @@ fn set_up_class(name: Str) -> Customer {
   _ = class.challenge(bo, 1, 2)
   _ = class.shelve(bo, 2)
   _ = ann.get("{class.game}/evidence/moss/kale")
-  _ = prof.post("/games", `{"title":"Spare","variable_count":3,"day_minutes":60}`)
+
+  // A second game is played to its end, so that there's a report to read.
+  created = prof.post("/games", `{"title":"Last term","variable_count":3,"day_minutes":60}`)
+  past = Class { ..class, game: "/games/{created.text_at("id")}" }
+  _ = enroll(prof, past.game, "{name}ann", "{name}Old Lab")
+  _ = past.go_to_day(1)
+  _ = past.order(ann, created.text_at("variables.0"), [created.text_at("variables.1")], 10)
+  _ = past.go_to_day(2)
+  _ = past.end()
+
   spare = log_in("{name}prof")
   Customer { people: [prof, ann, bo], leavers: [(spare, spare.new_request("POST", "/logout", ""))] }
 }
@@ -540,5 +582,6 @@ test "each route keeps classes apart" with scenarios {
 }
 
 test "no sequence of requests breaks a rule" (seed: request_search.Seed) with scenarios {
+  set_time_limit(5m)
   request_search.run(with_server, seed, set_up_class)
 }

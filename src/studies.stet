@@ -3,7 +3,7 @@ import error
 import json { Json }
 import server/http { Created, Reply, Request, Response, SignedIn }
 import server/verbs { Verbs }
-import ./evidence { Analysis, Direction }
+import ./evidence { Analysis, Direction, Sample }
 import ./games { Cursor }
 import ./state { database }
 import ./study { Design, GroupSize, Outcomes, Study }
@@ -29,7 +29,20 @@ fn budget(caller: SignedIn<Text>, request: Request, game: Str) -> Budget {
   })
 }
 
-data PredictionReply is Json { outcome: Variable, expects: Direction, in_advance: Bool }
+pub data PredictionReply is Json { outcome: Variable, expects: Direction, in_advance: Bool }
+
+pub fn prediction_reply(study: Study) -> PredictionReply? {
+  filed = try study.prediction
+  PredictionReply {
+    outcome: filed.outcome,
+    expects: filed.expects,
+    in_advance: filed.is_in_advance,
+  }
+}
+
+pub fn analyses(samples: Map<Text, Sample>) -> Map<Text, Analysis> {
+  Map.of_pairs(samples.map((outcome, sample) => (outcome, sample.analysis())))
+}
 
 data StudyReply {
   number: Int,
@@ -54,14 +67,8 @@ fn study_reply(number: Int, study: Study) -> StudyReply {
     cost: study.design.cost(),
     ordered_on_day: study.ordered_on_day,
     status: if study.samples is none { "running" } else { study.fate.name },
-    prediction: study.prediction.map(filed => PredictionReply {
-      outcome: filed.outcome,
-      expects: filed.expects,
-      in_advance: filed.is_in_advance,
-    }),
-    results: study.samples.map(samples => {
-      Map.of_pairs(samples.map((outcome, sample) => (outcome, sample.analysis())))
-    }),
+    prediction: prediction_reply(study),
+    results: study.samples.map(samples => analyses(samples)),
   }
 }
 
