@@ -77,6 +77,16 @@ pub fn Evidence.add(edit self, other: Evidence) {
   @shuffled_gaps = List.filled_by(shuffles, at => @shuffled_gaps[at] + other.shuffled_gaps[at])
 }
 
+// Returns the pool as it would be without one of its parts.
+pub fn Evidence.without(self, part: Evidence) -> Evidence {
+  Evidence {
+    samples: @samples - part.samples,
+    group_size: @group_size - part.group_size,
+    gap: @gap - part.gap,
+    shuffled_gaps: List.filled_by(shuffles, at => @shuffled_gaps[at] - part.shuffled_gaps[at]),
+  }
+}
+
 // The test is two-sided, and a tie counts against significance. Returns none if there's no sample.
 pub fn Evidence.analysis(self) -> Analysis? {
   effect = try Points.from_ratio(@gap, @group_size, :half_even)

@@ -86,3 +86,11 @@ test "pooling weighs samples by size, and can find what each one misses" {
   expect samples.all(it => it.analysis().finding == :no_effect)
   expect pooled(samples).finding == :raises and pooled(samples).group_size == 16
 }
+
+test "taking a sample out of a pool leaves just the others" (seed: u64) {
+  var rng = random.new(seed)
+  (first, second) = (drawn(30, 10, edit rng).evidence(), drawn(0, 15, edit rng).evidence())
+  var pool = copy first
+  pool.add(second)
+  expect pool.without(first) == second
+}

@@ -1,6 +1,7 @@
 // Sets what the field believed beside the truth, and beside what it kept in its file drawers.
 import json { Json }
 import ./evidence { Analysis, Direction, Evidence, direction_of }
+import ./literature { Claim, Replication }
 import ./state { State, Unsealed }
 
 pub type Verdict = right | missed | false_positive | wrong_direction | no_data
@@ -17,7 +18,7 @@ table verdict(truth: Direction, belief: Direction?) -> Verdict {
 }
 
 // A cause and an outcome.
-type Question = (Text, Text)
+pub type Question = (Text, Text)
 
 // Each sample in the game is in just one of `published` and `shelved`.
 pub data Pools { published: Evidence, shelved: Evidence }
@@ -75,4 +76,12 @@ pub fn compare(question: Question, true_effect: Int, pools: Pools) -> Comparison
     verdict: verdict(direction_of(true_effect), published?.finding),
     verdict_with_shelved: verdict(direction_of(true_effect), combined?.finding),
   }
+}
+
+// This is how the shelved studies come to bear on standing. Each claim faces one last replication,
+// by every sample on its question but its own. Nobody chose those, so it counts as planned.
+pub fn last_replication(made: Claim, own: Evidence, pools: Pools) -> Replication? {
+  others = try pools.combined().without(own).analysis()
+  if not made.is_fairly_tested_by(others) { return none }
+  made.replication(lab: "", result: others, is_planned: true)
 }

@@ -25,7 +25,9 @@ fn enroll(prof: TestClient, game: Str, student: Str, lab: Str) -> Reply {
   prof.post("{game}/labs", json.object().put("student", student).put("name", lab).finish())
 }
 
-// Rain raises moss, which raises snails, which lower kale. Nothing touches owls.
+// Rain raises moss, which raises snails, which lower kale. Nothing touches owls. Simulated
+// randomness is the same on each run, but a change in how much of it is drawn gives other data, and
+// a study of owls then has a 5% chance of being a fluke.
 const garden = `
   {"variables":["rain","moss","snails","kale","owls"],"links":[
     {"cause":"rain","outcome":"moss","strength":100},
@@ -39,9 +41,10 @@ const planned_order = `
   `
 
 // Each name begins with `prefix`, so that two classes can share a server.
-fn new_class(prefix: Str = "") -> Class {
+fn new_class(prefix: Str = "", days: Int = 6) -> Class {
   prof = sign_up("{prefix}prof")
-  settings = "\{\"title\":\"{prefix}Methods\",\"days\":6,\"daily_grant\":500,\"world\":{garden}}"
+  settings =
+    "\{\"title\":\"{prefix}Methods\",\"days\":{days},\"daily_grant\":500,\"world\":{garden}}"
   game = "/games/{prof.post("/games", settings).text_at("id")}"
   (ann, bo) = (sign_up("{prefix}ann"), sign_up("{prefix}bo"))
   expect enroll(prof, game, "{prefix}ann", "{prefix}Ann Lab").status() == 201
@@ -536,6 +539,60 @@ test "the report sets the field's beliefs beside the truth and the shelved resul
     expect drawers.int_at("shelved.size") == 4 and drawers.body.contains(shelved)
     expect not drawers.body.contains(paper.json_at("result"))
     expect prof.get("{game}/evidence/rain/moss").int_at("pooled.samples") == 1
+  })
+}
+
+// Runs small studies of rain on owls until one is a fluke, and claims that. Returns its number.
+fn Class.claim_a_fluke(self, lab: TestClient) -> Int {
+  for today in 1..60 {
+    _ = @go_to_day(today)
+    var ordered = List<Int>()
+    while @balance(lab) >= 40 {
+      ordered.push(@order(lab, "rain", ["owls"], 10).int_at("number"))
+    }
+
+    _ = @go_to_day(today + 1)
+    for study in ordered {
+      reply = @make_claim(lab, study, "owls")
+      if reply.status() == 201 { return reply.int_at("number") }
+    }
+  }
+
+  panic("700 studies gave no fluke")
+}
+
+test "a fluke stands until the reveal, when the shelved studies weaken it and what it supports"
+    with scenarios {
+  with_server(() => {
+    class = new_class(days: 60)
+    Class { game, prof, ann, bo } = class
+    _ = class.go_to_day(1)
+    _ = class.order(bo, "rain", ["moss"], 60)
+    _ = class.order(bo, "rain", ["owls"], 150)
+    fluke = class.claim_a_fluke(ann)
+    _ = class.make_claim(bo, 1, "moss", [fluke])
+    _ = class.shelve(bo, 2)
+    before = prof.get("{game}/claims")
+    expect before.int_at("claims.0.standing") == 10 and before.int_at("claims.1.standing") == 14
+
+    _ = class.end()
+    final = prof.get("{game}/report")
+    expect final.json_at("claims.0.is_true") == "false"
+    expect final.json_at("claims.0.last_replication_held") == "false"
+    expect final.json_at("claims.1.last_replication_held") == "null"
+    expect final.int_at("claims.0.final_standing") == 0
+    expect final.int_at("claims.1.final_standing") == 10
+    expect final.int_at("labs.1.false_claims") == 1
+    expect final.json_at("labs.0")
+      == json.object()
+        .put("lab", "Bo Lab")
+        .put("true_claims", 1)
+        .put("false_claims", 0)
+        .put("published_samples", 1)
+        .put("shelved_samples", 1)
+        .put("reputation", 14)
+        .put("final_reputation", 10)
+        .finish()
   })
 }
 

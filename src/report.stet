@@ -2,9 +2,9 @@
 import json { Json }
 import server/http { Request, SignedIn }
 import server/verbs { Verbs }
-import ./evidence { Analysis }
+import ./evidence { Analysis, Direction, Points, direction_of }
 import ./games { Cursor }
-import ./hindsight { Comparison, Verdict }
+import ./hindsight { Comparison, Pools, Question, Verdict }
 import ./journal { lab_name }
 import ./state { database, State, Unsealed }
 import ./studies { PredictionReply, analyses, prediction_reply }
@@ -23,7 +23,41 @@ data Summary is Json {
   verdicts_with_shelved: Map<Text, Int>,
 }
 
-data Report is Json { summary: Summary, links: List<Link>, questions: List<Comparison> }
+// `last_replication_held` is null if there was too little other data for one.
+data ClaimOutcome {
+  number: Int,
+  lab: Text,
+  cause: Text,
+  outcome: Text,
+  direction: Direction,
+  planned: Bool,
+  claimed_effect: Points,
+  true_effect: Int,
+  is_true: Bool,
+  last_replication_held: Bool?,
+  standing: Int,
+  final_standing: Int,
+}
+
+ClaimOutcome is Json { writes_null = true }
+
+data LabOutcome is Json {
+  lab: Text,
+  true_claims: Int,
+  false_claims: Int,
+  published_samples: Int,
+  shelved_samples: Int,
+  reputation: Int,
+  final_reputation: Int,
+}
+
+data Report is Json {
+  summary: Summary,
+  links: List<Link>,
+  questions: List<Comparison>,
+  claims: List<ClaimOutcome>,
+  labs: List<LabOutcome>,
+}
 
 fn tally(verdicts: [Verdict]) -> Map<Text, Int> {
   Map.of(Verdict.all, verdict => (verdict.name, verdicts.count(it => it == verdict)))
@@ -44,7 +78,73 @@ fn write_report(state: State, unsealed: Unsealed) -> Report {
     verdicts_with_shelved: tally(questions.map(it => it.verdict_with_shelved)),
   }
 
-  Report { summary, links: truth.links, questions }
+  claims = judge_claims(state, unsealed, pools)
+  Report {
+    summary,
+    links: truth.links,
+    questions,
+    claims,
+    labs: judge_labs(state, unsealed, claims),
+  }
+}
+
+fn judge_claims(
+  state: State,
+  unsealed: Unsealed,
+  pools: Map<Question, Pools>,
+) -> List<ClaimOutcome> {
+  (truth, field) = (state.truth(unsealed), state.literature(unsealed.game_id))
+  last_replications = field.claims.filter_map(made => {
+    own = state.sample_in(unsealed, made.paper).evidence()
+    hindsight.last_replication(made, own, pools[(made.paper.cause, made.paper.outcome)])
+  })
+
+  all_replications = field.replications + last_replications
+  field.claims.map(made => {
+    true_effect = truth.effect(made.paper.cause, made.paper.outcome)
+    ClaimOutcome {
+      number: made.number,
+      lab: lab_name(state, unsealed.game_id, made.paper.author),
+      cause: made.paper.cause,
+      outcome: made.paper.outcome,
+      direction: made.direction(),
+      planned: made.paper.is_planned,
+      claimed_effect: made.paper.result.effect,
+      true_effect,
+      is_true: made.direction() == direction_of(true_effect),
+      last_replication_held: last_replications.first_where(
+        it => it.target == made.number
+      )?.has_held,
+      standing: made.standing(field.replications),
+      final_standing: made.standing(all_replications),
+    }
+  })
+}
+
+// The winner comes first.
+fn judge_labs(state: State, unsealed: Unsealed, claims: [ClaimOutcome]) -> List<LabOutcome> {
+  field = state.literature(unsealed.game_id)
+  labs = state.labs.all().under(unsealed.game_id).to_list().map((((_, member_id), lab)) => {
+    own = claims.filter(it => it.lab == lab.name)
+    var sample_count = 0, shelved_samples = 0
+    for row in state.all_studies(unsealed).under((unsealed.game_id, member_id)) {
+      study = row.value()
+      if study.samples is some(samples) { sample_count += samples.size }
+      shelved_samples += state.shelved_samples(unsealed, row.key(), study).size
+    }
+
+    LabOutcome {
+      lab: lab.name,
+      true_claims: own.count(it => it.is_true),
+      false_claims: own.count(it => not it.is_true),
+      published_samples: sample_count - shelved_samples,
+      shelved_samples,
+      reputation: field.reputation(member_id),
+      final_reputation: own.sum(it => it.final_standing) + field.challenge_points(member_id),
+    }
+  })
+
+  labs.sorted_by(it => (-it.final_reputation, it.lab[..]))
 }
 
 fn show(caller: SignedIn<Text>, request: Request, game: Str) -> Report {

@@ -12,6 +12,11 @@ pub fn State.all_studies(self, unsealed: Unsealed) -> store.Iter<StudyKey, Study
   @studies.all().under(unsealed.game_id)
 }
 
+pub fn State.sample_in(self, unsealed: Unsealed, paper: Paper) -> Sample {
+  study = @studies.get((unsealed.game_id, paper.author, paper.study))
+  study?.samples?.get(paper.outcome) else panic("a paper reports a sample that exists")
+}
+
 // Returns a study's samples that no paper reports, by outcome. That includes the outcomes which a
 // published study left out.
 pub fn State.shelved_samples(
