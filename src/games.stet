@@ -18,7 +18,7 @@ pub fn add_routes(edit router: http.Router<Text>) {
   router.write("POST /games", create)
   router.read("GET /games", list)
   router.read("GET /games/:game", show)
-  router.write("PUT /games/:game/day", set_day)
+  router.write("POST /games/:game/days", start_day)
   router.write("POST /games/:game/reveal", reveal_game)
   router.background(() => {
     jobs.when_due(database, state => state.games.times(it => it.day_ends), end_day_on_time)
@@ -125,18 +125,15 @@ fn list(caller: SignedIn<Text>, request: Request, cursor: Cursor) -> GameList {
 data NextDay is Json { day: Int }
 
 // The request names the day, so that a double click, or a race with the clock, can't skip one.
-fn set_day(caller: SignedIn<Text>, request: Request, game: Str, next: NextDay) -> Response {
+fn start_day(caller: SignedIn<Text>, request: Request, game: Str, next: NextDay) -> Response {
   database.write(request, caller, (state, tx) => {
     current = state.game_to_run(game, tx.user_id)
     current.check_open()
-    if next.day != current.day {
-      if next.day != current.day + 1 or not current.has_tomorrow() {
-        fail error.conflict("that isn't the game's next day", code: "not_next_day")
-      }
-
-      state.end_day(tx, game)
+    if next.day != current.day + 1 or not current.has_tomorrow() {
+      fail error.conflict("that isn't the game's next day", code: "not_next_day")
     }
 
+    state.end_day(tx, game)
     http.json_of(200, game_reply(game, state.viewer(game, tx.user_id).game))
   })
 }

@@ -52,7 +52,7 @@ fn new_class(prefix: Str = "", days: Int = 6) -> Class {
   Class { game, prof, ann, bo }
 }
 
-fn Class.go_to_day(self, number: Int) -> Reply { @prof.put("{@game}/day", "\{\"day\":{number}}") }
+fn Class.go_to_day(self, number: Int) -> Reply { @prof.post("{@game}/days", "\{\"day\":{number}}") }
 
 fn Class.order(self, lab: TestClient, cause: Str, outcomes: List<Text>, group_size: Int) -> Reply {
   design = json.object().put("cause", cause).put("outcomes", outcomes).put("group_size", group_size)
@@ -182,10 +182,10 @@ test "days pass by themselves, from the instructor's start to the last day" with
 test "only the instructor ends a day early, and never two at once" with scenarios {
   with_server(() => {
     class = new_class()
-    expect class.ann.put("{class.game}/day", `{"day":1}`).status() == 403
+    expect class.ann.post("{class.game}/days", `{"day":1}`).status() == 403
     expect refusal(class.go_to_day(2)) == (409, "not_next_day")
     expect class.go_to_day(1).int_at("day") == 1
-    expect class.go_to_day(1).int_at("day") == 1
+    expect refusal(class.go_to_day(1)) == (409, "not_next_day")
     expect refusal(class.go_to_day(0)) == (409, "not_next_day")
   })
 }
@@ -542,10 +542,9 @@ test "the report sets the field's beliefs beside the truth and the shelved resul
   })
 }
 
-// Runs small studies of rain on owls until one is a fluke, and claims that. Returns its number.
+// From day 1, runs small studies of rain on owls until one is a fluke, and returns its claim.
 fn Class.claim_a_fluke(self, lab: TestClient) -> Int {
   for today in 1..60 {
-    _ = @go_to_day(today)
     var ordered = List<Int>()
     while @balance(lab) >= 40 {
       ordered.push(@order(lab, "rain", ["owls"], 10).int_at("number"))
