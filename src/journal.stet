@@ -1,17 +1,15 @@
 // The routes that show the public record: papers and pooled evidence.
-import error
 import json { Json }
 import server/http { Request, SignedIn }
 import server/verbs { Verbs }
 import ./evidence { Analysis }
 import ./games { Cursor }
 import ./paper { Paper }
-import ./state { database, QuestionKey, State }
+import ./state { database, State }
 
 pub fn add_routes(edit router: http.Router<Text>) {
   router.read("GET /games/:game/papers", list_papers)
   router.read("GET /games/:game/evidence", list_evidence)
-  router.read("GET /games/:game/evidence/:cause/:outcome", show_evidence)
 }
 
 pub fn lab_name(state: State, game_id: Str, member_id: Str) -> Text {
@@ -64,33 +62,23 @@ fn list_papers(caller: SignedIn<Text>, request: Request, game: Str, cursor: Curs
   })
 }
 
-data PoolReply is Json { cause: Text, outcome: Text, pooled: Analysis }
+// `papers` has one paper for each sample.
+data PoolReply is Json { cause: Text, outcome: Text, pooled: Analysis, papers: List<Int> }
 data PoolList is Json { evidence: List<PoolReply> }
 
 fn list_evidence(caller: SignedIn<Text>, request: Request, game: Str) -> PoolList {
   database.read(request, state => {
     pools = state.pools.all().under(state.viewer(game, caller.id).game_id).to_list()
-    PoolList {
-      evidence: pools.filter_map((((_, cause, outcome), pool)) => {
-        PoolReply { cause, outcome, pooled: try pool.analysis() }
-      }),
-    }
-  })
-}
+    evidence = pools.map(((question, pool)) => {
+      pooled = pool.analysis() else panic("a pool is saved with its first sample")
+      PoolReply {
+        cause: question.1,
+        outcome: question.2,
+        pooled,
+        papers: state.pooled_papers(question),
+      }
+    })
 
-// `papers` has one paper for each sample.
-data PoolDetail is Json { pooled: Analysis, papers: List<Int> }
-
-fn show_evidence(
-  caller: SignedIn<Text>,
-  request: Request,
-  game: Str,
-  cause: Str,
-  outcome: Str,
-) -> PoolDetail {
-  database.read(request, state => {
-    question: QuestionKey = (state.viewer(game, caller.id).game_id, cause, outcome)
-    pool = error.found(state.pools.get(question))
-    PoolDetail { pooled: error.found(pool.analysis()), papers: state.pooled_papers(question) }
+    PoolList { evidence }
   })
 }

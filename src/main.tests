@@ -3,6 +3,7 @@ import json
 import tasks
 import server/access_test { Customer }
 import server/request_search
+import server/two_worlds
 import server/scenarios {
   Reply, TestClient, anonymous, as_user, day, kill, minute, move_clock, power_loss, start, wait,
 }
@@ -361,12 +362,13 @@ test "published samples are pooled by question, and shelved ones aren't" with sc
     expect class.shelve(bo, 1).text_at("status") == "shelved"
     expect bo.get("{game}/papers").text_at("papers.0.lab") == "Ann Lab"
     expect prof.get("{game}/evidence").json_at("evidence.0.pooled") == paper.json_at("result")
-    expect prof.get("{game}/evidence/rain/owls").status() == 404
+    expect prof.get("{game}/evidence").int_at("evidence.size") == 1
 
     expect class.note(bo, 1, "moss").int_at("number") == 2
     expect bo.get("{game}/studies/1").text_at("status") == "published"
-    pool = prof.get("{game}/evidence/rain/moss")
-    expect pool.int_at("pooled.group_size") == 80 and pool.json_at("papers") == "[1,2]"
+    pool = prof.get("{game}/evidence")
+    expect pool.int_at("evidence.0.pooled.group_size") == 80
+      and pool.json_at("evidence.0.papers") == "[1,2]"
   })
 }
 
@@ -434,7 +436,7 @@ test "when two labs race to the same claim, one is scooped" with scenarios {
     })
 
     expect statuses.sorted() == [201, 409]
-    expect class.prof.get("{class.game}/evidence/rain/moss").int_at("pooled.samples") == 1
+    expect class.prof.get("{class.game}/evidence").int_at("evidence.0.pooled.samples") == 1
   })
 }
 
@@ -473,8 +475,9 @@ test "a sample that's sent as a note and a challenge at once is pooled once" wit
     }))
 
     expect replies[0].status() == 201 and replies.any(reply => reply.status() == 409)
-    pool = class.prof.get("{class.game}/evidence/rain/moss")
-    expect pool.int_at("pooled.group_size") == 120 and pool.json_at("papers") == "[1,2]"
+    pool = class.prof.get("{class.game}/evidence")
+    expect pool.int_at("evidence.0.pooled.group_size") == 120
+      and pool.json_at("evidence.0.papers") == "[1,2]"
   })
 }
 
@@ -538,7 +541,7 @@ test "the report sets the field's beliefs beside the truth and the shelved resul
     drawers = prof.get("{game}/report/shelved")
     expect drawers.int_at("shelved.size") == 4 and drawers.body.contains(shelved)
     expect not drawers.body.contains(paper.json_at("result"))
-    expect prof.get("{game}/evidence/rain/moss").int_at("pooled.samples") == 1
+    expect prof.get("{game}/evidence").int_at("evidence.0.pooled.samples") == 1
   })
 }
 
@@ -595,6 +598,60 @@ test "a fluke stands until the reveal, when the shelved studies weaken it and wh
   })
 }
 
+// ## Secrets and failures
+
+// This plays twice, and Ann does her hidden work in only one of the worlds. Then the others try
+// every route, and the test fails if they're sent anything different.
+test "until the reveal, nobody can tell that Ann has shelved a study" with scenarios {
+  set_time_limit(5m)
+  two_worlds.run(with_server, except: ["POST /games/:game/reveal"], worlds => {
+    class = new_class()
+    Class { prof, ann, bo, .. } = class
+    _ = class.go_to_day(1)
+    _ = worlds.secretly(
+      owner: ann,
+      outsiders: [bo, prof],
+      () => class.order(ann, "rain", ["moss"], 40),
+    )
+    _ = class.order(bo, "rain", ["moss"], 40)
+    _ = class.go_to_day(2)
+    _ = worlds.secretly(owner: ann, outsiders: [bo, prof], () => class.shelve(ann, 1))
+    expect class.make_claim(bo, 1, "moss").status() == 201
+  })
+}
+
+// This runs many times, each with a different fault: a crash, a power loss, a full disk or a failed
+// sync. A client that got no answer then sends the same request again.
+test "whatever fails, a study is paid for once and its sample is pooled once" with scenarios {
+  with_server(() => {
+    class = class_with_results()
+    ann = class.ann
+    balance = class.balance(ann)
+    orderer = ann.with_header("idempotency-key", "order")
+    replies = simulate(() => [
+      class.order(orderer, "rain", ["kale"], 10),
+      class.go_to_day(4),
+      class.note(ann, 1, "moss"),
+    ])
+
+    expect class.order(orderer, "rain", ["kale"], 10).int_at("number") == 3
+    for (first, again) in [
+      (replies[1], class.go_to_day(4)),
+      (replies[2], class.note(ann, 1, "moss")),
+    ] {
+      expect if first.end is :status(200 | 201) {
+        again.status() == 409
+      } else {
+        again.status() is 200 | 201 | 409
+      }
+    }
+
+    expect class.balance(ann) == balance + 500 - 40
+    expect ann.get("{class.game}/papers").int_at("papers.size") == 1
+    expect ann.get("{class.game}/evidence").int_at("evidence.0.pooled.group_size") == 60
+  })
+}
+
 // ## Every route
 
 // A customer is one class. The next tests find each route by themselves.
@@ -615,7 +672,6 @@ fn set_up_class(name: Str) -> Customer {
   _ = class.make_claim(ann, 2, "kale", [2, 3])
   _ = class.challenge(bo, 1, 2)
   _ = class.shelve(bo, 2)
-  _ = ann.get("{class.game}/evidence/moss/kale")
 
   // A second game is played to its end, so that there's a report to read.
   created = prof.post("/games", `{"title":"Last term","variable_count":3,"day_minutes":60}`)

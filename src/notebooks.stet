@@ -23,6 +23,8 @@ pub fn State.studies_of(self, seat: Seat) -> store.Iter<StudyKey, Study, store.I
 
 // Returns the new study's number.
 pub fn State.order_study(edit self, seat: Seat, take design: Design) -> Int {
+  claim identical(self, State { ..old self, studies: @studies, spending: @spending })
+
   game = seat.game
   if game.day == 0 {
     fail error.conflict("the game hasn't started", code: "not_started")
@@ -48,12 +50,16 @@ pub fn State.order_study(edit self, seat: Seat, take design: Design) -> Int {
 }
 
 pub fn State.predict(edit self, seat: Seat, number: Int, outcome: Variable, expects: Direction) {
+  claim identical(self, State { ..old self, studies: @studies })
+
   var study = @study(seat, number)
   study.predict(outcome, expects)
   @studies.put(seat.study_key(number), study)
 }
 
 pub fn State.shelve(edit self, seat: Seat, number: Int) {
+  claim identical(self, State { ..old self, studies: @studies })
+
   var study = @study(seat, number)
   _ = study.finished_samples()
   if study.fate == :published {
@@ -67,6 +73,8 @@ pub fn State.shelve(edit self, seat: Seat, number: Int) {
 // Draws the data for every study that's running in this game. Each has a generator of its own, so
 // one lab's readings say nothing of another's, or of whether it ran anything.
 fn State.run_studies(edit self, game_id: Str, night_seed: [u8]) {
+  claim identical(self, State { ..old self, studies: @studies })
+
   truth = @worlds.get(game_id) else panic("a game is saved with its world")
   for key in @studies.all_by(it => it.running).under(game_id).keys() {
     var study = @studies.get(key) else panic("an index lists only rows that exist")

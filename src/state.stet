@@ -1,5 +1,5 @@
 // The stored data, and the rules that every change to it has to follow.
-part access, notebooks, publishing, unsealing
+part access, notebooks, publishing, secrecy, unsealing
 
 import error
 import random
