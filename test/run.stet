@@ -1,13 +1,18 @@
-// Checks the built server on real sockets and files. The program is at PROGRAM, and listens at URL.
+// Plays the largest game that the limits allow on the built server, which is at PROGRAM and listens
+// at URL. 100 labs save up for 59 days and spend it all in one night, and the report then has to
+// shuffle nearly three million shelved readings.
 import exec
 import json { Json }
 import settings
 import unix
 import web
 
-data Login is Json { name: Text, password: Text }
 data Joined is Json { token: Text }
-data Game is Json { id: Text, title: Text }
+data Game is Json { id: Text, variables: List<Text> }
+data Summary is Json { published_samples: Int, shelved_samples: Int }
+data Report is Json { summary: Summary }
+
+const lab_count = 100
 
 // Starts the server, and waits until it says that it's ready.
 fn start() -> exec.Child {
@@ -18,18 +23,66 @@ fn start() -> exec.Child {
   server
 }
 
+fn sign_up(url: Url, name: Str) -> web.Client {
+  var api = web.Client { site: web.site(url), timeout: 60s }
+  login = json.object().put("name", name).put("password", "a long password")
+  api.auth = web.bearer_from_secret(api.post_json<Joined>("/join", login.finish()).token, url)
+  api
+}
+
+fn go_to_day(prof: web.Client, game: Game, day: Int) {
+  _ = prof.post_json<Game>("/games/{game.id}/days", json.object().put("day", day).finish())
+}
+
+// Each lab orders 29 samples of the largest size, and publishes one.
+fn play(url: Url, prof: web.Client) -> Game {
+  rules = json.object()
+    .put("title", "Methods")
+    .put("days", 60)
+    .put("daily_grant", 500)
+    .put("variable_count", 12)
+  game = prof.post_json<Game>("/games", rules.finish())
+  for day in 1..=59 { go_to_day(prof, game, day) }
+
+  var labs = List<web.Client>()
+  for at in 0..lab_count {
+    lab = sign_up(url, "student{at}")
+    seat = json.object().put("student", "student{at}").put("name", "Lab {at}")
+    _ = prof.post("/games/{game.id}/labs", :json(seat.finish()))
+    for outcome_count in [11, 11, 7] {
+      design = json.object()
+        .put("cause", game.variables[0])
+        .put("outcomes", copy game.variables[1..=outcome_count])
+        .put("group_size", 500)
+      _ = lab.post("/games/{game.id}/studies", :json(design.finish()))
+    }
+
+    labs.push(lab)
+  }
+
+  go_to_day(prof, game, 60)
+  for lab in labs {
+    note = json.object().put("study", 1).put("outcome", game.variables[1])
+    _ = lab.post("/games/{game.id}/notes", :json(note.finish()))
+  }
+
+  game
+}
+
 fn main() {
   url = settings.url("URL") else panic("URL isn't set")
-  var api = web.Client { site: web.site(url) }, server = start()
-  login = Login { name: "ann", password: "a long password" }
-  token = api.post_json<Joined>("/join", json.encode(login)).token
-  api.auth = web.bearer_from_secret(copy token, url)
-  game = api.post_json<Game>("/games", json.object().put("title", "Methods").finish())
+  var server = start()
+  prof = sign_up(url, "prof")
+  game = play(url, prof)
+  _ = prof.post_json<Game>("/games/{game.id}/reveal", json.object().finish())
 
   // The game is really on the disk.
   _ = exec.stop(server, :kill, 0s)
   server = start()
-  if api.get_json<Game>("/games/{game.id}") != game { panic("the game is lost") }
+  summary = prof.get_json<Report>("/games/{game.id}/report").summary
+  if summary != (Summary { published_samples: lab_count, shelved_samples: 28 * lab_count }) {
+    panic("the report has lost samples")
+  }
 
   // On Windows, :term is a kill.
   stopped = exec.stop(server, :term, 10s)
