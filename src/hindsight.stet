@@ -21,22 +21,22 @@ table verdict(truth: Direction, belief: Direction?) -> Verdict {
 pub type Question = (Text, Text)
 
 // Each sample in the game is in just one of `published` and `shelved`.
-pub data Pools { published: Evidence, shelved: Evidence }
+pub data AllEvidence { published: Evidence, shelved: Evidence }
 
-pub fn Pools.combined(self) -> Evidence {
+pub fn AllEvidence.combined(self) -> Evidence {
   var all = copy @published
   all.add(@shelved)
   all
 }
 
 // Returns the pools of every question that could be asked, in alphabetical order.
-pub fn pools_by_question(state: State, unsealed: Unsealed) -> Map<Question, Pools> {
-  var pools = Map<Question, Pools>()
+pub fn pools_by_question(state: State, unsealed: Unsealed) -> Map<Question, AllEvidence> {
+  var pools = Map<Question, AllEvidence>()
   for cause in unsealed.game.variables {
     for outcome in unsealed.game.variables {
       if cause == outcome { continue }
-      published = state.pools.get((unsealed.game_id, cause, outcome)) else Evidence.empty()
-      pools[(cause, outcome)] = Pools { published, shelved: Evidence.empty() }
+      published = state.published.total((unsealed.game_id, cause, outcome))
+      pools[(cause, outcome)] = AllEvidence { published, shelved: Evidence.empty() }
     }
   }
 
@@ -64,7 +64,7 @@ pub data Comparison {
 
 pub Comparison is Json { writes_null = true }
 
-pub fn compare(question: Question, true_effect: Int, pools: Pools) -> Comparison {
+pub fn compare(question: Question, true_effect: Int, pools: AllEvidence) -> Comparison {
   (published, combined) = (pools.published.analysis(), pools.combined().analysis())
   Comparison {
     cause: question.0,
@@ -80,7 +80,7 @@ pub fn compare(question: Question, true_effect: Int, pools: Pools) -> Comparison
 
 // This is how the shelved studies come to bear on standing. Each claim faces one last replication,
 // by every sample on its question but its own. Nobody chose those, so it counts as planned.
-pub fn last_replication(made: Claim, own: Evidence, pools: Pools) -> Replication? {
+pub fn last_replication(made: Claim, own: Evidence, pools: AllEvidence) -> Replication? {
   others = try pools.combined().without(own).analysis()
   if not made.is_fairly_tested_by(others) { return none }
   made.replication(lab: "", result: others, is_planned: true)

@@ -68,14 +68,14 @@ data PoolList is Json { evidence: List<PoolReply> }
 
 fn list_evidence(caller: SignedIn<Text>, request: Request, game: Str) -> PoolList {
   database.read(request, state => {
-    pools = state.pools.all().under(state.viewer(game, caller.id).game_id).to_list()
+    pools = state.published.totals.all().under(state.viewer(game, caller.id).game_id).to_list()
     evidence = pools.map(((question, pool)) => {
       pooled = pool.analysis() else panic("a pool is saved with its first sample")
       PoolReply {
         cause: question.1,
         outcome: question.2,
         pooled,
-        papers: state.pooled_papers(question),
+        papers: state.published.papers(question),
       }
     })
 

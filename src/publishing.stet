@@ -5,7 +5,7 @@ part of state
 
 pub fn State.publish_note(edit self, seat: Seat, number: Int, outcome: Variable) -> Int {
   paper = @draft(seat, number, outcome)
-  if @pooled.has(sample_key(seat.lab.0, paper)) {
+  if @published.entries.has(sample_key(seat.lab.0, paper)) {
     fail error.conflict("that result is already on the record", code: "already_published")
   }
 
@@ -54,7 +54,7 @@ fn State.publish(edit self, seat: Seat, paper: Paper) -> Int {
   var study = @study(seat, paper.study)
   number = @papers.count_under(game_id) + 1
   @papers.insert((game_id, number), paper)
-  @pool_once(sample_key(game_id, paper), study.sample(paper.outcome), number)
+  @published.add_once(sample_key(game_id, paper), study.sample(paper.outcome), number)
   study.fate = :published
   @studies.put(seat.study_key(paper.study), study)
   number
@@ -62,27 +62,6 @@ fn State.publish(edit self, seat: Seat, paper: Paper) -> Int {
 
 fn sample_key(game_id: Str, paper: Paper) -> SampleKey {
   (game_id, paper.cause, paper.outcome, paper.author, paper.study)
-}
-
-// A sample may be in several papers, but only the first adds it to the pool.
-fn State.pool_once(edit self, key: SampleKey, sample: Sample, paper: Int) {
-  if @pooled.has(key) { return }
-  question = (key.0, key.1, key.2)
-  evidence = sample.evidence()
-  var pool = @pools.get(question) else Evidence.empty()
-  pool.add(evidence)
-  @pools.put(question, pool)
-  @pooled.insert(key, Pooled {
-    question,
-    paper,
-    group_size: evidence.group_size,
-    gap: evidence.gap,
-  })
-}
-
-// The papers by which each sample entered a pool, in the order that they were published.
-pub fn State.pooled_papers(self, question: QuestionKey) -> List<Int> {
-  @pooled.all().under(question).values().map(row => row.paper).sorted()
 }
 
 pub fn State.literature(self, game_id: Str) -> Literature {

@@ -4,7 +4,7 @@ import server/http { Request, SignedIn }
 import server/verbs { Verbs }
 import ./evidence { Analysis, Direction, Points, direction_of }
 import ./games { Cursor }
-import ./hindsight { Comparison, Pools, Question, Verdict }
+import ./hindsight { Comparison, AllEvidence, Question, Verdict }
 import ./journal { lab_name }
 import ./state { database, State, Unsealed }
 import ./studies { PredictionReply, analyses, prediction_reply }
@@ -91,7 +91,7 @@ fn write_report(state: State, unsealed: Unsealed) -> Report {
 fn judge_claims(
   state: State,
   unsealed: Unsealed,
-  pools: Map<Question, Pools>,
+  pools: Map<Question, AllEvidence>,
 ) -> List<ClaimOutcome> {
   (truth, field) = (state.truth(unsealed), state.literature(unsealed.game_id))
   last_replications = field.claims.filter_map(made => {

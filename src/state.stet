@@ -6,10 +6,11 @@ import random
 import sha256
 import server/saved_state { Tx }
 import server/store
-import ./evidence { Direction, Evidence, Sample }
+import ./evidence { Direction, Sample }
 import ./game { Game, Lab, LabKey }
 import ./literature { Literature }
 import ./paper { Paper }
+import ./pools { Entry, Pools, SampleKey }
 import ./study { Design, Study }
 import ./world { Variable, World }
 
@@ -51,23 +52,13 @@ pub PaperIndexes is store.Indexes<PaperKey, Paper> {
   }
 }
 
-// A game's id, a cause and an outcome.
-pub type QuestionKey = (Text, Text, Text)
-
-// A QuestionKey, a lab's member and the number of its study. So a sample has just one key.
-pub type SampleKey = (Text, Text, Text, Text, Int)
-
-// What one sample has added to its question's pool.
-data Pooled { question: QuestionKey, paper: Int, group_size: Size, gap: Int }
-
 // Everyone in a game may see its `pub` rows. The rest are secret, and are only handed out in
 // return for one of the checks in access.stet.
 pub type State {
   pub games: store.Table<Text, Game, store.InMemory, GameIndexes> = store.Table(),
   pub labs: store.Table<LabKey, Lab, store.InMemory, LabIndexes> = store.Table(),
   pub papers: store.Table<PaperKey, Paper, store.InMemory, PaperIndexes> = store.Table(),
-  pub pools: store.Table<QuestionKey, Evidence> = store.Table(),
-  pooled: store.Table<SampleKey, Pooled> = store.Table(),
+  pub published: Pools = Pools {},
   worlds: store.Table<Text, World> = store.Table(),  // by game
   studies: store.Table<StudyKey, Study, store.InMemory, StudyIndexes> = store.Table(),
   spending: store.Table<LabKey, Size> = store.Table(),
@@ -83,7 +74,7 @@ pub State is saved_state.Stored {
   // This runs after every change, whichever route or job made it.
   fn rules(before: State, after: State, edit tx: Tx) {
     // A new table won't compile until it's listed here.
-    State { games, labs, papers, pools, pooled, worlds, studies, spending } = after
+    State { games, labs, papers, published, worlds, studies, spending } = after
 
     settings_are_fixed = games.all_changes(before.games, (_, was, now) => match (was, now) {
       (none, some(new)) => new.instructor == tx.user_id
@@ -115,7 +106,10 @@ pub State is saved_state.Stored {
       and labs.all_changes(before.labs, (key, _, _) => not before.is_over(key.0))
       and studies.all_changes(before.studies, (key, _, _) => not before.is_over(key.0))
       and papers.all_changes(before.papers, (key, _, _) => not before.is_over(key.0))
-      and pools.all_changes(before.pools, (key, _, _) => not before.is_over(key.0))
+      and published.totals.all_changes(
+        before.published.totals,
+        (key, _, _) => not before.is_over(key.0),
+      )
     kept_frozen = tx.keeps_rule("nothing changes after the reveal", is_frozen)
     proved require kept_frozen
 
@@ -199,26 +193,17 @@ pub State is saved_state.Stored {
     kept_papers = tx.keeps_rule("a paper is final, and reports a published study", true_papers)
     proved require kept_papers
 
-    only_published = pooled.all_changes(before.pooled, (key, was, now) => {
-      (game_id, cause, outcome, author, number) = key
-      was is none
-        and now is some(row)
-        and row.question == (game_id, cause, outcome)
-        and studies.get((game_id, author, number)) is some(study)
-        and study.design.cause == cause
-        and is_published_sample(row, study, outcome)
+    only_published = published.entries.all_changes(before.published.entries, (key, _, now) => {
+      studies.get((key.0, key.3, key.4)) is some(study)
+        and study.fate == :published
+        and now is some(entry)
+        and is_from(study, key, entry)
     })
 
     kept_only_published = tx.keeps_rule("only a published sample is pooled", only_published)
     proved require kept_only_published
 
-    counted_once = after.pools_add_up(before, _ => 1, pool => pool.samples)
-      and after.pools_add_up(before, row => row.group_size, pool => pool.group_size)
-      and after.pools_add_up(before, row => row.gap, pool => pool.gap)
-      and pools.all_changes(
-        before.pools,
-        (_, was, now) => (now?.samples else 0) > (was?.samples else 0),
-      )
+    counted_once = published.counts_each_once(before.published)
     kept_counted_once = tx.keeps_rule("a pool counts each of its samples once", counted_once)
     proved require kept_counted_once
   }
@@ -236,22 +221,12 @@ fn reports(paper: Paper, study: Study) -> Bool {
     and (was_predicted or not paper.is_planned)
 }
 
-fn is_published_sample(row: Pooled, study: Study, outcome: Str) -> Bool {
-  study.fate == :published
+fn is_from(study: Study, key: SampleKey, entry: Entry) -> Bool {
+  study.design.cause == key.1
     and study.samples is some(samples)
-    and samples.get(outcome) is some(sample)
-    and row.group_size == sample.treated.size
-    and row.gap == sample.gap()
-}
-
-// Returns whether each pool's `total` has moved by just the `amount` of the samples that it gained.
-inline fn State.pools_add_up(
-  self,
-  before: State,
-  amount: fn(Pooled) -> Int,
-  total: fn(Evidence) -> Int,
-) -> Bool {
-  @pooled.totals_match(before.pooled, row => row.question, amount, @pools, before.pools, total)
+    and samples.get(key.2) is some(sample)
+    and entry.group_size == sample.treated.size
+    and entry.gap == sample.gap()
 }
 
 pub fn State.add_game(edit self, id: Str, take game: Game, take world: World) {

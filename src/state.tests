@@ -140,7 +140,7 @@ test "a prediction is final, and in advance only before the data" {
   expect not allows(holding(planned), "ann", state => set_study(edit state, running))
 }
 
-const question: QuestionKey = ("g", "rain", "moss")
+const question: pools.QuestionKey = ("g", "rain", "moss")
 
 fn finished() -> State { holding(with_samples(new_study(), 1)) }
 
@@ -172,10 +172,12 @@ test "a paper is final, and can't be from a shelved study or pretend to be plann
 
 test "a pool counts each published sample once, and nothing else" {
   expect not allows_publishing(state => {
-    _ = state.pools.update(question, pool => pool.add(copy pool))
+    _ = state.published.totals.update(question, pool => pool.add(copy pool))
   })
 
-  expect not allows_publishing(state => _ = state.pools.update(question, pool => pool.gap += 1))
+  expect not allows_publishing(
+    state => _ = state.published.totals.update(question, pool => pool.gap += 1)
+  )
   expect not allows_publishing(state => {
     state.papers.clear()
     _ = state.studies.update(("g", "ann", 1), study => study.fate = :shelved)

@@ -27,7 +27,7 @@ pub fn State.shelved_samples(
 ) -> Map<Text, Sample> {
   var samples = study.samples else return Map()
   samples.retain((outcome, _) => {
-    not @pooled.has((unsealed.game_id, study.design.cause, outcome, key.1, key.2))
+    not @published.entries.has((unsealed.game_id, study.design.cause, outcome, key.1, key.2))
   })
 
   samples

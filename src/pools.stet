@@ -1,0 +1,75 @@
+// A pool of evidence for each question, which no sample can enter twice.
+import server/store
+import ./evidence { Evidence, Sample }
+
+// A game's id, a cause and an outcome.
+pub type QuestionKey = (Text, Text, Text)
+
+// A QuestionKey, a lab's member and the number of its study. So a sample has just one key.
+pub type SampleKey = (Text, Text, Text, Text, Int)
+
+// What one sample has added to its question's pool, and the paper that first reported it.
+pub data Entry { question: QuestionKey, paper: Int?, group_size: Size, gap: Int }
+
+pub type Pools {
+  pub totals: store.Table<QuestionKey, Evidence> = store.Table(),
+  pub entries: store.Table<SampleKey, Entry> = store.Table(),
+}
+
+pub Pools is store.Tables
+
+// A sample may be in several papers, but only the first adds it.
+pub fn Pools.add_once(edit self, key: SampleKey, sample: Sample, paper: Int?) {
+  if @entries.has(key) { return }
+  question = (key.0, key.1, key.2)
+  evidence = sample.evidence()
+  var total = @total(question)
+  total.add(evidence)
+  @totals.put(question, total)
+  @entries.insert(key, Entry {
+    question,
+    paper,
+    group_size: evidence.group_size,
+    gap: evidence.gap,
+  })
+}
+
+pub fn Pools.total(self, question: QuestionKey) -> Evidence {
+  @totals.get(question) else Evidence.empty()
+}
+
+// The papers by which each sample entered a pool, in the order that they were published.
+pub fn Pools.papers(self, question: QuestionKey) -> List<Int> {
+  @entries.all().under(question).values().filter_map(entry => entry.paper).sorted()
+}
+
+// Returns whether entries have only been added since `before`, and each pool has grown by just
+// what they hold.
+pub inline fn Pools.counts_each_once(self, before: Pools) -> Bool {
+  @entries.all_changes(before.entries, (key, was, now) => {
+    was is none and now?.question == (key.0, key.1, key.2)
+  })
+    and @adds_up(before, _ => 1, total => total.samples)
+    and @adds_up(before, entry => entry.group_size, total => total.group_size)
+    and @adds_up(before, entry => entry.gap, total => total.gap)
+    and @totals.all_changes(
+      before.totals,
+      (_, was, now) => (now?.samples else 0) > (was?.samples else 0),
+    )
+}
+
+inline fn Pools.adds_up(
+  self,
+  before: Pools,
+  amount: fn(Entry) -> Int,
+  total: fn(Evidence) -> Int,
+) -> Bool {
+  @entries.totals_match(
+    before.entries,
+    entry => entry.question,
+    amount,
+    @totals,
+    before.totals,
+    total,
+  )
+}
