@@ -151,6 +151,7 @@ fn reveal_game(caller: SignedIn<Text>, request: Request, game: Str) -> Response 
     current.check_open()
     ended = Game { ..current, is_revealed: true, day_ends_at: none }
     state.games.put(game, ended)
+    for lab in state.labs.all().under(game).keys() { state.drawers_to_open.put(lab, tx.now) }
     http.json_of(200, game_reply(game, ended))
   })
 }

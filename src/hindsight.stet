@@ -2,6 +2,7 @@
 import json { Json }
 import ./evidence { Analysis, Direction, Evidence, direction_of }
 import ./literature { Claim, Replication }
+import ./pools { QuestionKey }
 import ./state { State, Unsealed }
 
 pub type Verdict = right | missed | false_positive | wrong_direction | no_data
@@ -29,25 +30,21 @@ pub fn AllEvidence.combined(self) -> Evidence {
   all
 }
 
-// Returns the pools of every question that could be asked, in alphabetical order.
-pub fn pools_by_question(state: State, unsealed: Unsealed) -> Map<Question, AllEvidence> {
-  var pools = Map<Question, AllEvidence>()
+// Returns the evidence on every question that could be asked, in alphabetical order.
+pub fn evidence_by_question(state: State, unsealed: Unsealed) -> Map<Question, AllEvidence> {
+  var found = Map<Question, AllEvidence>()
   for cause in unsealed.game.variables {
     for outcome in unsealed.game.variables {
       if cause == outcome { continue }
-      published = state.published.total((unsealed.game_id, cause, outcome))
-      pools[(cause, outcome)] = AllEvidence { published, shelved: Evidence.empty() }
+      key: QuestionKey = (unsealed.game_id, cause, outcome)
+      found[(cause, outcome)] = AllEvidence {
+        published: state.published.total(key),
+        shelved: state.shelved.total(key),
+      }
     }
   }
 
-  for row in state.all_studies(unsealed) {
-    study = row.value()
-    for outcome, sample in state.shelved_samples(unsealed, row.key(), study) {
-      pools[(study.design.cause, outcome)].shelved.add(sample.evidence())
-    }
-  }
-
-  pools
+  found
 }
 
 // What the field believed is the finding of the published pool.
@@ -64,14 +61,14 @@ pub data Comparison {
 
 pub Comparison is Json { writes_null = true }
 
-pub fn compare(question: Question, true_effect: Int, pools: AllEvidence) -> Comparison {
-  (published, combined) = (pools.published.analysis(), pools.combined().analysis())
+pub fn compare(question: Question, true_effect: Int, found: AllEvidence) -> Comparison {
+  (published, combined) = (found.published.analysis(), found.combined().analysis())
   Comparison {
     cause: question.0,
     outcome: question.1,
     true_effect,
     published,
-    shelved: pools.shelved.analysis(),
+    shelved: found.shelved.analysis(),
     combined,
     verdict: verdict(direction_of(true_effect), published?.finding),
     verdict_with_shelved: verdict(direction_of(true_effect), combined?.finding),
@@ -80,8 +77,8 @@ pub fn compare(question: Question, true_effect: Int, pools: AllEvidence) -> Comp
 
 // This is how the shelved studies come to bear on standing. Each claim faces one last replication,
 // by every sample on its question but its own. Nobody chose those, so it counts as planned.
-pub fn last_replication(made: Claim, own: Evidence, pools: AllEvidence) -> Replication? {
-  others = try pools.combined().without(own).analysis()
+pub fn last_replication(made: Claim, own: Evidence, found: AllEvidence) -> Replication? {
+  others = try found.combined().without(own).analysis()
   if not made.is_fairly_tested_by(others) { return none }
   made.replication(lab: "", result: others, is_planned: true)
 }

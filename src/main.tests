@@ -652,6 +652,19 @@ test "whatever fails, a study is paid for once and its sample is pooled once" wi
   })
 }
 
+test "whatever fails as the drawers are opened, the report counts each sample once" with scenarios {
+  with_server(() => {
+    class = class_with_results()
+    _ = class.note(class.ann, 1, "moss")
+    _ = simulate(() => [class.end(), class.prof.get("{class.game}/report")])
+    _ = class.end()
+    wait(2 * minute)
+    final = class.prof.get("{class.game}/report")
+    expect final.int_at("summary.published_samples") == 1
+    expect final.int_at("summary.shelved_samples") == 4
+  })
+}
+
 // ## Every route
 
 // A customer is one class. The next tests find each route by themselves.

@@ -1,9 +1,14 @@
 // The routes for the final report.
+import error
 import json { Json }
+import tasks
 import server/http { Request, SignedIn }
+import server/jobs
+import server/saved_state { Tx }
 import server/verbs { Verbs }
 import ./evidence { Analysis, Direction, Points, direction_of }
 import ./games { Cursor }
+import ./game { LabKey }
 import ./hindsight { Comparison, AllEvidence, Question, Verdict }
 import ./journal { lab_name }
 import ./state { database, State, Unsealed }
@@ -11,9 +16,17 @@ import ./studies { PredictionReply, analyses, prediction_reply }
 import ./world { Link }
 
 pub fn add_routes(edit router: http.Router<Text>) {
-  router.read("GET /games/:game/report", show)
+  router.with(
+    http.Options { time_limit: 30s },
+    group => group.read("GET /games/:game/report", show),
+  )
   router.read("GET /games/:game/report/shelved", list_shelved)
+  router.background(() => {
+    jobs.when_due(database, state => state.drawers_to_open.times(it => it.due), open_drawer)
+  })
 }
+
+fn open_drawer(edit state: State, edit _tx: Tx, lab: LabKey) { state.open_drawer(lab) }
 
 // Each Map says how many of the questions got each verdict.
 data Summary is Json {
@@ -65,7 +78,7 @@ fn tally(verdicts: [Verdict]) -> Map<Text, Int> {
 
 fn write_report(state: State, unsealed: Unsealed) -> Report {
   truth = state.truth(unsealed)
-  pools = hindsight.pools_by_question(state, unsealed)
+  pools = hindsight.evidence_by_question(state, unsealed)
 
   // A question is left out if there was nothing to find, and nobody looked.
   questions = pools
@@ -147,8 +160,26 @@ fn judge_labs(state: State, unsealed: Unsealed, claims: [ClaimOutcome]) -> List<
   labs.sorted_by(it => (-it.final_reputation, it.lab[..]))
 }
 
+fn is_ready(state: State, unsealed: Unsealed) -> Bool {
+  state.drawers_to_open.count_under(unsealed.game_id) == 0
+}
+
+// Just after the reveal, this waits for the last drawer to be opened.
 fn show(caller: SignedIn<Text>, request: Request, game: Str) -> Report {
-  database.read(request, state => write_report(state, state.unseal(game, caller.id)))
+  for _ in 0..200 {
+    report = database.read(request, state => {
+      unsealed = state.unseal(game, caller.id)
+      if is_ready(state, unsealed) { some(write_report(state, unsealed)) } else { none }
+    })
+
+    if report is some(ready) { return ready }
+    if tasks.sleep(100ms) is not :woke { break }
+  }
+
+  fail error.with_retry_after(
+    error.unavailable("the report isn't ready yet", code: "not_ready"),
+    5s,
+  )
 }
 
 data ShelvedStudy is Json {
@@ -170,7 +201,7 @@ fn list_shelved(
 ) -> ShelvedList {
   database.read(request, state => {
     unsealed = state.unseal(game, caller.id)
-    page = state.all_studies(unsealed).page<ShelvedStudy>(cursor.from, 25, (key, study) => {
+    page = state.all_studies(unsealed).page<ShelvedStudy>(cursor.from, 10, (key, study) => {
       samples = state.shelved_samples(unsealed, key, study)
       if samples.is_empty() { return none }
       ShelvedStudy {

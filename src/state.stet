@@ -52,6 +52,12 @@ pub PaperIndexes is store.Indexes<PaperKey, Paper> {
   }
 }
 
+pub data DrawerIndexes { due: store.Due }
+
+pub DrawerIndexes is store.Indexes<LabKey, Moment> {
+  fn add_keys(edit self, _lab: LabKey, since: Moment) { @due.add(since) }
+}
+
 // Everyone in a game may see its `pub` rows. The rest are secret, and are only handed out in
 // return for one of the checks in access.stet.
 pub type State {
@@ -59,6 +65,10 @@ pub type State {
   pub labs: store.Table<LabKey, Lab, store.InMemory, LabIndexes> = store.Table(),
   pub papers: store.Table<PaperKey, Paper, store.InMemory, PaperIndexes> = store.Table(),
   pub published: Pools = Pools {},
+  // These two are empty for a game until its reveal. Each lab then waits in the second for its
+  // shelved samples to be added to the first.
+  pub shelved: Pools = Pools {},
+  pub drawers_to_open: store.Table<LabKey, Moment, store.InMemory, DrawerIndexes> = store.Table(),
   worlds: store.Table<Text, World> = store.Table(),  // by game
   studies: store.Table<StudyKey, Study, store.InMemory, StudyIndexes> = store.Table(),
   spending: store.Table<LabKey, Size> = store.Table(),
@@ -74,7 +84,17 @@ pub State is saved_state.Stored {
   // This runs after every change, whichever route or job made it.
   fn rules(before: State, after: State, edit tx: Tx) {
     // A new table won't compile until it's listed here.
-    State { games, labs, papers, published, worlds, studies, spending } = after
+    State {
+      games,
+      labs,
+      papers,
+      published,
+      shelved,
+      drawers_to_open: _,
+      worlds,
+      studies,
+      spending,
+    } = after
 
     settings_are_fixed = games.all_changes(before.games, (_, was, now) => match (was, now) {
       (none, some(new)) => new.instructor == tx.user_id
@@ -203,7 +223,20 @@ pub State is saved_state.Stored {
     kept_only_published = tx.keeps_rule("only a published sample is pooled", only_published)
     proved require kept_only_published
 
-    counted_once = published.counts_each_once(before.published)
+    only_shelved = shelved.entries.all_changes(before.shelved.entries, (key, _, now) => {
+      before.is_over(key.0)
+        and not published.entries.has(key)
+        and studies.get((key.0, key.3, key.4)) is some(study)
+        and now is some(entry)
+        and is_from(study, key, entry)
+    })
+
+    kept_only_shelved =
+      tx.keeps_rule("an unpublished sample is pooled only after the reveal", only_shelved)
+    proved require kept_only_shelved
+
+    counted_once =
+      published.counts_each_once(before.published) and shelved.counts_each_once(before.shelved)
     kept_counted_once = tx.keeps_rule("a pool counts each of its samples once", counted_once)
     proved require kept_counted_once
   }

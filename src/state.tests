@@ -201,3 +201,15 @@ test "only the instructor reveals a game, and then nothing changes" {
     panic("it has results")
   })
 }
+
+test "an unpublished sample is pooled only after the reveal, and a published one never again" {
+  key: SampleKey = ("g", "rain", "moss", "ann", 1)
+  sample = with_samples(new_study(), 1).sample("moss")
+  expect not allows(finished(), "", state => state.shelved.add_once(key, sample, none))
+
+  is_published = each(false, true)
+  var over = finished()
+  if is_published { publish_note(edit over) }
+  over.games.put("g", Game { ..new_game(), day: 1, is_revealed: true })
+  expect allows(over, "", state => state.shelved.add_once(key, sample, none)) == not is_published
+}

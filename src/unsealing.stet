@@ -1,4 +1,4 @@
-// What comes out at the reveal. Everything here takes an Unsealed.
+// What comes out at the reveal. Whatever returns a secret takes an Unsealed.
 part of state
 
 pub fn State.truth(self, unsealed: Unsealed) -> World {
@@ -21,14 +21,31 @@ pub fn State.sample_in(self, unsealed: Unsealed, paper: Paper) -> Sample {
 // published study left out.
 pub fn State.shelved_samples(
   self,
-  unsealed: Unsealed,
+  _unsealed: Unsealed,
   key: StudyKey,
   study: Study,
 ) -> Map<Text, Sample> {
   var samples = study.samples else return Map()
-  samples.retain((outcome, _) => {
-    not @published.entries.has((unsealed.game_id, study.design.cause, outcome, key.1, key.2))
-  })
-
+  samples.retain(
+    (outcome, _) => not @published.entries.has((key.0, study.design.cause, outcome, key.1, key.2))
+  )
   samples
+}
+
+// Pools one lab's shelved samples. A large class's take seconds to shuffle, which is too long for
+// one change, or to repeat for each reader of the report.
+pub fn State.open_drawer(edit self, lab: LabKey) {
+  if not @is_over(lab.0) { panic("a drawer is only due after the reveal") }
+  for key in @studies.all().under(lab).keys() {
+    study = @studies.get(key) else panic("it has just been listed")
+    if study.samples is none { continue }
+    for outcome in study.design.outcomes {
+      sample_key: SampleKey = (key.0, study.design.cause, outcome, key.1, key.2)
+      if not @published.entries.has(sample_key) {
+        @shelved.add_once(sample_key, study.sample(outcome), paper: none)
+      }
+    }
+  }
+
+  @drawers_to_open.remove(lab)
 }
