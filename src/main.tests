@@ -1,5 +1,6 @@
 // These tests run the real server on a simulated network, disk and clock.
 import json
+import random { Rng }
 import tasks
 import server/access_test { Customer }
 import server/request_search
@@ -662,6 +663,158 @@ test "whatever fails as the drawers are opened, the report counts each sample on
     final = class.prof.get("{class.game}/report")
     expect final.int_at("summary.published_samples") == 1
     expect final.int_at("summary.shelved_samples") == 4
+  })
+}
+
+// ## A whole season, against a plain model
+
+// The model is written from README.md. All that it takes from the server is each study's finding.
+data ModelStudy {
+  lab: Int,
+  number: Int,
+  cause: Text,
+  outcome: Text,
+  size: Int,
+  planned: Text,  // what was predicted in time, or ""
+  finding: Text = "",
+  is_published: Bool = false,
+}
+
+data ModelClaim { number: Int, study: ModelStudy, builds_on: List<Int> }
+data ModelChallenge { target: Int, study: ModelStudy }
+
+data Model {
+  studies: List<ModelStudy> = [],
+  claims: List<ModelClaim> = [],
+  challenges: List<ModelChallenge> = [],
+}
+
+fn ModelStudy.is_about(self, other: ModelStudy) -> Bool {
+  @cause == other.cause and @outcome == other.outcome
+}
+
+fn Model.leans_on(self, made: ModelClaim, target: Int) -> Bool {
+  @claims.any(earlier => {
+    made.builds_on.has(earlier.number) and (earlier.number == target or @leans_on(earlier, target))
+  })
+}
+
+fn Model.standing(self, made: ModelClaim) -> Int {
+  var points = 4 * made.builds_on.size
+    + if made.study.planned == made.study.finding { 20 } else { 10 }
+  for original in @claims {
+    for challenge in @challenges.filter(it => it.target == original.number) {
+      has_held = challenge.study.finding == original.study.finding
+      times = if challenge.study.planned == "" { 1 } else { 2 }
+      if original.number == made.number {
+        points += times * if has_held { 5 } else { -5 }
+      }
+
+      if @leans_on(made, original.number) and not has_held { points -= times * 2 }
+    }
+  }
+
+  points
+}
+
+fn Model.reputation(self, lab: Int) -> Int {
+  challenges = @challenges.filter(it => it.study.lab == lab)
+  @claims.filter(it => it.study.lab == lab).sum(it => @standing(it))
+    + challenges.sum(it => if it.study.planned == "" { 3 } else { 6 })
+}
+
+// Tries one thing with a finished study, and expects it to work just when the rules allow it.
+fn Model.act(edit self, class: Class, at: Int, edit rng: Rng) {
+  study = copy @studies[at]
+  lab = [class.ann, class.bo][study.lab]
+  rival = rng.choice(@claims.filter(it => it.study.is_about(study)))
+  (reply, is_allowed) = match (rng.below(5), rival) {
+    (0, _) => (class.shelve(lab, study.number), not study.is_published)
+    (1, _) => (class.note(lab, study.number, study.outcome), not study.is_published)
+    (2 | 3, some(original)) => {
+      is_fair = original.study.lab != study.lab
+        and study.size >= original.study.size
+        and not @challenges.any(it => it.target == original.number and it.study.lab == study.lab)
+      if is_fair {
+        @challenges.push(ModelChallenge { target: original.number, study })
+      }
+
+      (class.challenge(lab, study.number, original.number), is_fair)
+    }
+    _ => {
+      related = @claims.filter(it => it.study.outcome == study.cause)
+      builds_on = rng.sample(related.map(it => it.number), 2)
+      is_new = study.finding != "no_effect"
+        and not @claims.any(it => it.study.is_about(study) and it.study.finding == study.finding)
+      made = class.make_claim(lab, study.number, study.outcome, builds_on)
+      if is_new {
+        @claims.push(ModelClaim { number: made.int_at("number"), study, builds_on })
+      }
+
+      (made, is_new)
+    }
+  }
+
+  expect if is_allowed { reply.status() is 200 | 201 } else { reply.status() == 409 }
+  if reply.status() == 201 { @studies[at].is_published = true }
+}
+
+fn Model.check_public_record(self, class: Class) {
+  listed = class.prof.get("{class.game}/claims")
+  for at, made in @claims {
+    expect listed.int_at("claims.{at}.standing") == @standing(made)
+  }
+
+  for lab, name in ["Ann Lab", "Bo Lab"] {
+    row = json.object().put("lab", name).put("reputation", @reputation(lab)).finish()
+    expect class.prof.get("{class.game}/standings").body.contains(row)
+  }
+
+  pools = class.prof.get("{class.game}/evidence")
+  published = @studies.filter(it => it.is_published)
+  expect pools.int_at("evidence.size") == Set.of(published.map(it => (it.cause, it.outcome))).size
+  for at in 0..pools.int_at("evidence.size") {
+    question = (pools.text_at("evidence.{at}.cause"), pools.text_at("evidence.{at}.outcome"))
+    sizes = published.filter(it => (it.cause, it.outcome) == question).map(it => it.size)
+    expect pools.int_at("evidence.{at}.pooled.group_size") == sizes.sum()
+  }
+}
+
+// Small studies of one chain give plenty of claims, scoops and failed replications.
+test "a season of random play agrees with the model" (seed: u64) with scenarios {
+  set_time_limit(120s)
+  with_server(() => {
+    class = new_class()
+    (labs, chain) = ([class.ann, class.bo], ["rain", "moss", "snails", "kale"])
+    var model = Model {}, rng = random.new(seed)
+    _ = class.go_to_day(1)
+    for tomorrow in 2..=4 {
+      for lab in [0, 0, 0, 0, 1, 1, 1, 1] {
+        (link, size) = (rng.below(3), 12 + 3 * rng.below(2))
+        (cause, outcome) = (chain[link], chain[link + 1])
+        number = class.order(labs[lab], cause, [outcome], size).int_at("number")
+        planned = ["", "raises", "lowers"][rng.below(3)]
+        if planned != "" { _ = class.predict(labs[lab], number, outcome, planned) }
+        model.studies.push(ModelStudy { lab, number, cause, outcome, size, planned })
+      }
+
+      _ = class.go_to_day(tomorrow)
+      for edit study in model.studies {
+        if study.finding != "" { continue }
+        late = class.predict(labs[study.lab], study.number, study.outcome, "raises")
+        expect late.status() == if study.planned == "" { 201 } else { 409 }
+        shown = labs[study.lab].get("{class.game}/studies/{study.number}")
+        study.finding = shown.text_at("results.{study.outcome}.finding")
+      }
+
+      for _ in 0..16 { model.act(class, rng.below(model.studies.size), edit rng) }
+      model.check_public_record(class)
+    }
+
+    _ = class.end()
+    final = class.prof.get("{class.game}/report")
+    expect final.int_at("summary.shelved_samples") == model.studies.count(it => not it.is_published)
+    model.check_public_record(class)
   })
 }
 
