@@ -54,8 +54,9 @@ const points_per_foundation = 4
 const replication_points = 5
 const shaken_foundation_points = 2
 
-// A challenger earns the same whether or not the claim holds, so hiding a success doesn't pay.
-const challenger_points = 3
+// A challenger earns the same whether or not the claim holds, so hiding a success doesn't pay. It's
+// little, since a challenge has no risk, and a lab that did nothing else would otherwise win.
+const challenger_points = 1
 
 fn weight(is_planned: Bool) -> Int {
   if is_planned { 2 } else { 1 }

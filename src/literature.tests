@@ -49,13 +49,13 @@ test "a failed replication weakens each claim above the original, once" {
   expect field.standings() == [-5, 8, 8, 12, 10]
   field.retest(2, :no_effect)
   expect field.standings() == [-5, 3, 8, 10, 10]
-  expect field.reputation("ann") == 26 and field.reputation("bo") == 12
+  expect field.reputation("ann") == 26 and field.reputation("bo") == 4
 }
 
 test "a replication that holds strengthens only the original" {
   var field = diamond()
   field.retest(1, :raises, is_planned: true)
-  expect field.standings() == [20, 14, 14, 18, 10] and field.reputation("bo") == 6
+  expect field.standings() == [20, 14, 14, 18, 10] and field.reputation("bo") == 2
 }
 
 test "the opposite claim isn't scooped, but can't build on the one that it contradicts" {

@@ -462,7 +462,7 @@ test "a rival challenges a claim once, with a large enough study of the same que
     expect tested.json_at("replications") == `[{"lab":"Bo Lab","held":true,"planned":false}]`
     expect tested.int_at("standing") == 25
     expect refusal(class.challenge(bo, 1, 1)) == (409, "already_challenged")
-    expect ann.get("{game}/standings").int_at("standings.1.reputation") == 3
+    expect ann.get("{game}/standings").int_at("standings.1.reputation") == 1
     expect ann.get("{game}/papers").int_at("papers.1.challenges") == 1
   })
 }
@@ -720,7 +720,7 @@ fn Model.standing(self, made: ModelClaim) -> Int {
 fn Model.reputation(self, lab: Int) -> Int {
   challenges = @challenges.filter(it => it.study.lab == lab)
   @claims.filter(it => it.study.lab == lab).sum(it => @standing(it))
-    + challenges.sum(it => if it.study.planned == "" { 3 } else { 6 })
+    + challenges.sum(it => if it.study.planned == "" { 1 } else { 2 })
 }
 
 // Tries one thing with a finished study, and expects it to work just when the rules allow it.
