@@ -21,3 +21,22 @@ SPEC.md is a short brief, so these were decided without the owner.
 6. A lab never spends more than it has been granted, and pays once for each study.
 7. The record is never rewritten: data isn't redrawn, predictions and papers aren't changed, and
    nothing in a game changes after its reveal.
+
+## Other rules that a user would notice
+- An instructor can enroll any account by its name, without asking, but can't play in their own game.
+- One student plays each lab, and can't be removed. Lab names in a game must differ by more than case.
+- A lab that's enrolled late gets the grants for the days that it missed.
+- Nothing can be ordered on day 0 or on the last day. The last day lasts until the reveal.
+- Ending a day early gives the next one its full length. However long an outage is, one day passes.
+- A late prediction is kept and shown as late, but doesn't count. It can't be replaced either.
+- A study can't be shelved while it's running, or once any of its outcomes is published.
+- A note is refused if its sample is already in the pool.
+- A study that was run before a claim was made can still challenge it.
+- A claim and its opposite can both stand. A lab may build on its own claims, and on shaken ones.
+- Standings and reputations can be negative. Labs that tie are listed by name.
+- The report counts the unreported outcomes of a published study as shelved.
+- A study that's still running at the reveal gets no data and no refund, and isn't in the report.
+- After the reveal, `/claims` and `/standings` stay as they were. Final standings are in the report.
+- The report leaves out a question that has no true effect and no data. Just after a large game's
+  reveal it takes a few seconds, and past 20 s it answers 503, to be asked for again.
+- Quotas: 200 games for each instructor, 100 labs in a game, and 20 running studies for each lab.

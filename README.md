@@ -1,3 +1,125 @@
 # Publish or Replicate
 
-An HTTP service for a research game, in which rival labs spend grants probing an invented world.
+An HTTP service for a research game. Students play rival labs in an invented world with hidden
+causes and effects. They spend grants on experiments, come back the next day to noisy results, and
+publish them, shelve them or use them to challenge a rival. At the end, the instructor reveals how
+what the field believed compares with the truth, and with all that was shelved.
+
+## Running it
+`stet build` writes the server to tmp/main. It listens on `HOST` and `PORT` (127.0.0.1:8080), and
+keeps its data in the folder `DATA` (data/). Set `HOSTS` to its public names, if it has any.
+
+With it running, this plays a very short game:
+
+```sh
+call() { curl -s -w '\n' -H "Authorization: Bearer $1" "127.0.0.1:8080$2" ${3:+--json "$3"}; }
+field() { sed "s/.*\"$1\":\"\([^\"]*\)\".*/\1/"; }
+join() { curl -s 127.0.0.1:8080/join -d "name=$1&password=a+long+password" | field token; }
+prof=$(join prof); ann=$(join ann); bo=$(join bo)
+
+game=/games/$(call $prof /games '{"title": "Methods 501", "world": {"variables": ["rain", "moss"],
+  "links": [{"cause": "rain", "outcome": "moss", "strength": 80}]}}' | field id)
+call $prof $game/labs '{"student": "ann", "name": "Ann Lab"}'
+call $prof $game/labs '{"student": "bo", "name": "Bo Lab"}'
+call $prof $game/days '{"day": 1}'
+
+call $ann $game/studies '{"cause": "rain", "outcomes": ["moss"], "group_size": 80,
+  "prediction": {"outcome": "moss", "expects": "raises"}}'
+call $bo $game/studies '{"cause": "rain", "outcomes": ["moss"], "group_size": 100}'
+call $prof $game/days '{"day": 2}'    # or wait until tomorrow
+
+call $ann $game/claims '{"study": 1, "outcome": "moss"}'
+call $bo $game/claims/1/challenges '{"study": 1}'
+call $prof $game/reveal '{}'
+call $prof $game/report
+```
+
+## How to play
+**Studies.** A study raises one variable for a treated group, and measures any others in that group
+and a control group. Groups have 10 to 500 subjects. It costs 20 credits, plus one for each reading.
+Each lab gets a grant every day, and keeps what it doesn't spend. Noise has a standard deviation of
+100, so an effect of 50 is a Cohen's d of 0.5. Effects carry along chains of links.
+
+**Predictions.** A study can have one prediction, that one outcome `raises`, `lowers` or has
+`no_effect`. A paper on that outcome is *planned* if the prediction was filed before the day ended,
+which is when the data is drawn. A claim also has to go in the predicted direction.
+
+**Tests.** Each result has a two-sided p-value from 999 shuffles, and is significant at 0.05 or
+less. Every published *sample*, which is one outcome of one study, joins the pool for its cause and
+outcome. A pool is tested by shuffling within each sample, and its finding is what the field believes.
+
+**Papers.** One result can be used in several of these, even after it's been shelved.
+- A *claim* needs a significant result, and goes to the first lab to make it. It may build on up to
+  three earlier claims about other questions that share a variable with it.
+- A *challenge* tests a rival's claim with a study that's at least as large, once for each lab. The
+  claim holds if the result is significant in its direction, and otherwise fails.
+- A *note* just adds a result to the pool, and earns nothing.
+
+| A claim's standing | Points | If that paper was planned |
+|-|-:|-:|
+| Making it | 10 | 20 |
+| Each claim that it builds on | 4 | 4 |
+| Each replication of it that holds | 5 | 10 |
+| Each that fails | -5 | -10 |
+| Each failed replication of a claim that it leans on, through any chain | -2 | -4 |
+
+A lab's reputation is the sum of its claims' standings, plus 1 for each challenge (2 if planned).
+
+**The reveal** ends the game. Each claim then faces one last, planned replication: the pool of every
+other sample on its question, published or shelved, if that's at least as large as the original.
+The lab with the highest final reputation wins.
+
+## Routes
+Bodies are JSON. `POST /join` and `POST /login` take a `name` and a `password`, and return a bearer
+`token`, which `POST /logout` ends. A refusal has an `error` code and a `message`. If a list has a
+`next`, pass it as `?from=`. Send an `idempotency-key` header to make a write safe to retry.
+
+`POST /games` creates a game, and `GET /games` lists yours. A game takes a `title`, and optionally
+`days` (14, up to 60), `day_minutes` (1440), `daily_grant` (300, from 50 to 500), and either a
+`variable_count` (8, up to 12) for an invented world, or a `world` of your own as above, with each
+cause listed before its outcomes. The other routes are under `/games/ID`:
+
+| Who | Route | What it does |
+|-|-|-|
+| Instructor | `POST /labs` `{student, name}` | Enrolls an account as a lab |
+| | `POST /days` `{day}` | Starts day 1, or a later day early. Otherwise days pass by themselves |
+| | `POST /reveal` | Ends the game |
+| A lab | `GET /budget` | Its grants and spending |
+| | `POST /studies` `{cause, outcomes, group_size, prediction?}` | Orders a study |
+| | `GET /studies`, `/studies/N`, `/studies/N/data` | Its own studies, results and raw readings |
+| | `POST /studies/N/prediction` `{outcome, expects}` | Files a prediction |
+| | `POST /studies/N/shelve` | Shelves a study |
+| | `POST /claims` `{study, outcome, builds_on?}` | Makes a claim |
+| | `POST /claims/N/challenges` `{study}` | Challenges one |
+| | `POST /notes` `{study, outcome}` | Publishes a note |
+| Both | `GET /games/ID` itself, `/labs` | The day and the variables, and the roster |
+| | `GET /papers`, `/evidence` | All that's published, and its pooled results |
+| | `GET /claims`, `/claims/N`, `/standings` | Claims, what they lean on, and the ranking |
+| | `GET /report`, `/report/shelved` | After the reveal: the report, and each shelved result |
+
+## What's proved, and what's tested
+These are proved for every route and job, taking the store's library on trust. The rules about
+stored rows, in src/state.stet, are also checked on every change.
+- **Planning.** A prediction is marked as in advance just if the study had no data when it was filed.
+  A paper is marked as planned only with such a prediction of its outcome.
+- **Pooling.** A pool's count of samples, its size and its difference between groups add up each of
+  its samples just once. No sample is in both the published pool and the shelved one. That the
+  shuffles behind a p-value are added up in the same way, and that the report joins the two pools
+  correctly, is only tested.
+- **Shelving.** Every paper, and every sample in a published pool, comes from a study that its own
+  lab chose to publish. Ordering, predicting, drawing data and shelving change no public table, and
+  the claims and replications that standings come from don't depend on the private ones. That no
+  reply gives a shelved study away is only tested, by playing a game with and without one.
+- **Weakening.** One more failed replication always lowers the standing of its claim, and of each
+  that leans on it, and of no other. A new claim leans on just the claims that it builds on and all
+  that they lean on. Looking those up, and turning challenges into replications, is only tested.
+- **Secrets.** The permission that unseals the truth and the shelved studies is only given for a
+  game that its instructor has revealed. That the routes show nothing without it, and keep classes
+  and labs apart, is only tested.
+- **Money.** A lab's spending is the sum of its studies' costs, and is never over its grants.
+- **The record.** Data is drawn once, as a day ends. Worlds, predictions and papers never change, and
+  no study, paper or published pool changes after the reveal.
+
+The rest is only tested: the p-values against exact ones and textbook error rates, the points against
+a plain model over random seasons, the report, and races, crashes and disk failures in simulation.
+test/run.stet plays the largest game on the built server.
