@@ -213,15 +213,27 @@ pub State is saved_state.Stored {
     kept_papers = tx.keeps_rule("a paper is final, and reports a published study", true_papers)
     proved require kept_papers
 
+    // That its study is published isn't enough, since the outcomes that it left out are shelved.
     only_published = published.entries.all_changes(before.published.entries, (key, _, now) => {
-      studies.get((key.0, key.3, key.4)) is some(study)
+      now is some(entry)
+        and entry.paper is some(number)
+        and papers.get((key.0, number)) is some(paper)
+        and (paper.cause, paper.outcome, paper.author, paper.study) == (key.1, key.2, key.3, key.4)
+        and studies.get((key.0, key.3, key.4)) is some(study)
         and study.fate == :published
-        and now is some(entry)
         and is_from(study, key, entry)
     })
 
-    kept_only_published = tx.keeps_rule("only a published sample is pooled", only_published)
+    kept_only_published = tx.keeps_rule("a sample is pooled only by its paper", only_published)
     proved require kept_only_published
+
+    all_pooled = papers.all_changes(before.papers, ((game_id, _), _, now) => {
+      now is some(paper)
+        and published.entries.has((game_id, paper.cause, paper.outcome, paper.author, paper.study))
+    })
+
+    kept_all_pooled = tx.keeps_rule("every paper's sample is pooled", all_pooled)
+    proved require kept_all_pooled
 
     only_shelved = shelved.entries.all_changes(before.shelved.entries, (key, _, now) => {
       before.is_over(key.0)

@@ -184,6 +184,32 @@ test "a pool counts each published sample once, and nothing else" {
   })
 }
 
+test "every paper's sample is pooled" {
+  expect not allows_publishing(state => {
+    state.published.entries.remove(("g", "rain", "moss", "ann", 1))
+    state.published.totals.remove(question)
+  })
+}
+
+test "a published study's other outcomes stay out of the pool" {
+  truth = World { variables: ["rain", "moss", "owls"], links: [] }
+  design = Design { cause: "rain", outcomes: ["moss", "owls"], group_size: 45 }
+  var rng = random.new(1)
+  wide = Study { ..new_study(), design, samples: design.run(truth, edit rng) }
+  var before = holding(wide)
+  publish_note(edit before)
+  expect allows(before, "ann", state => {
+    _ = state.publish_note(state.seat("g", "ann"), 1, "owls") catch _ { panic("it measured owls") }
+  })
+
+  // Its entry names no paper, the paper about moss, or one that doesn't exist.
+  paper: Int? = each(none, some(1), some(2))
+  owls = wide.sample("owls")
+  expect not allows(before, "ann", state => {
+    state.published.add_once(("g", "rain", "owls", "ann", 1), owls, paper)
+  })
+}
+
 test "only the instructor reveals a game, and then nothing changes" {
   ended = Game { ..new_game(), day: 1, is_revealed: true }
   expect allows(finished(), "prof", state => state.games.put("g", ended))
