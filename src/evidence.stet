@@ -89,6 +89,8 @@ pub fn Evidence.without(self, part: Evidence) -> Evidence {
 
 // The test is two-sided, and a tie counts against significance. Returns none if there's no sample.
 pub fn Evidence.analysis(self) -> Analysis? {
+  claim if result is some(found) { describes(found, self) }
+
   effect = try Points.from_ratio(@gap, @group_size, :half_even)
   p = PValue.units(1 + @shuffled_gaps.count(gap => gap.abs() >= @gap.abs()))
   finding = if p <= significance_level { direction_of(@gap) } else { :no_effect }
@@ -96,5 +98,20 @@ pub fn Evidence.analysis(self) -> Analysis? {
 }
 
 pub fn Sample.analysis(self) -> Analysis {
+  claim describes(result, @evidence())
+
   @evidence().analysis() else panic("a sample has subjects")
+}
+
+// What README.md says of a result. It has its own numbers, so that it checks the constants too.
+pub spec fn describes(found: Analysis, evidence: Evidence) -> Bool {
+  as_wide = evidence.shuffled_gaps.count(gap => max(gap, -gap) >= max(evidence.gap, -evidence.gap))
+  is_significant = 1 + as_wide <= 50
+  rounding = found.effect.units * evidence.group_size - 10 * evidence.gap
+  found.samples == evidence.samples
+    and found.group_size == evidence.group_size
+    and -evidence.group_size <= 2 * rounding <= evidence.group_size
+    and found.p.units == 1 + as_wide
+    and (found.finding == :raises) == (is_significant and evidence.gap > 0)
+    and (found.finding == :lowers) == (is_significant and evidence.gap < 0)
 }

@@ -210,7 +210,7 @@ pub State is saved_state.Stored {
         and reports(paper, study)
     })
 
-    kept_papers = tx.keeps_rule("a paper is final, and reports a published study", true_papers)
+    kept_papers = tx.keeps_rule("a paper is final, and is true to its study", true_papers)
     proved require kept_papers
 
     // That its study is published isn't enough, since the outcomes that it left out are shelved.
@@ -263,7 +263,9 @@ fn reports(paper: Paper, study: Study) -> Bool {
     and (paper.kind is not :discovery(_) or prediction.expects == paper.result.finding)
   study.fate == :published
     and study.design.cause == paper.cause
-    and (was_predicted or not paper.is_planned)
+    and paper.is_planned == was_predicted
+    and study.samples?.get(paper.outcome) is some(sample)
+    and paper.result == sample.analysis()
 }
 
 fn is_from(study: Study, key: SampleKey, entry: Entry) -> Bool {

@@ -170,6 +170,31 @@ test "a paper is final, and can't be from a shelved study or pretend to be plann
   expect not allows(published, "ann", state => set_study(edit state, with_samples(new_study(), 1)))
 }
 
+test "a paper's result is that of its sample" {
+  real = with_samples(new_study(), 1).sample("moss").analysis()
+  forged = each(
+    evidence.Analysis { ..real, group_size: 500 },
+    evidence.Analysis { ..real, samples: 2 },
+    evidence.Analysis { ..real, effect: real.effect + 0.1 },
+    evidence.Analysis { ..real, p: real.p + 0.001 },
+    evidence.Analysis { ..real, finding: if real.finding == :raises { :lowers } else { :raises } },
+  )
+  expect not allows_publishing(state => {
+    _ = state.papers.update(("g", 1), paper => paper.result = forged)
+  })
+}
+
+test "a paper whose outcome was predicted in advance is marked as planned" {
+  is_planned = each(false, true)
+  before = holding(with_prediction(with_samples(new_study(), 1), is_in_advance: true))
+  is_allowed = allows(before, "ann", state => {
+    publish_note(edit state) catch _ { panic("the study can be published") }
+    _ = state.papers.update(("g", 1), paper => paper.is_planned = is_planned)
+  })
+
+  expect is_allowed == is_planned
+}
+
 test "a pool counts each published sample once, and nothing else" {
   expect not allows_publishing(state => {
     _ = state.published.totals.update(question, pool => pool.add(copy pool))
