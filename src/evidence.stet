@@ -71,6 +71,8 @@ pub fn Sample.evidence(self) -> Evidence {
 }
 
 pub fn Evidence.add(edit self, other: Evidence) {
+  claim is_sum(self, old self, other)
+
   @samples += other.samples
   @group_size += other.group_size
   @gap += other.gap
@@ -79,6 +81,8 @@ pub fn Evidence.add(edit self, other: Evidence) {
 
 // Returns the pool as it would be without one of its parts.
 pub fn Evidence.without(self, part: Evidence) -> Evidence {
+  claim is_sum(self, result, part)
+
   Evidence {
     samples: @samples - part.samples,
     group_size: @group_size - part.group_size,
@@ -114,4 +118,13 @@ pub spec fn describes(found: Analysis, evidence: Evidence) -> Bool {
     and found.p.units == 1 + as_wide
     and (found.finding == :raises) == (is_significant and evidence.gap > 0)
     and (found.finding == :lowers) == (is_significant and evidence.gap < 0)
+}
+
+pub spec fn is_sum(whole: Evidence, first: Evidence, second: Evidence) -> Bool {
+  whole.samples == first.samples + second.samples
+    and whole.group_size == first.group_size + second.group_size
+    and whole.gap == first.gap + second.gap
+    and every at in 0..shuffles {
+      whole.shuffled_gaps[at] == first.shuffled_gaps[at] + second.shuffled_gaps[at]
+    }
 }

@@ -1,5 +1,5 @@
 // The stored data, and the rules that every change to it has to follow.
-part access, notebooks, publishing, secrecy, unsealing
+part access, bookkeeping, notebooks, publishing, secrecy, unsealing
 
 import error
 import random
@@ -10,7 +10,7 @@ import ./evidence { Direction, Sample }
 import ./game { Game, Lab, LabKey }
 import ./literature { Literature }
 import ./paper { Paper }
-import ./pools { Entry, Pools, SampleKey }
+import ./pools { Entry, Pools, QuestionKey, SampleKey }
 import ./study { Design, Study }
 import ./world { Variable, World }
 
@@ -251,6 +251,12 @@ pub State is saved_state.Stored {
       published.counts_each_once(before.published) and shelved.counts_each_once(before.shelved)
     kept_counted_once = tx.keeps_rule("a pool counts each of its samples once", counted_once)
     proved require kept_counted_once
+
+    // To check this on each change, the server would have to shuffle every sample a second time.
+    if not tx.skips_proof {
+      proved require shuffles_add_up(published, before.published, studies)
+      proved require shuffles_add_up(shelved, before.shelved, studies)
+    }
   }
 }
 

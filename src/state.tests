@@ -140,7 +140,7 @@ test "a prediction is final, and in advance only before the data" {
   expect not allows(holding(planned), "ann", state => set_study(edit state, running))
 }
 
-const question: pools.QuestionKey = ("g", "rain", "moss")
+const question: QuestionKey = ("g", "rain", "moss")
 
 fn finished() -> State { holding(with_samples(new_study(), 1)) }
 
