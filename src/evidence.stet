@@ -94,6 +94,7 @@ pub fn Evidence.without(self, part: Evidence) -> Evidence {
 // The test is two-sided, and a tie counts against significance. Returns none if there's no sample.
 pub fn Evidence.analysis(self) -> Analysis? {
   claim if result is some(found) { describes(found, self) }
+  claim if @group_size > 0 and @gap.abs() <= 1 << 50 { result is not none }
 
   effect = try Points.from_ratio(@gap, @group_size, :half_even)
   p = PValue.units(1 + @shuffled_gaps.count(gap => gap.abs() >= @gap.abs()))

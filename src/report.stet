@@ -9,7 +9,7 @@ import server/verbs { Verbs }
 import ./evidence { Analysis, Direction, Points, direction_of }
 import ./games { Cursor }
 import ./game { LabKey }
-import ./hindsight { Comparison, AllEvidence, Question, Verdict }
+import ./hindsight { Comparison, Verdict }
 import ./journal { lab_name }
 import ./state { database, State, Unsealed }
 import ./studies { PredictionReply, analyses, prediction_reply }
@@ -91,7 +91,7 @@ fn write_report(state: State, unsealed: Unsealed) -> Report {
     verdicts_with_shelved: tally(questions.map(it => it.verdict_with_shelved)),
   }
 
-  claims = judge_claims(state, unsealed, pools)
+  claims = judge_claims(state, unsealed)
   Report {
     summary,
     links: truth.links,
@@ -101,17 +101,10 @@ fn write_report(state: State, unsealed: Unsealed) -> Report {
   }
 }
 
-fn judge_claims(
-  state: State,
-  unsealed: Unsealed,
-  pools: Map<Question, AllEvidence>,
-) -> List<ClaimOutcome> {
+fn judge_claims(state: State, unsealed: Unsealed) -> List<ClaimOutcome> {
   (truth, field) = (state.truth(unsealed), state.literature(unsealed.game_id))
-  last_replications = field.claims.filter_map(made => {
-    own = state.sample_in(unsealed, made.paper).evidence()
-    hindsight.last_replication(made, own, pools[(made.paper.cause, made.paper.outcome)])
-  })
-
+  last_replications =
+    field.claims.filter_map(made => hindsight.last_replication(state, unsealed, made))
   all_replications = field.replications + last_replications
   field.claims.map(made => {
     true_effect = truth.effect(made.paper.cause, made.paper.outcome)

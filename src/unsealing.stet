@@ -13,6 +13,9 @@ pub fn State.all_studies(self, unsealed: Unsealed) -> store.Iter<StudyKey, Study
 }
 
 pub fn State.sample_in(self, unsealed: Unsealed, paper: Paper) -> Sample {
+  claim @studies.row((unsealed.game_id, paper.author, paper.study)) is some(stored)
+    and stored.samples?.get(paper.outcome) == result
+
   study = @studies.get((unsealed.game_id, paper.author, paper.study))
   study?.samples?.get(paper.outcome) else panic("a paper reports a sample that exists")
 }
