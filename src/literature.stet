@@ -35,16 +35,23 @@ fn Claim.can_support(self, cause: Str, outcome: Str) -> Bool {
 
 // ## Replications
 
-// One lab's try at the claim numbered `target`.
-pub data Replication { lab: Text, target: Int, has_held: Bool, is_planned: Bool }
+// One lab's try at the claim numbered `target`. `paper` is the number of the challenge, which the
+// report's last replication doesn't have.
+pub data Replication { paper: Int?, lab: Text, target: Int, has_held: Bool, is_planned: Bool }
 
 // A smaller study would fail too often by chance, which would make sabotage cheap.
 pub fn Claim.is_fairly_tested_by(self, result: Analysis) -> Bool {
   result.group_size >= @paper.result.group_size
 }
 
-pub fn Claim.replication(self, lab: Str, result: Analysis, is_planned: Bool) -> Replication {
-  Replication { lab, target: @number, has_held: result.finding == @direction(), is_planned }
+pub fn Claim.replication(
+  self,
+  paper: Int?,
+  lab: Str,
+  result: Analysis,
+  is_planned: Bool,
+) -> Replication {
+  Replication { paper, lab, target: @number, has_held: result.finding == @direction(), is_planned }
 }
 
 // ## Standing
@@ -110,14 +117,25 @@ pub fn Literature.find(self, number: Int) -> Claim? {
   @claims.first_where(it => it.number == number)
 }
 
+// How many claims and replications come from the paper with this number.
+pub spec fn Literature.uses_of(self, number: Int) -> Int {
+  opaque
+  @claims.count(it => it.number == number) + @replications.count(it => it.paper == number)
+}
+
 // A claim has to be added before its challenges.
 pub fn Literature.add(edit self, number: Int, paper: Paper) {
+  claim every other: Int {
+    @uses_of(other) - (old self).uses_of(other)
+      == if other == number and paper.kind is not :note { 1 } else { 0 }
+  }
+
   match paper.kind {
     :note => {}
     :discovery(footing) => @claims.push(Claim { number, paper, footing })
     :challenge(target) => {
       original = @find(target) else panic("a challenge comes after its claim")
-      @replications.push(original.replication(paper.author, paper.result, paper.is_planned))
+      @replications.push(original.replication(number, paper.author, paper.result, paper.is_planned))
     }
   }
 }

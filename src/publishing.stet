@@ -65,7 +65,53 @@ fn sample_key(game_id: Str, paper: Paper) -> SampleKey {
 }
 
 pub fn State.literature(self, game_id: Str) -> Literature {
+  // Each claim and replication says what its paper does.
+  claim every made in result.claims { @has_claim(game_id, made) }
+  claim every tried in result.replications { @has_challenge(game_id, tried) }
+
+  // No claim or challenge is left out, or counted twice.
+  claim every number: Int {
+    result.uses_of(number) == if @is_in_debate(game_id, number) { 1 } else { 0 }
+  }
+
   var field = Literature {}
-  for row in @papers.all_with_key(it => it.debate, game_id) { field.add(row.key().1, row.value()) }
+  for row in @papers.all_with_key(it => it.debate, game_id) {
+    invariant every made in field.claims { @has_claim(game_id, made) }
+    invariant every tried in field.replications { @has_challenge(game_id, tried) }
+    invariant every number: Int {
+      field.uses_of(number)
+        == if @is_in_debate(game_id, number) and not _rest.rows_left().has((game_id, number)) {
+          1
+        } else {
+          0
+        }
+    }
+
+    field.add(row.key().1, row.value())
+  }
+
   field
+}
+
+spec fn State.is_in_debate(self, game_id: Str, number: Int) -> Bool {
+  @papers.row((game_id, number)) is some(paper) and paper.kind is not :note
+}
+
+spec fn State.has_claim(self, game_id: Str, made: Claim) -> Bool {
+  @papers.row((game_id, made.number)) is some(paper)
+    and identical(paper, made.paper)
+    and paper.kind is :discovery(footing)
+    and identical(footing, made.footing)
+}
+
+spec fn State.has_challenge(self, game_id: Str, tried: Replication) -> Bool {
+  tried.paper is some(number)
+    and @papers.row((game_id, number)) is some(paper)
+    and paper.kind is :challenge(target)
+    and @papers.row((game_id, target)) is some(original)
+    and original.kind is :discovery(_)
+    and tried.target == target
+    and tried.lab == paper.author
+    and tried.is_planned == paper.is_planned
+    and tried.has_held == (paper.result.finding == original.result.finding)
 }

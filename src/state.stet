@@ -8,7 +8,7 @@ import server/saved_state { Tx }
 import server/store
 import ./evidence { Direction, Sample }
 import ./game { Game, Lab, LabKey }
-import ./literature { Literature }
+import ./literature { Claim, Literature, Replication }
 import ./paper { Paper }
 import ./pools { Entry, Pools, QuestionKey, SampleKey }
 import ./study { Design, Study }
