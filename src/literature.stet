@@ -12,6 +12,7 @@ pub fn Claim.direction(self) -> Direction { @paper.result.finding }
 
 // Returns the footing of a new claim that builds on these.
 pub fn footing_on(foundations: [Claim]) -> Footing {
+  claim result.builds_on == foundations.map(it => it.number)
   claim every number: Int {
     result.leans_on.has(number)
       == foundations.any(it => it.number == number or it.footing.leans_on.has(number))
@@ -171,6 +172,19 @@ pub fn Literature.review_challenge(self, draft: Paper, original: Claim) {
 
 // Returns the footing of the claim that this paper would make, or fails with why it can't.
 pub fn Literature.review_claim(self, draft: Paper, builds_on: [Int]) -> Footing {
+  claim if succeeds { result.builds_on == builds_on }
+  claim if succeeds {
+    every number in builds_on { @find(number) is not none }
+  }
+
+  claim if succeeds {
+    every other: Int {
+      result.leans_on.has(other) == builds_on.any(number => {
+        number == other or (@find(number) is some(lower) and lower.footing.leans_on.has(other))
+      })
+    }
+  }
+
   if draft.result.finding == :no_effect {
     fail error.conflict("a claim needs p of 0.05 or less", code: "not_significant")
   }

@@ -19,6 +19,14 @@ pub fn State.publish_claim(
   outcome: Variable,
   builds_on: [Int],
 ) -> Int {
+  claim if succeeds {
+    @papers.row((seat.lab.0, result)) is some(saved)
+      and saved.study == number
+      and saved.outcome == outcome
+      and saved.kind is :discovery(footing)
+      and footing.builds_on == builds_on
+  }
+
   var paper = @draft(seat, number, outcome)
   paper.kind = :discovery(@literature(seat.lab.0).review_claim(paper, builds_on))
 
@@ -27,11 +35,25 @@ pub fn State.publish_claim(
   @publish(seat, paper)
 }
 
-pub fn State.publish_challenge(edit self, seat: Seat, number: Int, target: Int) -> Int {
+pub inline fn State.publish_challenge(edit self, seat: Seat, number: Int, target: Int) -> Int {
+  claim if succeeds {
+    @papers.row((seat.lab.0, result)) is some(saved)
+      and saved.study == number
+      and saved.kind is :challenge(challenged)
+      and challenged == target
+      and saved.author == seat.lab.1
+      and @papers.count_by(it => it.challenger, (seat.lab.0, target, seat.lab.1)) == 1
+  }
+
   field = @literature(seat.lab.0)
   original = error.found(field.find(target))
   var paper = @draft(seat, number, original.paper.outcome)
   field.review_challenge(paper, original)
+  prove every other: Int { not @is_challenge_by(seat.lab, other, target) } by {
+    unfold field.uses_of(other)
+  }
+
+  proof @counts_no_challenge(seat.lab, target)
   paper.kind = :challenge(target)
   @publish(seat, paper)
 }

@@ -1,5 +1,5 @@
 // The stored data, and the rules that every change to it has to follow.
-part access, bookkeeping, notebooks, publishing, secrecy, unsealing
+part access, bookkeeping, fair_play, notebooks, publishing, secrecy, unsealing
 
 import error
 import random
@@ -9,7 +9,7 @@ import server/store
 import ./evidence { Direction, Sample }
 import ./game { Game, Lab, LabKey }
 import ./literature { Claim, Literature, Replication }
-import ./paper { Paper }
+import ./paper { Footing, Paper }
 import ./pools { Entry, Pools, QuestionKey, SampleKey }
 import ./study { Design, Study }
 import ./world { Variable, World }
@@ -43,12 +43,15 @@ pub StudyIndexes is store.Indexes<StudyKey, Study> {
 // A game's id, and the paper's number within that game.
 pub type PaperKey = (Text, Int)
 
-// `debate` has each game's papers that bear on standing.
-pub data PaperIndexes { debate: store.Index<Text> }
+pub data PaperIndexes {
+  debate: store.Index<Text>,                   // each game's papers that bear on standing
+  challenger: store.Index<(Text, Int, Text)>,  // by game, claim and author
+}
 
 pub PaperIndexes is store.Indexes<PaperKey, Paper> {
   fn add_keys(edit self, key: PaperKey, paper: Paper) {
     if paper.kind is not :note { @debate.add(key.0) }
+    if paper.kind is :challenge(target) { @challenger.add((key.0, target, paper.author)) }
   }
 }
 
@@ -212,6 +215,27 @@ pub State is saved_state.Stored {
 
     kept_papers = tx.keeps_rule("a paper is final, and is true to its study", true_papers)
     proved require kept_papers
+
+    sound_claims = papers.all_changes(before.papers, ((game_id, _), _, now) => match now?.kind {
+      some(:discovery(footing)) =>
+        now?.result.finding != :no_effect and before.gives_footing(game_id, footing)
+      _ => true
+    })
+
+    kept_claims =
+      tx.keeps_rule("a claim is significant, and leans on its foundations", sound_claims)
+    proved require kept_claims
+
+    fair_challenges = papers.all_changes(before.papers, ((game_id, _), _, now) => {
+      paper = now else return true
+      :challenge(target) = paper.kind else return true
+      before.papers.get((game_id, target)) is some(original)
+        and may_challenge(paper, original)
+        and papers.count_by(it => it.challenger, (game_id, target, paper.author)) == 1
+    })
+
+    kept_challenges = tx.keeps_rule("a challenge is fair, and is its lab's first", fair_challenges)
+    proved require kept_challenges
 
     // That its study is published isn't enough, since the outcomes that it left out are shelved.
     only_published = published.entries.all_changes(before.published.entries, (key, _, now) => {

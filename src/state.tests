@@ -264,3 +264,108 @@ test "an unpublished sample is pooled only after the reveal, and a published one
   over.games.put("g", Game { ..new_game(), day: 1, is_revealed: true })
   expect allows(over, "", state => state.shelved.add_once(key, sample, none)) == not is_published
 }
+
+// ## Claims and challenges
+
+// Gives a lab a finished study of `outcome`, in which the treated subjects are all `shift` higher.
+fn add_result(
+  edit state: State,
+  author: Str,
+  cause: Variable,
+  outcome: Variable,
+  group_size: study.GroupSize,
+  shift: i32 = 50,
+) -> Int {
+  control = List.filled_by(group_size, at => i32(at))
+  sample = Sample { treated: control.map(reading => reading + shift), control, shuffle_seed: 1 }
+  number = state.studies.count_under(("g", author)) + 1
+  state.studies.insert(("g", author, number), Study {
+    lab: ("g", author),
+    design: Design { cause, outcomes: [outcome], group_size },
+    ordered_on_day: 1,
+    samples: Map.of_pairs([(Text(outcome), sample)]),
+  })
+
+  number
+}
+
+// Publishes a study as this kind of paper, without the review that the routes would give it.
+fn force_paper(edit state: State, author: Str, number: Int, kind: paper.Kind) {
+  {
+    seat = state.seat("g", author)
+    draft = state.draft(seat, number, state.study(seat, number).design.outcomes[0])
+    _ = state.publish(seat, Paper { ..draft, kind })
+  } catch _ {
+    panic("the study has results")
+  }
+}
+
+fn discovery(builds_on: List<Int>, leans_on: [Int]) -> paper.Kind {
+  :discovery(Footing { builds_on, leans_on: Set.of(leans_on) })
+}
+
+// Ann's paper 1 is a claim about rain and moss, 2 builds on it, 3 stands alone and 4 is a note.
+fn debate() -> State {
+  var state = first_day()
+  for (cause, kind) in [
+    ("rain", discovery([], [])),
+    ("dew", discovery([1], [1])),
+    ("fog", discovery([], [])),
+    ("rain", paper.Kind.note),
+  ] {
+    number = add_result(edit state, "ann", cause, "moss", 20)
+    force_paper(edit state, "ann", number, kind)
+  }
+
+  state
+}
+
+fn allows_paper(before: State, author: Str, number: Int, kind: paper.Kind) -> Bool {
+  allows(before, author, state => force_paper(edit state, author, number, kind))
+}
+
+test "a claim is significant, and leans on just what its foundations give" {
+  var state = debate()
+  strong = add_result(edit state, "bo", "moss", "kale", 20)
+  weak = add_result(edit state, "bo", "moss", "kale", 20, shift: 0)
+  expect allows_paper(state, "bo", strong, discovery([], []))
+  expect allows_paper(state, "bo", strong, discovery([2, 3], [1, 2, 3]))
+  expect not allows_paper(state, "bo", weak, discovery([], []))
+  expect not allows_paper(state, "bo", strong, discovery([2], [2]))
+  expect not allows_paper(state, "bo", strong, discovery([2], [1]))
+  expect not allows_paper(state, "bo", strong, discovery([2], [1, 2, 3]))
+
+  // A note, the new claim itself, and a paper that doesn't exist.
+  for number in [4, 5, 6] {
+    expect not allows_paper(state, "bo", strong, discovery([number], [number]))
+  }
+}
+
+test "a challenge is to a rival's claim, on the same question, and as large" {
+  var state = debate()
+  (author, cause, outcome, group_size, target, is_fair) = each(
+    ("bo", "rain", "moss", 20, 1, true),
+    ("ann", "rain", "moss", 20, 1, false),
+    ("bo", "fog", "moss", 20, 1, false),
+    ("bo", "rain", "kale", 20, 1, false),
+    ("bo", "rain", "moss", 19, 1, false),
+    ("bo", "rain", "moss", 20, 4, false),
+    ("bo", "rain", "moss", 20, 9, false),
+  )
+  number = add_result(edit state, author, cause, outcome, group_size)
+  expect allows_paper(state, author, number, :challenge(target)) == is_fair
+}
+
+test "each lab challenges a claim only once" {
+  var state = debate()
+  for author in ["bo", "bo", "cy"] { _ = add_result(edit state, author, "rain", "moss", 20) }
+  state.labs.insert(("g", "cy"), Lab { name: "Cy Lab" })
+  expect not allows(state, "bo", after => {
+    for number in [1, 2] { force_paper(edit after, "bo", number, :challenge(1)) }
+  })
+
+  force_paper(edit state, "bo", 1, :challenge(1))
+  expect not allows_paper(state, "bo", 1, :challenge(1))
+  expect not allows_paper(state, "bo", 2, :challenge(1))
+  expect allows_paper(state, "cy", 1, :challenge(1))
+}

@@ -1,0 +1,55 @@
+// What `State.rules` asks of a claim or a challenge. The routes decide that in literature.stet, and
+// this calls none of their code, so that one slip can't change both.
+part of state
+
+fn State.footing_of(self, game_id: Str, number: Int) -> Footing? {
+  :discovery(footing) = (try @papers.get((game_id, number))).kind else return none
+  footing
+}
+
+// Returns whether each foundation is a stored claim, and `leans_on` has just those and all that
+// they lean on.
+fn State.gives_footing(self, game_id: Str, footing: Footing) -> Bool {
+  has_every_one = footing.builds_on.all(number => {
+    @footing_of(game_id, number) is some(lower)
+      and footing.leans_on.has(number)
+      and footing.leans_on.has_all(lower.leans_on)
+  })
+
+  has_no_other = footing.leans_on.all(leaned_on => {
+    footing.builds_on.any(number => {
+      number == leaned_on
+        or (@footing_of(game_id, number) is some(lower) and lower.leans_on.has(leaned_on))
+    })
+  })
+
+  has_every_one and has_no_other
+}
+
+fn may_challenge(challenge: Paper, original: Paper) -> Bool {
+  original.kind is :discovery(_)
+    and challenge.author != original.author
+    and (challenge.cause, challenge.outcome) == (original.cause, original.outcome)
+    and challenge.result.group_size >= original.result.group_size
+}
+
+spec fn State.is_challenge_by(self, lab: LabKey, number: Int, target: Int) -> Bool {
+  @papers.row((lab.0, number)) is some(paper)
+    and paper.author == lab.1
+    and paper.kind is :challenge(challenged)
+    and challenged == target
+}
+
+// The route looks for an earlier challenge among the papers, and the rule counts them in an index.
+proof fn State.counts_no_challenge(self, lab: LabKey, target: Int) {
+  require every number: Int { not @is_challenge_by(lab, number, target) }
+
+  spec found = @papers.rows_with(it => it.challenger, (lab.0, target, lab.1))
+  claim found.size() == 0
+
+  prove every key: PaperKey {
+    if found.has(key) { @is_challenge_by(lab, key.1, target) }
+  }
+
+  prove every key: PaperKey { not found.has(key) }
+}
