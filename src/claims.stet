@@ -58,33 +58,39 @@ pub fn claim_reply(state: State, game_id: Str, field: Literature, made: Claim) -
   }
 }
 
-data ClaimList is Json { claims: List<ClaimReply> }
+pub data ClaimList is Json { claims: List<ClaimReply> }
 
 // This needs no pages, since each question has at most two claims.
 fn list(caller: SignedIn<Text>, request: Request, game: Str) -> ClaimList {
-  database.read(request, state => {
-    field = state.literature(state.viewer(game, caller.id).game_id)
-    ClaimList { claims: field.claims.map(made => claim_reply(state, game, field, made)) }
-  })
+  database.read(request, state => claims_for(state, caller.id, game))
+}
+
+pub fn claims_for(state: State, member_id: Str, game: Str) -> ClaimList {
+  field = state.literature(state.viewer(game, member_id).game_id)
+  ClaimList { claims: field.claims.map(made => claim_reply(state, game, field, made)) }
 }
 
 fn show(caller: SignedIn<Text>, request: Request, game: Str, number: Int) -> ClaimReply {
-  database.read(request, state => {
-    field = state.literature(state.viewer(game, caller.id).game_id)
-    claim_reply(state, game, field, error.found(field.find(number)))
-  })
+  database.read(request, state => claim_for(state, caller.id, game, number))
+}
+
+pub fn claim_for(state: State, member_id: Str, game: Str, number: Int) -> ClaimReply {
+  field = state.literature(state.viewer(game, member_id).game_id)
+  claim_reply(state, game, field, error.found(field.find(number)))
 }
 
 data LabStanding is Json { lab: Text, reputation: Int }
-data Standings is Json { standings: List<LabStanding> }
+pub data Standings is Json { standings: List<LabStanding> }
 
 fn standings(caller: SignedIn<Text>, request: Request, game: Str) -> Standings {
-  database.read(request, state => {
-    field = state.literature(state.viewer(game, caller.id).game_id)
-    labs = state.labs.all().under(game).to_list().map((((_, member_id), lab)) => {
-      LabStanding { lab: lab.name, reputation: field.reputation(member_id) }
-    })
+  database.read(request, state => standings_for(state, caller.id, game))
+}
 
-    Standings { standings: labs.sorted_by(it => (-it.reputation, it.lab[..])) }
+pub fn standings_for(state: State, member_id: Str, game: Str) -> Standings {
+  field = state.literature(state.viewer(game, member_id).game_id)
+  labs = state.labs.all().under(game).to_list().map((((_, player), lab)) => {
+    LabStanding { lab: lab.name, reputation: field.reputation(player) }
   })
+
+  Standings { standings: labs.sorted_by(it => (-it.reputation, it.lab[..])) }
 }

@@ -25,7 +25,7 @@ pub fn add_routes(edit router: http.Router<Text>) {
   })
 }
 
-data GameReply {
+pub data GameReply {
   id: Text,
   title: Text,
   days: Int,
@@ -97,29 +97,35 @@ fn create(caller: SignedIn<Text>, request: Request, new: NewGame) -> Response {
 }
 
 fn show(caller: SignedIn<Text>, request: Request, game: Str) -> GameReply {
-  database.read(request, state => game_reply(game, state.viewer(game, caller.id).game))
+  database.read(request, state => game_for(state, caller.id, game))
+}
+
+pub fn game_for(state: State, member_id: Str, game: Str) -> GameReply {
+  game_reply(game, state.viewer(game, member_id).game)
 }
 
 pub data Cursor is http.Query { from: Text = "" }
 
 // `next` continues `playing`, which has no quota.
-data GameList { teaching: List<GameReply>, playing: List<GameReply>, next: Text? }
+pub data GameList { teaching: List<GameReply>, playing: List<GameReply>, next: Text? }
 GameList is Json { writes_null = true }
 
 fn list(caller: SignedIn<Text>, request: Request, cursor: Cursor) -> GameList {
-  database.read(request, state => {
-    taught = state.games.all_with_key(it => it.instructor, caller.id).to_list()
-    labs = state.labs.all_with_key(it => it.member, caller.id)
-    page = labs.page<GameReply>(cursor.from, 100, ((id, _), _) => {
-      game_reply(id, state.viewer(id, caller.id).game)
-    })
+  database.read(request, state => games_for(state, caller.id, cursor))
+}
 
-    GameList {
-      teaching: taught.map(((id, game)) => game_reply(id, game)),
-      playing: page.items,
-      next: page.next,
-    }
+pub fn games_for(state: State, member_id: Str, cursor: Cursor) -> GameList {
+  taught = state.games.all_with_key(it => it.instructor, member_id).to_list()
+  labs = state.labs.all_with_key(it => it.member, member_id)
+  page = labs.page<GameReply>(cursor.from, 100, ((id, _), _) => {
+    game_reply(id, state.viewer(id, member_id).game)
   })
+
+  GameList {
+    teaching: taught.map(((id, game)) => game_reply(id, game)),
+    playing: page.items,
+    next: page.next,
+  }
 }
 
 data NextDay is Json { day: Int }

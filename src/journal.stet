@@ -47,38 +47,39 @@ pub fn paper_reply(state: State, game_id: Str, number: Int) -> PaperReply {
   }
 }
 
-data PaperList { papers: List<PaperReply>, next: Text? }
+pub data PaperList { papers: List<PaperReply>, next: Text? }
 PaperList is Json { writes_null = true }
 
 fn list_papers(caller: SignedIn<Text>, request: Request, game: Str, cursor: Cursor) -> PaperList {
-  database.read(request, state => {
-    papers = state.papers.all().under(state.viewer(game, caller.id).game_id)
-    page = papers.page<PaperReply>(
-      cursor.from,
-      100,
-      ((_, number), _) => paper_reply(state, game, number),
-    )
-    PaperList { papers: page.items, next: page.next }
-  })
+  database.read(request, state => papers_for(state, caller.id, game, cursor))
+}
+
+pub fn papers_for(state: State, member_id: Str, game: Str, cursor: Cursor) -> PaperList {
+  papers = state.papers.all().under(state.viewer(game, member_id).game_id)
+  page =
+    papers.page<PaperReply>(cursor.from, 100, ((_, number), _) => paper_reply(state, game, number))
+  PaperList { papers: page.items, next: page.next }
 }
 
 // `papers` has one paper for each sample.
 data PoolReply is Json { cause: Text, outcome: Text, pooled: Analysis, papers: List<Int> }
-data PoolList is Json { evidence: List<PoolReply> }
+pub data PoolList is Json { evidence: List<PoolReply> }
 
 fn list_evidence(caller: SignedIn<Text>, request: Request, game: Str) -> PoolList {
-  database.read(request, state => {
-    pools = state.published.totals.all().under(state.viewer(game, caller.id).game_id).to_list()
-    evidence = pools.map(((question, pool)) => {
-      pooled = pool.analysis() else panic("a pool is saved with its first sample")
-      PoolReply {
-        cause: question.1,
-        outcome: question.2,
-        pooled,
-        papers: state.published.papers(question),
-      }
-    })
+  database.read(request, state => evidence_for(state, caller.id, game))
+}
 
-    PoolList { evidence }
+pub fn evidence_for(state: State, member_id: Str, game: Str) -> PoolList {
+  pools = state.published.totals.all().under(state.viewer(game, member_id).game_id).to_list()
+  evidence = pools.map(((question, pool)) => {
+    pooled = pool.analysis() else panic("a pool is saved with its first sample")
+    PoolReply {
+      cause: question.1,
+      outcome: question.2,
+      pooled,
+      papers: state.published.papers(question),
+    }
   })
+
+  PoolList { evidence }
 }

@@ -5,7 +5,7 @@ import unicode
 import server/http { Created, Reply, Request, Response, SignedIn }
 import server/verbs { Verbs }
 import ./game { Lab, LabName }
-import ./state { database }
+import ./state { database, State }
 
 const max_labs = 100
 
@@ -40,12 +40,14 @@ fn enroll(caller: SignedIn<Text>, request: Request, game: Str, new: NewLab) -> R
   })
 }
 
-data LabList is Json { labs: List<LabReply> }
+pub data LabList is Json { labs: List<LabReply> }
 
 fn list(caller: SignedIn<Text>, request: Request, game: Str) -> LabList {
-  database.read(request, state => {
-    viewer = state.viewer(game, caller.id)
-    labs = state.labs.all().under(viewer.game_id).values().sorted_by(lab => lab.name[..])
-    LabList { labs: labs.map(lab => LabReply { name: lab.name }) }
-  })
+  database.read(request, state => labs_for(state, caller.id, game))
+}
+
+pub fn labs_for(state: State, member_id: Str, game: Str) -> LabList {
+  viewer = state.viewer(game, member_id)
+  labs = state.labs.all().under(viewer.game_id).values().sorted_by(lab => lab.name[..])
+  LabList { labs: labs.map(lab => LabReply { name: lab.name }) }
 }

@@ -64,7 +64,7 @@ data LabOutcome is Json {
   final_reputation: Int,
 }
 
-data Report is Json {
+pub data Report is Json {
   summary: Summary,
   links: List<Link>,
   questions: List<Comparison>,
@@ -157,14 +157,15 @@ fn is_ready(state: State, unsealed: Unsealed) -> Bool {
   state.drawers_to_open.count_under(unsealed.game_id) == 0
 }
 
+pub fn report_for(state: State, member_id: Str, game: Str) -> Report? {
+  unsealed = state.unseal(game, member_id)
+  if is_ready(state, unsealed) { write_report(state, unsealed) } else { none }
+}
+
 // Just after the reveal, this waits for the last drawer to be opened.
 fn show(caller: SignedIn<Text>, request: Request, game: Str) -> Report {
   for _ in 0..200 {
-    report = database.read(request, state => {
-      unsealed = state.unseal(game, caller.id)
-      if is_ready(state, unsealed) { some(write_report(state, unsealed)) } else { none }
-    })
-
+    report = database.read(request, state => report_for(state, caller.id, game))
     if report is some(ready) { return ready }
     if tasks.sleep(100ms) is not :woke { break }
   }
@@ -183,7 +184,7 @@ data ShelvedStudy is Json {
   results: Map<Text, Analysis>,  // just the outcomes that weren't published
 }
 
-data ShelvedList { shelved: List<ShelvedStudy>, next: Text? }
+pub data ShelvedList { shelved: List<ShelvedStudy>, next: Text? }
 ShelvedList is Json { writes_null = true }
 
 fn list_shelved(
@@ -192,20 +193,22 @@ fn list_shelved(
   game: Str,
   cursor: Cursor,
 ) -> ShelvedList {
-  database.read(request, state => {
-    unsealed = state.unseal(game, caller.id)
-    page = state.all_studies(unsealed).page<ShelvedStudy>(cursor.from, 10, (key, study) => {
-      samples = state.shelved_samples(unsealed, key, study)
-      if samples.is_empty() { return none }
-      ShelvedStudy {
-        lab: lab_name(state, game, key.1),
-        number: key.2,
-        cause: study.design.cause,
-        prediction: prediction_reply(study),
-        results: analyses(samples),
-      }
-    })
+  database.read(request, state => shelved_for(state, caller.id, game, cursor))
+}
 
-    ShelvedList { shelved: page.items, next: page.next }
+pub fn shelved_for(state: State, member_id: Str, game: Str, cursor: Cursor) -> ShelvedList {
+  unsealed = state.unseal(game, member_id)
+  page = state.all_studies(unsealed).page<ShelvedStudy>(cursor.from, 10, (key, study) => {
+    samples = state.shelved_samples(unsealed, key, study)
+    if samples.is_empty() { return none }
+    ShelvedStudy {
+      lab: lab_name(state, game, key.1),
+      number: key.2,
+      cause: study.design.cause,
+      prediction: prediction_reply(study),
+      results: analyses(samples),
+    }
   })
+
+  ShelvedList { shelved: page.items, next: page.next }
 }

@@ -5,7 +5,7 @@ import server/http { Created, Reply, Request, Response, SignedIn }
 import server/verbs { Verbs }
 import ./evidence { Analysis, Direction, Sample }
 import ./games { Cursor }
-import ./state { database }
+import ./state { database, State }
 import ./study { Design, GroupSize, Outcomes, Study }
 import ./world { Variable }
 
@@ -19,14 +19,16 @@ pub fn add_routes(edit router: http.Router<Text>) {
   router.write("POST /games/:game/studies/:number/shelve", shelve)
 }
 
-data Budget is Json { granted: Int, spent: Int, balance: Int }
+pub data Budget is Json { granted: Int, spent: Int, balance: Int }
 
 fn budget(caller: SignedIn<Text>, request: Request, game: Str) -> Budget {
-  database.read(request, state => {
-    seat = state.seat(game, caller.id)
-    (granted, spent) = (seat.game.granted(), state.spent(seat))
-    Budget { granted, spent, balance: granted - spent }
-  })
+  database.read(request, state => budget_for(state, caller.id, game))
+}
+
+pub fn budget_for(state: State, member_id: Str, game: Str) -> Budget {
+  seat = state.seat(game, member_id)
+  (granted, spent) = (seat.game.granted(), state.spent(seat))
+  Budget { granted, spent, balance: granted - spent }
 }
 
 pub data PredictionReply is Json { outcome: Variable, expects: Direction, in_advance: Bool }
@@ -44,7 +46,7 @@ pub fn analyses(samples: Map<Text, Sample>) -> Map<Text, Analysis> {
   Map.of_pairs(samples.map((outcome, sample) => (outcome, sample.analysis())))
 }
 
-data StudyReply {
+pub data StudyReply {
   number: Int,
   cause: Variable,
   outcomes: Outcomes,
@@ -119,24 +121,28 @@ fn shelve(caller: SignedIn<Text>, request: Request, game: Str, number: Int) -> R
   })
 }
 
-data StudyList { studies: List<StudyReply>, next: Text? }
+pub data StudyList { studies: List<StudyReply>, next: Text? }
 StudyList is Json { writes_null = true }
 
 fn list(caller: SignedIn<Text>, request: Request, game: Str, cursor: Cursor) -> StudyList {
-  database.read(request, state => {
-    studies = state.studies_of(state.seat(game, caller.id))
-    page = studies.page<StudyReply>(cursor.from, 100, (key, study) => study_reply(key.2, study))
-    StudyList { studies: page.items, next: page.next }
-  })
+  database.read(request, state => studies_for(state, caller.id, game, cursor))
+}
+
+pub fn studies_for(state: State, member_id: Str, game: Str, cursor: Cursor) -> StudyList {
+  studies = state.studies_of(state.seat(game, member_id))
+  page = studies.page<StudyReply>(cursor.from, 100, (key, study) => study_reply(key.2, study))
+  StudyList { studies: page.items, next: page.next }
 }
 
 fn show(caller: SignedIn<Text>, request: Request, game: Str, number: Int) -> StudyReply {
-  database.read(request, state => {
-    study_reply(number, state.study(state.seat(game, caller.id), number))
-  })
+  database.read(request, state => study_for(state, caller.id, game, number))
 }
 
-data Readings is Json { treated: List<i32>, control: List<i32> }
+pub fn study_for(state: State, member_id: Str, game: Str, number: Int) -> StudyReply {
+  study_reply(number, state.study(state.seat(game, member_id), number))
+}
+
+pub data Readings is Json { treated: List<i32>, control: List<i32> }
 
 // The raw readings by outcome, for a lab that wants to analyze them itself.
 fn show_data(
@@ -145,10 +151,12 @@ fn show_data(
   game: Str,
   number: Int,
 ) -> Map<Text, Readings> {
-  database.read(request, state => {
-    samples = state.study(state.seat(game, caller.id), number).finished_samples()
-    Map.of_pairs(samples.map((outcome, sample) => {
-      (outcome, Readings { treated: sample.treated, control: sample.control })
-    }))
-  })
+  database.read(request, state => readings_for(state, caller.id, game, number))
+}
+
+pub fn readings_for(state: State, member_id: Str, game: Str, number: Int) -> Map<Text, Readings> {
+  samples = state.study(state.seat(game, member_id), number).finished_samples()
+  Map.of_pairs(samples.map((outcome, sample) => {
+    (outcome, Readings { treated: sample.treated, control: sample.control })
+  }))
 }
