@@ -42,12 +42,17 @@ const planned_order = `
     "prediction":{"outcome":"moss","expects":"raises"}}
   `
 
+fn new_game(prof: TestClient, title: Str, world: Str, days: Int = 6) -> Reply {
+  prof.post(
+    "/games",
+    "\{\"title\":\"{title}\",\"days\":{days},\"daily_grant\":500,\"world\":{world}}",
+  )
+}
+
 // Each name begins with `prefix`, so that two classes can share a server.
-fn new_class(prefix: Str = "", days: Int = 6) -> Class {
+fn new_class(prefix: Str = "", days: Int = 6, world: Str = garden) -> Class {
   prof = sign_up("{prefix}prof")
-  settings =
-    "\{\"title\":\"{prefix}Methods\",\"days\":{days},\"daily_grant\":500,\"world\":{garden}}"
-  game = "/games/{prof.post("/games", settings).text_at("id")}"
+  game = "/games/{new_game(prof, "{prefix}Methods", world, days).text_at("id")}"
   (ann, bo) = (sign_up("{prefix}ann"), sign_up("{prefix}bo"))
   expect enroll(prof, game, "{prefix}ann", "{prefix}Ann Lab").status() == 201
   expect enroll(prof, game, "{prefix}bo", "{prefix}Bo Lab").status() == 201
@@ -601,23 +606,99 @@ test "a fluke stands until the reveal, when the shelved studies weaken it and wh
 
 // ## Secrets and failures
 
+// Four chains lead from rain to moss, so even the smallest study is sure to find that effect. The
+// next tests need small studies, since they try every reading that they see as an input.
+const swamp = `
+  {"variables":["rain","dew","fog","moss","snails"],"links":[
+    {"cause":"rain","outcome":"dew","strength":100},
+    {"cause":"rain","outcome":"fog","strength":100},
+    {"cause":"dew","outcome":"fog","strength":100},
+    {"cause":"rain","outcome":"moss","strength":100},
+    {"cause":"dew","outcome":"moss","strength":100},
+    {"cause":"fog","outcome":"moss","strength":100},
+    {"cause":"moss","outcome":"snails","strength":100}]}
+  `
+
+// Here snails come first, and nothing touches them. Rain does the same to moss.
+const other_swamp = `
+  {"variables":["snails","rain","fog","dew","moss"],"links":[
+    {"cause":"snails","outcome":"moss","strength":-60},
+    {"cause":"rain","outcome":"dew","strength":100},
+    {"cause":"rain","outcome":"fog","strength":100},
+    {"cause":"fog","outcome":"dew","strength":100},
+    {"cause":"rain","outcome":"moss","strength":100},
+    {"cause":"dew","outcome":"moss","strength":100},
+    {"cause":"fog","outcome":"moss","strength":100}]}
+  `
+
 // This plays twice, and Ann does her hidden work in only one of the worlds. Then the others try
 // every route, and the test fails if they're sent anything different.
 test "until the reveal, nobody can tell that Ann has shelved a study" with scenarios {
   set_time_limit(5m)
   two_worlds.run(with_server, except: ["POST /games/:game/reveal"], worlds => {
-    class = new_class()
+    class = new_class(world: swamp)
     Class { prof, ann, bo, .. } = class
     _ = class.go_to_day(1)
+    _ = class.order(ann, "rain", ["snails"], 10)
     _ = worlds.secretly(
       owner: ann,
       outsiders: [bo, prof],
-      () => class.order(ann, "rain", ["moss"], 40),
+      () => class.order(ann, "rain", ["moss"], 10),
     )
-    _ = class.order(bo, "rain", ["moss"], 40)
+    _ = class.order(bo, "rain", ["moss", "snails"], 10)
     _ = class.go_to_day(2)
-    _ = worlds.secretly(owner: ann, outsiders: [bo, prof], () => class.shelve(ann, 1))
+    _ = worlds.secretly(owner: ann, outsiders: [bo, prof], () => class.shelve(ann, 2))
+    expect class.make_claim(ann, 1, "snails").status() == 201
+    expect class.challenge(bo, 1, 1).status() == 201
+    expect class.note(bo, 1, "moss").status() == 201
     expect class.make_claim(bo, 1, "moss").status() == 201
+  })
+}
+
+// In the first world she has found the effect on snails too, and Bo goes on to claim it.
+test "until the reveal, nobody can tell what else Ann's published study measured" with scenarios {
+  set_time_limit(5m)
+  two_worlds.run(with_server, except: ["POST /games/:game/reveal"], worlds => {
+    class = new_class(world: swamp)
+    Class { prof, ann, bo, .. } = class
+    _ = class.go_to_day(1)
+    _ = worlds.secretly_either(
+      owner: ann,
+      outsiders: [bo, prof],
+      () => class.order(ann, "rain", ["moss", "snails"], 10),
+      () => class.order(ann, "rain", ["moss"], 10),
+    )
+    _ = class.order(bo, "rain", ["moss", "snails"], 10)
+    _ = class.go_to_day(2)
+    expect class.make_claim(ann, 1, "moss").status() == 201
+    expect class.shelve(bo, 1).status() == 200
+    expect class.challenge(bo, 1, 1).status() == 201
+    expect class.make_claim(bo, 1, "snails", [1]).status() == 201
+  })
+}
+
+// Bo studies only what the two swamps share, and Ann keeps what she finds about snails to herself.
+test "until the reveal, nobody can tell a true effect that they haven't studied" with scenarios {
+  set_time_limit(5m)
+  two_worlds.run(with_server, except: ["POST /games/:game/reveal"], worlds => {
+    (prof, ann, bo) = (sign_up("prof"), sign_up("ann"), sign_up("bo"))
+    created = worlds.secretly_either(
+      owner: ann,
+      outsiders: [bo, prof],
+      () => new_game(prof, "Methods", swamp),
+      () => new_game(prof, "Methods", other_swamp),
+    )
+    class = Class { game: "/games/{created.text_at("id")}", prof, ann, bo }
+    expect enroll(prof, class.game, "ann", "Ann Lab").status() == 201
+    expect enroll(prof, class.game, "bo", "Bo Lab").status() == 201
+    _ = class.go_to_day(1)
+    _ = class.order(ann, "rain", ["moss", "snails"], 10)
+    _ = class.order(bo, "rain", ["moss"], 10)
+    _ = class.go_to_day(2)
+    expect class.shelve(bo, 1).status() == 200
+    expect class.note(bo, 1, "moss").status() == 201
+    expect class.make_claim(bo, 1, "moss").status() == 201
+    expect class.challenge(ann, 1, 2).status() == 201
   })
 }
 
