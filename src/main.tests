@@ -749,7 +749,8 @@ test "whatever fails as the drawers are opened, the report counts each sample on
 
 // ## A whole season, against a plain model
 
-// The model is written from README.md. All that it takes from the server is each study's finding.
+// The model is written from README.md. It takes each study's readings and finding from the server,
+// and a pool's finding too if that's so close that the shuffles could go either way.
 data ModelStudy {
   lab: Int,
   number: Int,
@@ -758,9 +759,11 @@ data ModelStudy {
   size: Int,
   planned: Text,  // what was predicted in time, or ""
   finding: Text = "",
+  readings: Readings = Readings {},
   is_published: Bool = false,
 }
 
+data Readings is json.Json { treated: List<Int> = [], control: List<Int> = [] }
 data ModelClaim { number: Int, study: ModelStudy, builds_on: List<Int> }
 data ModelChallenge { target: Int, study: ModelStudy }
 
@@ -856,23 +859,133 @@ fn Model.check_public_record(self, class: Class) {
   expect pools.int_at("evidence.size") == Set.of(published.map(it => (it.cause, it.outcome))).size
   for at in 0..pools.int_at("evidence.size") {
     question = (pools.text_at("evidence.{at}.cause"), pools.text_at("evidence.{at}.outcome"))
-    sizes = published.filter(it => (it.cause, it.outcome) == question).map(it => it.size)
-    expect pools.int_at("evidence.{at}.pooled.group_size") == sizes.sum()
+    check_pool(
+      pools,
+      "evidence.{at}.pooled",
+      published.filter(it => (it.cause, it.outcome) == question),
+    )
   }
 }
 
-// Small studies of one chain give plenty of claims, scoops and failed replications.
+fn ModelStudy.gap(self) -> Int { @readings.treated.sum() - @readings.control.sum() }
+
+// The variance of the gap, over every way to split the subjects.
+fn ModelStudy.variance(self) -> F64 {
+  all = @readings.treated + @readings.control
+  F64(all.size * all.sum(it => it * it) - all.sum() * all.sum()) / F64(all.size - 1)
+}
+
+// What a shuffle test of these studies could find, going by the normal curve. The line is at 1.96
+// standard deviations, and 999 shuffles won't move it to either of these limits.
+fn possible_findings(pool: [ModelStudy]) -> List<Text> {
+  z = F64(pool.sum(it => it.gap())) / pool.map(it => it.variance()).sum().sqrt()
+  var findings = List<Text>()
+  if z.abs() < 2.4 { findings.push("no_effect") }
+  if z.abs() > 1.6 {
+    findings.push(if z > 0.0 { "raises" } else { "lowers" })
+  }
+
+  findings
+}
+
+fn check_pool(reply: Reply, path: Str, pool: [ModelStudy]) {
+  if pool.is_empty() {
+    expect reply.json_at(path) == "null"
+    return
+  }
+
+  size = pool.sum(it => it.size)
+  effect = reply.json_at("{path}.effect").to_float() else panic("an effect is a number")
+  expect reply.int_at("{path}.samples") == pool.size and reply.int_at("{path}.group_size") == size
+  expect (effect - F64(pool.sum(it => it.gap())) / F64(size)).abs() < 0.051
+  expect possible_findings(pool).has(reply.text_at("{path}.finding"))
+}
+
+fn Model.check_questions(self, final: Reply) {
+  var listed = 0
+  for at in 0..final.int_at("questions.size") {
+    path = "questions.{at}"
+    question = (final.text_at("{path}.cause"), final.text_at("{path}.outcome"))
+    pool = @studies.filter(it => (it.cause, it.outcome) == question)
+    check_pool(final, "{path}.published", pool.filter(it => it.is_published))
+    check_pool(final, "{path}.shelved", pool.filter(it => not it.is_published))
+    check_pool(final, "{path}.combined", pool)
+    listed += pool.size
+  }
+
+  expect listed == @studies.size
+  expect final.int_at("summary.published_samples") == @studies.count(it => it.is_published)
+  expect final.int_at("summary.shelved_samples") == @studies.count(it => not it.is_published)
+}
+
+// Returns the model with each claim's last replication added, as a planned challenge by no lab.
+fn Model.with_last_replications(self, final: Reply) -> Model {
+  var ended = copy self
+  for at, made in @claims {
+    own = made.study
+    others =
+      @studies.filter(it => it.is_about(own) and (it.lab, it.number) != (own.lab, own.number))
+    has_held = final.json_at("claims.{at}.last_replication_held")
+    if others.sum(it => it.size) < own.size {
+      expect has_held == "null"
+      continue
+    }
+
+    finding = possible_findings(others).first_where(it => "{it == own.finding}" == has_held)
+    expect finding is not none
+    study = ModelStudy { ..own, lab: -1, planned: own.finding, finding: finding else "" }
+    ended.challenges.push(ModelChallenge { target: made.number, study })
+  }
+
+  ended
+}
+
+// Each link raises its outcome, except that snails lower kale and nothing touches owls.
+fn ModelClaim.is_true(self) -> Bool {
+  @study.outcome != "owls" and (@study.finding == "lowers") == (@study.outcome == "kale")
+}
+
+fn Model.check_final_standings(self, final: Reply) {
+  ended = @with_last_replications(final)
+  expect final.int_at("claims.size") == @claims.size
+  for at, made in @claims {
+    expect final.int_at("claims.{at}.standing") == @standing(made)
+    expect final.int_at("claims.{at}.final_standing") == ended.standing(made)
+    expect final.json_at("claims.{at}.is_true") == "{made.is_true()}"
+  }
+
+  // Ann Lab comes first in a tie, by its name.
+  ranking = if ended.reputation(1) > ended.reputation(0) { [1, 0] } else { [0, 1] }
+  for place, lab in ranking {
+    made = @claims.filter(it => it.study.lab == lab)
+    run = @studies.filter(it => it.lab == lab)
+    expect final.json_at("labs.{place}")
+      == json.object()
+        .put("lab", ["Ann Lab", "Bo Lab"][lab])
+        .put("true_claims", made.count(it => it.is_true()))
+        .put("false_claims", made.count(it => not it.is_true()))
+        .put("published_samples", run.count(it => it.is_published))
+        .put("shelved_samples", run.count(it => not it.is_published))
+        .put("reputation", @reputation(lab))
+        .put("final_reputation", ended.reputation(lab))
+        .finish()
+  }
+}
+
+// Small studies of one chain give plenty of claims, scoops and failed replications. Weaker links
+// make last replications fail too, and a question that skips a link often has too little data for
+// one.
 test "a season of random play agrees with the model" (seed: u64) with scenarios {
   set_time_limit(120s)
   with_server(() => {
-    class = new_class()
-    (labs, chain) = ([class.ann, class.bo], ["rain", "moss", "snails", "kale"])
     var model = Model {}, rng = random.new(seed)
+    class = new_class(world: garden.replace("100", ["100", "70", "45"][rng.below(3)]))
+    (labs, chain) = ([class.ann, class.bo], ["rain", "moss", "snails", "kale", "owls"])
     _ = class.go_to_day(1)
     for tomorrow in 2..=4 {
       for lab in [0, 0, 0, 0, 1, 1, 1, 1] {
         (link, size) = (rng.below(3), 12 + 3 * rng.below(2))
-        (cause, outcome) = (chain[link], chain[link + 1])
+        (cause, outcome) = (chain[link], chain[link + if rng.below(4) == 0 { 2 } else { 1 }])
         number = class.order(labs[lab], cause, [outcome], size).int_at("number")
         planned = ["", "raises", "lowers"][rng.below(3)]
         if planned != "" { _ = class.predict(labs[lab], number, outcome, planned) }
@@ -886,6 +999,9 @@ test "a season of random play agrees with the model" (seed: u64) with scenarios 
         expect late.status() == if study.planned == "" { 201 } else { 409 }
         shown = labs[study.lab].get("{class.game}/studies/{study.number}")
         study.finding = shown.text_at("results.{study.outcome}.finding")
+        raw = labs[study.lab].get("{class.game}/studies/{study.number}/data")
+        study.readings = json.decode<Readings>(raw.json_at(study.outcome))
+        check_pool(shown, "results.{study.outcome}", [study])
       }
 
       for _ in 0..16 { model.act(class, rng.below(model.studies.size), edit rng) }
@@ -894,7 +1010,8 @@ test "a season of random play agrees with the model" (seed: u64) with scenarios 
 
     _ = class.end()
     final = class.prof.get("{class.game}/report")
-    expect final.int_at("summary.shelved_samples") == model.studies.count(it => not it.is_published)
+    model.check_questions(final)
+    model.check_final_standings(final)
     model.check_public_record(class)
   })
 }
