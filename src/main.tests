@@ -28,8 +28,8 @@ fn enroll(prof: TestClient, game: Str, student: Str, lab: Str) -> Reply {
 }
 
 // Rain raises moss, which raises snails, which lower kale. Nothing touches owls. Simulated
-// randomness is the same on each run, but a change in how much of it is drawn gives other data, and
-// a study of owls then has a 5% chance of being a fluke.
+// randomness is the same on each run, but a change in how much of it is drawn gives other data. One
+// study of owls in 20 is a fluke, so a scene has to look at its finding before it relies on one.
 const garden = `
   {"variables":["rain","moss","snails","kale","owls"],"links":[
     {"cause":"rain","outcome":"moss","strength":100},
@@ -97,6 +97,10 @@ fn Class.challenge(self, lab: TestClient, study: Int, target: Int) -> Reply {
 fn Class.end(self) -> Reply { @prof.post("{@game}/reveal", "") }
 
 fn Class.balance(self, lab: TestClient) -> Int { lab.get("{@game}/budget").int_at("balance") }
+
+fn Class.finding(self, lab: TestClient, study: Int, outcome: Str) -> Text {
+  lab.get("{@game}/studies/{study}").text_at("results.{outcome}.finding")
+}
 
 fn refusal(reply: Reply) -> (Int, Text) { (reply.status(), reply.text_at("error")) }
 
@@ -410,11 +414,24 @@ fn class_with_results() -> Class {
   class
 }
 
+test "a claim needs a significant result" with scenarios {
+  with_server(() => {
+    class = new_class()
+    _ = class.go_to_day(1)
+    studies = List.filled_by(8, _ => class.order(class.ann, "rain", ["owls"], 10).int_at("number"))
+    _ = class.go_to_day(2)
+    nulls = studies.filter(study => class.finding(class.ann, study, "owls") == "no_effect")
+    expect not nulls.is_empty()
+    for study in nulls {
+      expect refusal(class.make_claim(class.ann, study, "owls")) == (409, "not_significant")
+    }
+  })
+}
+
 test "the first significant result makes a claim, which may build on related ones" with scenarios {
   with_server(() => {
     class = class_with_results()
     Class { game, prof, ann, bo } = class
-    expect refusal(class.make_claim(ann, 1, "owls")) == (409, "not_significant")
     first = class.make_claim(ann, 1, "moss")
     expect first.text_at("direction") == "raises" and first.int_at("standing") == 20
     expect refusal(class.make_claim(bo, 1, "moss")) == (409, "scooped")
@@ -534,7 +551,9 @@ test "the report sets the field's beliefs beside the truth and the shelved resul
     expect bo.get("{game}/report").body == final.body
     expect final.json_at("summary.verdicts")
       == `{"right":1,"missed":0,"false_positive":0,"wrong_direction":0,"no_data":6}`
-    expect final.int_at("summary.verdicts_with_shelved.right") == 4
+    flukes = if class.finding(ann, 1, "owls") == "no_effect" { 0 } else { 1 }
+    expect final.int_at("summary.verdicts_with_shelved.right") == 4 - flukes
+    expect final.int_at("summary.verdicts_with_shelved.false_positive") == flukes
     expect final.int_at("summary.shelved_samples") == 4 and final.int_at("links.size") == 3
 
     // This one is about rain and moss.
@@ -546,27 +565,41 @@ test "the report sets the field's beliefs beside the truth and the shelved resul
 
     drawers = prof.get("{game}/report/shelved")
     expect drawers.int_at("shelved.size") == 4 and drawers.body.contains(shelved)
-    expect not drawers.body.contains(paper.json_at("result"))
+
+    // Of Ann's first study, it has just the outcome that she left out.
+    owls = ann.get("{game}/studies/1").json_at("results.owls")
+    expect drawers.body.contains("\"results\":\{\"owls\":{owls}}")
+    expect drawers.body.count(`"moss":{`) == 1
     expect prof.get("{game}/evidence").int_at("evidence.0.pooled.samples") == 1
   })
 }
 
-// From day 1, runs small studies of rain on owls until one is a fluke, and returns its claim.
-fn Class.claim_a_fluke(self, lab: TestClient) -> Int {
-  for today in 1..60 {
-    var ordered = List<Int>()
-    while @balance(lab) >= 40 {
-      ordered.push(@order(lab, "rain", ["owls"], 10).int_at("number"))
-    }
+data Readings is json.Json { treated: List<Int> = [], control: List<Int> = [] }
 
+// How much more the treated subjects saw of owls than the controls did, in all.
+fn Class.owl_gap(self, lab: TestClient, study: Int) -> Int {
+  readings = json.decode<Readings>(lab.get("{@game}/studies/{study}/data").json_at("owls"))
+  readings.treated.sum() - readings.control.sum()
+}
+
+// From day 2, runs small studies of rain on owls until one is a fluke, and returns its claim. It
+// waits for one that the rest of the data leans against, so that the rest can't confirm it by luck.
+fn Class.claim_a_fluke(self, lab: TestClient, earlier_gap: Int) -> Int {
+  var total_gap = earlier_gap
+  for today in 2..60 {
+    ordered = List.filled_by(12, _ => @order(lab, "rain", ["owls"], 10).int_at("number"))
     _ = @go_to_day(today + 1)
-    for study in ordered {
-      reply = @make_claim(lab, study, "owls")
-      if reply.status() == 201 { return reply.int_at("number") }
+    gaps = ordered.map(study => @owl_gap(lab, study))
+    total_gap += gaps.sum()
+    for at, study in ordered {
+      is_alone = gaps[at].sign() != (total_gap - gaps[at]).sign()
+      if is_alone and @finding(lab, study, "owls") != "no_effect" {
+        return @make_claim(lab, study, "owls").int_at("number")
+      }
     }
   }
 
-  panic("700 studies gave no fluke")
+  panic("696 studies gave no such fluke")
 }
 
 test "a fluke stands until the reveal, when the shelved studies weaken it and what it supports"
@@ -577,7 +610,8 @@ test "a fluke stands until the reveal, when the shelved studies weaken it and wh
     _ = class.go_to_day(1)
     _ = class.order(bo, "rain", ["moss"], 60)
     _ = class.order(bo, "rain", ["owls"], 150)
-    fluke = class.claim_a_fluke(ann)
+    _ = class.go_to_day(2)
+    fluke = class.claim_a_fluke(ann, earlier_gap: class.owl_gap(bo, 2))
     _ = class.make_claim(bo, 1, "moss", [fluke])
     _ = class.shelve(bo, 2)
     before = prof.get("{game}/claims")
@@ -763,7 +797,6 @@ data ModelStudy {
   is_published: Bool = false,
 }
 
-data Readings is json.Json { treated: List<Int> = [], control: List<Int> = [] }
 data ModelClaim { number: Int, study: ModelStudy, builds_on: List<Int> }
 data ModelChallenge { target: Int, study: ModelStudy }
 
