@@ -98,28 +98,46 @@ cause listed before its outcomes. The other routes are under `/games/ID`:
 | | `GET /report`, `/report/shelved` | After the reveal: the report, and each shelved result |
 
 ## What's proved, and what's tested
-These are proved for every route and job, taking the store's library on trust. The rules about
-stored rows, in src/state.stet, are also checked on every change.
+These are proved for every route and job, taking the store's library on trust. A rule about stored
+rows says what one change may do. Those rules, in src/state.stet, are also checked on every change,
+except for the one about shuffles, which would be too slow.
 - **Planning.** A prediction is marked as in advance just if the study had no data when it was filed.
-  A paper is marked as planned only with such a prediction of its outcome.
-- **Pooling.** A pool's count of samples, its size and its difference between groups add up each of
-  its samples just once. No sample is in both the published pool and the shelved one. That the
-  shuffles behind a p-value are added up in the same way, and that the report joins the two pools
-  correctly, is only tested.
-- **Shelving.** Every paper, and every sample in a published pool, comes from a study that its own
-  lab chose to publish. Ordering, predicting, drawing data and shelving change no public table, and
-  the claims and replications that standings come from don't depend on the private ones. That no
-  reply gives a shelved study away is only tested, by playing a game with and without one.
-- **Weakening.** One more failed replication always lowers the standing of its claim, and of each
-  that leans on it, and of no other. A new claim leans on just the claims that it builds on and all
-  that they lean on. Looking those up, and turning challenges into replications, is only tested.
-- **Secrets.** The permission that unseals the truth and the shelved studies is only given for a
-  game that its instructor has revealed. That the routes show nothing without it, and keep classes
-  and labs apart, is only tested.
+  A paper is marked as planned just if its outcome had such a prediction, and for a claim, one in the
+  right direction.
+- **Papers.** A paper's size, effect, p-value and finding are those of the sample that it reports,
+  which comes from its author's own study. A finding is `raises` or `lowers` just if p is 0.05 or
+  less. That the shuffles are fair ones is only tested.
+- **Pooling.** A pool's count of samples, its size, its difference between groups and each of its
+  shuffles add up each of its samples just once. The published pool has every paper's sample and no
+  other, so it has none of a published study's unreported outcomes. The shelved pool is empty until
+  the reveal, and shares no sample with it. The report's combined pool is the sum of the two, and a
+  claim's last replication is that sum less the claim's own sample. That every unpublished sample
+  reaches the shelved pool before the report is written is only tested.
+- **Claims and challenges.** A stored claim is significant, and leans on just the claims that it
+  builds on and all that they lean on. A stored challenge is to a rival's claim, on the same question,
+  at least as large, and its lab's only one to that claim. That a claim goes to the first lab, that
+  its foundations are related to it, and that a fair paper is accepted, is only tested.
+- **Weakening.** Each challenge counts as just one replication, of the claim that it names, and holds
+  just if it has that claim's finding. One more failed replication always lowers the standing of its
+  claim, and of each that leans on it, and of no other. The number of points, and adding them up into
+  reputations and final standings, is only tested.
+- **Shelving and secrets.** No GET that a whole class may send depends on any study, any lab's
+  spending, the shelved pool or the true effects, even in a refusal. The report's two routes are the
+  exception, and until the reveal they always refuse, in words that don't depend on those either.
+  Ordering, predicting, drawing data and shelving change no public table. What a lab reads of its own
+  work depends on the truth only through its data, and its budget and each of its studies don't depend
+  on a rival's. These proofs cover the GETs that src/secrecy.stet lists, trust each handler to pass the
+  real caller, and say nothing of timing. That a lab's *list* of studies and the replies to writes
+  give nothing away, and that classes are kept apart, is only tested.
 - **Money.** A lab's spending is the sum of its studies' costs, and is never over its grants.
-- **The record.** Data is drawn once, as a day ends. Worlds, predictions and papers never change, and
-  no study, paper or published pool changes after the reveal.
+- **The record.** Data is drawn once, as a day ends. Worlds, predictions and papers never change. Only
+  the instructor reveals a game, and no study, paper or published pool changes after that.
 
-The rest is only tested: the p-values against exact ones and textbook error rates, the points against
-a plain model over random seasons, the report, and races, crashes and disk failures in simulation.
-test/run.stet plays the largest game on the built server.
+The rest is only tested:
+- The p-values, against exact ones and textbook error rates.
+- Random seasons, against a plain model of the pools, the points, the last replications, the final
+  standings and the winner. Where a pool is close to p = 0.05, the model accepts either finding.
+- Three pairs of games, which differ only in a shelved study, an unreported outcome or the true
+  effects. A rival and the instructor try every route but the reveal, and have to get the same replies.
+- Races, crashes and disk failures, in simulation.
+- The largest game, which test/run.stet plays on the built server.
