@@ -112,7 +112,7 @@ except for the one about shuffles, which would be too slow.
   other, so it has none of a published study's unreported outcomes. The shelved pool is empty until
   the reveal, and shares no sample with it. The report's combined pool is the sum of the two, and a
   claim's last replication is that sum less the claim's own sample. That every unpublished sample
-  reaches the shelved pool before the report is written is only tested.
+  reaches the shelved pool in time, and that the replies show the right pools, is only tested.
 - **Claims and challenges.** A stored claim is significant, and leans on just the claims that it
   builds on and all that they lean on. A stored challenge is to a rival's claim, on the same question,
   at least as large, and its lab's only one to that claim. That a claim goes to the first lab, that

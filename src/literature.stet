@@ -153,6 +153,14 @@ pub fn Literature.reputation(self, lab: Str) -> Int { @claim_points(lab) + @chal
 
 // Fails with the reason, unless this paper may challenge the claim.
 pub fn Literature.review_challenge(self, draft: Paper, original: Claim) {
+  claim succeeds
+    == (draft.author != original.paper.author
+      and draft.cause == original.paper.cause
+      and draft.result.group_size >= original.paper.result.group_size
+      and every tried in @replications {
+        tried.lab != draft.author or tried.target != original.number
+      })
+
   if draft.author == original.paper.author {
     fail error.conflict("a lab can't challenge its own claim", code: "own_claim")
   }

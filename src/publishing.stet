@@ -1,7 +1,8 @@
 // The one way from a lab's private work to the public record.
 part of state
 
-// Each of these returns the new paper's number. A shelved study can still be published.
+// Each of these returns the new paper's number. A shelved study can still be published. Those that
+// have claims are inline, so that the proofs of `State.rules` can still see what they edit.
 
 pub fn State.publish_note(edit self, seat: Seat, number: Int, outcome: Variable) -> Int {
   paper = @draft(seat, number, outcome)
@@ -12,7 +13,7 @@ pub fn State.publish_note(edit self, seat: Seat, number: Int, outcome: Variable)
   @publish(seat, paper)
 }
 
-pub fn State.publish_claim(
+pub inline fn State.publish_claim(
   edit self,
   seat: Seat,
   number: Int,
@@ -28,11 +29,21 @@ pub fn State.publish_claim(
   }
 
   var paper = @draft(seat, number, outcome)
-  paper.kind = :discovery(@literature(seat.lab.0).review_claim(paper, builds_on))
+  paper.kind = :discovery(@review_claim(seat.lab.0, paper, builds_on))
 
   // A lab that predicted the opposite, or no effect, didn't plan this claim.
   paper.is_planned = @study(seat, number).planned(outcome) == paper.result.finding
   @publish(seat, paper)
+}
+
+fn State.review_claim(self, game_id: Str, draft: Paper, builds_on: [Int]) -> Footing {
+  claim if succeeds {
+    result.builds_on == builds_on and @gives_footing(game_id, result)
+  }
+
+  claim if succeeds { draft.result.finding != :no_effect }
+
+  @literature(game_id).review_claim(draft, builds_on)
 }
 
 pub inline fn State.publish_challenge(edit self, seat: Seat, number: Int, target: Int) -> Int {
@@ -59,6 +70,10 @@ pub inline fn State.publish_challenge(edit self, seat: Seat, number: Int, target
 }
 
 fn State.draft(self, seat: Seat, number: Int, outcome: Variable) -> Paper {
+  claim if succeeds {
+    result.author == seat.lab.1 and result.study == number and result.outcome == outcome
+  }
+
   study = @study(seat, number)
   Paper {
     author: seat.lab.1,
@@ -71,7 +86,20 @@ fn State.draft(self, seat: Seat, number: Int, outcome: Variable) -> Paper {
   }
 }
 
-fn State.publish(edit self, seat: Seat, paper: Paper) -> Int {
+inline fn State.publish(edit self, seat: Seat, paper: Paper) -> Int {
+  proved require paper.author == seat.lab.1
+  claim if succeeds {
+    @papers.row((seat.lab.0, result)) is some(saved) and identical(saved, paper)
+  }
+
+  claim if succeeds and paper.kind is :challenge(target) {
+    if (old @papers).rows_with(it => it.challenger, (seat.lab.0, target, seat.lab.1)).size() == 0 {
+      @papers.count_by(it => it.challenger, (seat.lab.0, target, seat.lab.1)) == 1
+    }
+  }
+
+  claim if succeeds { shuffles_add_up(@published, old @published, @studies) }
+
   game_id = seat.lab.0
   var study = @study(seat, paper.study)
   number = @papers.count_under(game_id) + 1
@@ -93,7 +121,7 @@ pub fn State.literature(self, game_id: Str) -> Literature {
 
   // No claim or challenge is left out, or counted twice.
   claim every number: Int {
-    result.uses_of(number) == if @is_in_debate(game_id, number) { 1 } else { 0 }
+    result.uses_of(number) == one_if(@is_in_debate(game_id, number))
   }
 
   var field = Literature {}
@@ -102,17 +130,17 @@ pub fn State.literature(self, game_id: Str) -> Literature {
     invariant every tried in field.replications { @has_challenge(game_id, tried) }
     invariant every number: Int {
       field.uses_of(number)
-        == if @is_in_debate(game_id, number) and not _rest.rows_left().has((game_id, number)) {
-          1
-        } else {
-          0
-        }
+        == one_if(@is_in_debate(game_id, number) and not _rest.rows_left().has((game_id, number)))
     }
 
     field.add(row.key().1, row.value())
   }
 
   field
+}
+
+spec fn one_if(is_true: Bool) -> Int {
+  if is_true { 1 } else { 0 }
 }
 
 spec fn State.is_in_debate(self, game_id: Str, number: Int) -> Bool {
