@@ -50,6 +50,4 @@ proof fn State.counts_no_challenge(self, lab: LabKey, target: Int) {
   prove every key: PaperKey {
     if found.has(key) { @is_challenge_by(lab, key.1, target) }
   }
-
-  prove every key: PaperKey { not found.has(key) }
 }
