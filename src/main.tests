@@ -213,6 +213,19 @@ test "a long outage costs the class one day" with scenarios {
   })
 }
 
+test "an outage that ends just short of a second deadline doesn't cost a second day"
+    with scenarios {
+  with_server(() => {
+    class = new_class()
+    _ = class.go_to_day(1)
+    kill()
+    wait(2 * day - minute)
+    start([])
+    wait(5 * minute)
+    expect class.ann.get(class.game).int_at("day") == 2
+  })
+}
+
 // ## Studies
 
 test "a lab can spend its grants to the last credit, and no further" with scenarios {
