@@ -118,6 +118,17 @@ pub State is saved_state.Stored {
     kept_days = tx.keeps_rule("a day ends on time, or when the instructor says", days_in_order)
     proved require kept_days
 
+    time_to_play = games.all_changes(before.games, (_, was, now) => {
+      game = now else return true
+      due = game.day_ends_at else return true
+      if was?.day == game.day { return was?.day_ends_at == due }
+      due >= tx.now + Duration.from_seconds(30 * game.day_minutes)
+    })
+
+    kept_deadlines =
+      tx.keeps_rule("a deadline leaves at least half a day, and is never moved", time_to_play)
+    proved require kept_deadlines
+
     instructor_reveals = games.all_changes(before.games, (_, was, now) => {
       now?.is_revealed != true or was?.instructor == tx.user_id
     })

@@ -60,6 +60,22 @@ test "a day ends on time, or when the instructor says" {
   expect allows(state, "", after => after.games.put("g", Game { ..new_game(), day: 2 }))
 }
 
+fn allows_deadline(before: State, day: Size, time_left: Duration) -> Bool {
+  game = Game { ..new_game(), day, day_ends_at: Moment.epoch() + time_left }
+  allows(before, "prof", state => state.games.put("g", game))
+}
+
+// This game's days are an hour long.
+test "a deadline leaves at least half a day, and is never moved" {
+  var state = class()
+  state.games.put("g", Game { ..new_game(), day: 1, day_ends_at: Moment.epoch() + 40m })
+  expect allows_deadline(state, day: 2, time_left: 30m)
+  expect not allows_deadline(state, day: 2, time_left: 30m - 1ms)
+  expect not allows_deadline(state, day: 1, time_left: 39m)
+  expect not allows_deadline(state, day: 1, time_left: 41m)
+  expect not allows_deadline(class(), day: 0, time_left: 1h)
+}
+
 // It costs 200, of the 300 that Ann has on the first day.
 fn new_study() -> Study {
   design = Design { cause: "rain", outcomes: ["moss"], group_size: 90 }
