@@ -28,6 +28,7 @@ SPEC.md is a short brief, so these were decided without the owner.
 - A lab that's enrolled late gets the grants for the days that it missed.
 - Nothing can be ordered on day 0 or on the last day. The last day lasts until the reveal.
 - Ending a day early gives the next one its full length. However long an outage is, one day passes.
+  The next keeps its usual deadline if at least half of it is left, and otherwise starts afresh.
 - A late prediction is kept and shown as late, but doesn't count. It can't be replaced either.
 - A study can't be shelved while it's running, or once any of its outcomes is published.
 - A note is refused if its sample is already in the pool.

@@ -41,10 +41,10 @@ pub fn Game.check_open(self) {
   if @is_revealed { fail error.conflict("the game is over", code: "game_over") }
 }
 
-// Days keep to their schedule, unless one was ended early or the server was down for a whole day.
-// So an outage never burns through the days that labs had left.
+// Days keep to their schedule, unless one was ended early or an outage has left less than half of
+// the next. So an outage never burns through the days that labs had left.
 fn next_deadline(last: Moment?, length: Duration, now: Moment) -> Moment {
-  if last is some(due) and due <= now < due + length { due + length } else { now + length }
+  if last is some(due) and due <= now <= due + length / 2 { due + length } else { now + length }
 }
 
 pub type LabName = Text where not it.is_blank() and it.size <= 80, "must have 1 to 80 bytes"

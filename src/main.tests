@@ -223,6 +223,7 @@ test "an outage that ends just short of a second deadline doesn't cost a second 
     start([])
     wait(5 * minute)
     expect class.ann.get(class.game).int_at("day") == 2
+    expect class.ann.get(class.game).is_time_near("day_ends_at", day - 5 * minute)
   })
 }
 
