@@ -1,5 +1,6 @@
 // These tests break each rule in `State.rules` on purpose. The routes never do, so nothing else
 // would notice if a rule were weakened or removed.
+import json
 
 // Returns whether the rules let `user_id` make this edit to `before`.
 fn allows(before: State, user_id: Str, make_edit: fn(edit State)) -> Bool {
@@ -384,4 +385,45 @@ test "each lab challenges a claim only once" {
   expect not allows_paper(state, "bo", 1, :challenge(1))
   expect not allows_paper(state, "bo", 2, :challenge(1))
   expect allows_paper(state, "cy", 1, :challenge(1))
+}
+
+// ## Secrets
+
+type FewStudies = Int where 0 <= it <= 3
+
+// Plays the same four papers, each from a study that its lab ran after this many that it shelved.
+fn record_after(shelved_counts: [FewStudies; 4]) -> State {
+  var state = first_day()
+  for at, (author, cause, kind) in [
+    ("ann", "rain", discovery([], [])),
+    ("bo", "rain", paper.Kind.challenge(1)),
+    ("bo", "dew", discovery([1], [1])),
+    ("ann", "rain", paper.Kind.note),
+  ] {
+    for _ in 0..shelved_counts[at] {
+      hidden = add_result(edit state, author, cause, "moss", 20, shift: 0)
+      state.shelve(state.seat("g", author), hidden)
+    }
+
+    number = add_result(edit state, author, cause, "moss", 20)
+    force_paper(edit state, author, number, kind)
+  }
+
+  state
+}
+
+fn public_record(state: State) -> List<Text> {
+  [
+    json.encode(journal.papers_for(state, "prof", "g", games.Cursor {})),
+    json.encode(journal.evidence_for(state, "prof", "g")),
+    json.encode(claims.claims_for(state, "prof", "g")),
+    json.encode(claims.standings_for(state, "prof", "g")),
+  ]
+}
+
+// The proofs in secrecy.stet take every paper as public, but one holds its study's private number.
+test "the public record doesn't show how many studies came before a published one" (
+  shelved_counts: [FewStudies; 4],
+) {
+  expect public_record(record_after(shelved_counts)) == public_record(record_after([0; 4]))
 }
