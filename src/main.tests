@@ -128,6 +128,20 @@ test "a game lists its variables, but not their links or their causal order" wit
   })
 }
 
+// Otherwise a student could invent the class's world for themselves, and reveal it.
+test "no two invented worlds are the same" with scenarios {
+  with_server(() => {
+    prof = sign_up("prof")
+    links = List.filled_by(3, _ => {
+      game = "/games/{prof.post("/games", `{"title":"Methods"}`).text_at("id")}"
+      _ = prof.post("{game}/reveal", "")
+      prof.get("{game}/report").json_at("links")
+    })
+
+    expect Set.of(links).size == 3
+  })
+}
+
 test "a game's settings have to be in range" with scenarios {
   with_server(() => {
     prof = sign_up("prof")
@@ -335,6 +349,24 @@ test "a prediction counts only before the data exists, whatever the clock says" 
     move_clock(-day)
     expect class.predict(ann, 3, "moss", "raises").json_at("prediction.in_advance") == "false"
     expect ann.get("{class.game}/studies/1").json_at("prediction.in_advance") == "true"
+  })
+}
+
+// If it could, its data would in effect exist before its prediction.
+test "a lab can't preview its data by running the same study in another game" with scenarios {
+  with_server(() => {
+    class = new_class()
+    Class { prof, ann, .. } = class
+    rehearsal = Class { ..class, game: "/games/{new_game(prof, "Methods", garden).text_at("id")}" }
+    _ = enroll(prof, rehearsal.game, "ann", "Ann Lab")
+    readings = [rehearsal, class].map(played => {
+      _ = played.go_to_day(1)
+      _ = played.order(ann, "rain", ["moss"], 10)
+      _ = played.go_to_day(2)
+      ann.get("{played.game}/studies/1/data").json_at("moss.control")
+    })
+
+    expect readings[0] != readings[1]
   })
 }
 
