@@ -102,6 +102,16 @@ fn Class.finding(self, lab: TestClient, study: Int, outcome: Str) -> Text {
   lab.get("{@game}/studies/{study}").text_at("results.{outcome}.finding")
 }
 
+// Returns the JSON of each item in a list, from all of its pages.
+fn every_item(client: TestClient, path: Str, list: Str) -> List<Text> {
+  var items = List<Text>(), page = client.get(path)
+  loop {
+    for at in 0..page.int_at("{list}.size") { items.push(page.json_at("{list}.{at}")) }
+    if page.json_at("next") == "null" { return items }
+    page = client.get("{path}?from={page.text_at("next")}")
+  }
+}
+
 fn refusal(reply: Reply) -> (Int, Text) { (reply.status(), reply.text_at("error")) }
 
 // ## Games
@@ -440,6 +450,32 @@ test "a paper is planned only for the outcome that was predicted in time" with s
     expect class.note(ann, 1, "moss").json_at("planned") == "true"
     expect class.note(ann, 1, "owls").json_at("planned") == "false"
     expect class.note(ann, 2, "moss").json_at("planned") == "false"
+  })
+}
+
+test "a list that's longer than a page has each of its rows once" with scenarios {
+  with_server(() => {
+    class = new_class(days: 12)
+    Class { game, prof, ann, .. } = class
+    for today in 1..=11 {
+      _ = class.go_to_day(today)
+      for _ in 0..10 { _ = class.order(ann, "rain", ["moss"], 10) }
+    }
+
+    _ = class.go_to_day(12)
+    papers = List.filled_by(110, at => class.note(ann, at + 1, "moss").body)
+    studies = List.filled_by(110, at => ann.get("{game}/studies/{at + 1}").body)
+    expect every_item(ann, "{game}/papers", "papers") == papers
+    expect every_item(ann, "{game}/studies", "studies") == studies
+
+    var joined: List<Text> = [ann.get(game).body]
+    for _ in 0..100 {
+      created = new_game(prof, "Methods", garden)
+      _ = enroll(prof, "/games/{created.text_at("id")}", "ann", "Ann Lab")
+      joined.push(created.body)
+    }
+
+    expect every_item(ann, "/games", "playing").sorted() == joined.sorted()
   })
 }
 
@@ -922,9 +958,15 @@ fn Model.act(edit self, class: Class, at: Int, edit rng: Rng) {
   if reply.status() == 201 { @studies[at].is_published = true }
 }
 
+fn Model.has_failed(self, made: ModelClaim) -> Bool {
+  @challenges.any(it => it.target == made.number and it.study.finding != made.study.finding)
+}
+
 fn Model.check_public_record(self, class: Class) {
   listed = class.prof.get("{class.game}/claims")
   for at, made in @claims {
+    shaken_by = @claims.filter(it => @leans_on(made, it.number) and @has_failed(it))
+    expect listed.json_at("claims.{at}.shaken_by") == json.encode(shaken_by.map(it => it.number))
     expect listed.int_at("claims.{at}.standing") == @standing(made)
   }
 
@@ -995,6 +1037,28 @@ fn Model.check_questions(self, final: Reply) {
   expect listed == @studies.size
   expect final.int_at("summary.published_samples") == @studies.count(it => it.is_published)
   expect final.int_at("summary.shelved_samples") == @studies.count(it => not it.is_published)
+}
+
+// A study that wasn't planned was given a late prediction that its outcome would rise.
+fn Model.check_drawers(self, class: Class) {
+  listed = every_item(class.prof, "{class.game}/report/shelved", "shelved")
+  shelved = @studies.filter(it => not it.is_published)
+  expected = shelved.map(study => {
+    own = [class.ann, class.bo][study.lab].get("{class.game}/studies/{study.number}")
+    prediction = json.object()
+      .put("outcome", study.outcome)
+      .put("expects", if study.planned == "" { "raises" } else { study.planned })
+      .put("in_advance", study.planned != "")
+    json.object()
+      .put("lab", ["Ann Lab", "Bo Lab"][study.lab])
+      .put("number", study.number)
+      .put("cause", study.cause)
+      .object("prediction", prediction)
+      .put("results", json.decode<json.RawJson>(own.json_at("results")))
+      .finish()
+  })
+
+  expect listed.sorted() == expected.sorted()
 }
 
 // Returns the model with each claim's last replication added, as a planned challenge by no lab.
@@ -1090,6 +1154,7 @@ test "a season of random play agrees with the model" (seed: u64) with scenarios 
     _ = class.end()
     final = class.prof.get("{class.game}/report")
     model.check_questions(final)
+    model.check_drawers(class)
     model.check_final_standings(final)
     model.check_public_record(class)
   })
