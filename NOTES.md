@@ -2,15 +2,23 @@
 
 ## Open questions
 SPEC.md is a short brief, so these were decided without the owner.
-- **Who is an instructor?** Anyone can sign up, and whoever creates a game is its instructor. A
-  server that's open to the internet would want a list of instructors.
+- **Who is an instructor?** Anyone can sign up, and whoever creates a game is its instructor. So a
+  stranger with two accounts can fill the server, at over 1 MB a game, and no class can then order or
+  reveal until it's given more memory. A stranger can also bury a student's list of games by enrolling
+  them in hundreds. Accounts are free, so a quota won't help. The alternative is a list of instructors.
 - **May the instructor look early?** No. The true effects and the shelved studies are sealed from
   everyone until the reveal, and then the whole class can read the report.
 - **What is a failed replication?** A rival's study, at least as large as the original, that isn't
   significant in the claim's direction. So a true claim can fail by bad luck, as in real life.
+- **Should the last replication count double, and count a challenge again?** It does both. It's
+  weighted as planned, though nobody predicted its samples, and it pools the published ones too. So
+  one failed, unplanned challenge can cost a claim 5 points and then 10 more. The alternatives are the
+  unplanned weight, or leaving out the samples that have already challenged the claim.
 - **Is an unpublished study that was never shelved a shelved one?** Yes, for the report. A lab
   can't keep a result out of the reveal by doing nothing with it.
 - **How long is data kept?** For good. Neither games nor accounts can be deleted.
+- **What if a student forgets their password, or the wrong account is enrolled?** Nothing can mend
+  either. The alternative is to let the instructor hand a lab to another account, with its secrets.
 
 ## Rules that must always hold
 1. A study counts as planned in advance only if its prediction was filed before its data existed.
@@ -29,6 +37,7 @@ SPEC.md is a short brief, so these were decided without the owner.
 - Nothing can be ordered on day 0 or on the last day. The last day lasts until the reveal.
 - Ending a day early gives the next one its full length. However long an outage is, one day passes.
   The next keeps its usual deadline if at least half of it is left, and otherwise starts afresh.
+- An effect is rounded toward zero at each link, so a long, weak chain has no effect at all.
 - A late prediction is kept and shown as late, but doesn't count. It can't be replaced either.
 - A study can't be shelved while it's running, or once any of its outcomes is published.
 - A note is refused if its sample is already in the pool.

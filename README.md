@@ -8,6 +8,7 @@ what the field believed compares with the truth, and with all that was shelved.
 ## Running it
 `stet build` writes the server to tmp/main. It listens on `HOST` and `PORT` (127.0.0.1:8080), and
 keeps its data in the folder `DATA` (data/). Set `HOSTS` to its public names, if it has any.
+Anyone who can reach it can sign up and fill its memory with games, so let only your classes reach it.
 
 With it running, this plays a very short game:
 
@@ -103,10 +104,11 @@ rows says what one change may do. Those rules, in src/state.stet, are also check
 except for the one about shuffles, which would be too slow.
 - **Planning.** A prediction is marked as in advance just if the study had no data when it was filed.
   A paper is marked as planned just if its outcome had such a prediction, and for a claim, one in the
-  right direction.
+  right direction. That the data can't be foreseen before it's stored is only tested.
 - **Papers.** A paper's size, effect, p-value and finding are those of the sample that it reports,
   which comes from its author's own study. A finding is `raises` or `lowers` just if p is 0.05 or
-  less. That the shuffles are fair ones is only tested.
+  less. Working out the difference between a sample's groups, and that the shuffles are fair ones,
+  is only tested.
 - **Pooling.** A pool's count of samples, its size, its difference between groups and each of its
   shuffles add up each of its samples just once. The published pool has every paper's sample and no
   other, so it has none of a published study's unreported outcomes. The shelved pool is empty until
@@ -119,19 +121,24 @@ except for the one about shuffles, which would be too slow.
   its foundations are related to it, and that a fair paper is accepted, is only tested.
 - **Weakening.** Each challenge counts as just one replication, of the claim that it names, and holds
   just if it has that claim's finding. One more failed replication always lowers the standing of its
-  claim, and of each that leans on it, and of no other. The number of points, and adding them up into
-  reputations and final standings, is only tested.
+  claim, and of each that leans on it, and of no other. The number of points, adding them up into
+  reputations and final standings, and that the replies show those standings, is only tested.
 - **Shelving and secrets.** No GET that a whole class may send depends on any study, any lab's
   spending, the shelved pool or the true effects, even in a refusal. The report's two routes are the
   exception, and until the reveal they always refuse, in words that don't depend on those either.
-  Ordering, predicting, drawing data and shelving change no public table. What a lab reads of its own
-  work depends on the truth only through its data, and its budget and each of its studies don't depend
-  on a rival's. These proofs cover the GETs that src/secrecy.stet lists, trust each handler to pass the
-  real caller, and say nothing of timing. That a lab's *list* of studies and the replies to writes
-  give nothing away, and that classes are kept apart, is only tested.
-- **Money.** A lab's spending is the sum of its studies' costs, and is never over its grants.
-- **The record.** Data is drawn once, as a day ends. Worlds, predictions and papers never change. Only
-  the instructor reveals a game, and no study, paper or published pool changes after that.
+  The functions that order, predict, draw data and shelve change no public table. What a lab reads of
+  its own work depends on the truth only through its data, and its budget and each of its studies don't
+  depend on a rival's. These proofs cover the GETs that src/secrecy.stet lists, trust each handler to
+  pass the real caller and do nothing more, and say nothing of timing. They take a stored paper as
+  public, so that no reply shows its study's private number is only tested. So is that a lab's *list*
+  of studies and the replies to writes give nothing away, and that classes are kept apart.
+- **Money.** A lab's spending is the sum of its studies' costs, and is never over its grants. What a
+  study costs is only tested.
+- **Days.** Only the instructor ends a day before its deadline. A deadline is at least half a day away
+  when it's set, and is never moved. That a day has one, and ends when it comes, is only tested.
+- **The record.** Data is drawn at most once, as a day ends. Worlds, predictions and papers never
+  change. Only the instructor reveals a game, and no study, paper or published pool changes after that.
+  That each study does get its data, as it was ordered and from the true effects, is only tested.
 
 The rest is only tested:
 - The p-values, against exact ones and textbook error rates.
