@@ -533,9 +533,19 @@ test "the first significant result makes a claim, which may build on related one
   })
 }
 
+// Each lab has found that rain raises moss. A long search of a race also redraws the data, so this
+// needs an effect that no study can miss.
+fn class_with_one_discovery() -> Class {
+  class = new_class(world: swamp)
+  _ = class.go_to_day(1)
+  for lab in [class.ann, class.bo] { _ = class.order(lab, "rain", ["moss"], 60) }
+  _ = class.go_to_day(2)
+  class
+}
+
 test "when two labs race to the same claim, one is scooped" with scenarios {
   with_server(() => {
-    class = class_with_results()
+    class = class_with_one_discovery()
     statuses = simulate(only: [], () => {
       tasks.map([class.ann, class.bo], lab => class.make_claim(lab, 1, "moss").status())
     })
@@ -573,8 +583,8 @@ test "a rival challenges a claim once, with a large enough study of the same que
 
 test "a sample that's sent as a note and a challenge at once is pooled once" with scenarios {
   with_server(() => {
-    class = class_with_results()
-    _ = class.make_claim(class.ann, 1, "moss")
+    class = class_with_one_discovery()
+    expect class.make_claim(class.ann, 1, "moss").status() == 201
     replies = simulate(only: [], () => tasks.map_index(3, i => {
       if i == 0 { class.challenge(class.bo, 1, 1) } else { class.note(class.bo, 1, "moss") }
     }))
