@@ -9,7 +9,7 @@ import server/scenarios {
   Reply, TestClient, anonymous, as_user, day, kill, minute, move_clock, power_loss, start, wait,
 }
 
-fn with_server(scene: fn()) { scenarios.run(main, scene) }
+fn with_server(scene: fn()) { scenarios.run(main, settings: ["INSTRUCTORS=prof"], scene) }
 
 fn sign_up(name: Str) -> TestClient {
   as_user(name).with_login(anonymous().post("/join", "name={name}&password={name}+password", :form))
@@ -191,6 +191,25 @@ test "the instructor enrolls each student once, under a name of their own" with 
     expect ann.get("/games").text_at("playing.0.title") == "Methods"
     expect prof.get("/games").int_at("teaching.size") == 1
     expect cy.get("/games").int_at("playing.size") == 0
+  })
+}
+
+// ## Who may create a game
+
+fn create_game(client: TestClient) -> Reply { client.post("/games", `{"title":"Methods 501"}`) }
+
+test "only a listed account creates a game" with scenarios {
+  scenarios.run(main, settings: ["INSTRUCTORS= Prof ,,dean"], () => {
+    for name in ["prof", "dean"] { expect create_game(sign_up(name)).status() == 201 }
+    for name in ["eve", "pro", "professor"] {
+      stranger = sign_up(name)
+      refused = create_game(stranger)
+      expect stranger.get("/games").json_at("teaching") == "[]"
+      expect refusal(refused) == (403, "not_instructor")
+      expect refused.text_at("message").contains("ask whoever runs the server")
+    }
+
+    expect create_game(anonymous()).status() == 401
   })
 }
 
