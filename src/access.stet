@@ -1,6 +1,9 @@
 // Who may see and do what. Handlers don't test the caller themselves.
 part of state
 
+// The right to create a game.
+pub check Creator { pub readonly member_id: Text }
+
 // Someone who takes part in a game.
 pub check Viewer { pub readonly game_id: Text, pub readonly game: Game, member_id: Text }
 

@@ -150,14 +150,10 @@ fn end_day_on_time(edit state: State, edit tx: Tx, id: Str) {
   state.end_day(tx, id)
 }
 
-// A study that's still running never gets its data.
 fn reveal_game(caller: SignedIn<Text>, request: Request, game: Str) -> Response {
   database.write(request, caller, (state, tx) => {
-    current = state.game_to_run(game, tx.user_id)
-    current.check_open()
-    ended = Game { ..current, is_revealed: true, day_ends_at: none }
-    state.games.put(game, ended)
-    for lab in state.labs.all().under(game).keys() { state.drawers_to_open.put(lab, tx.now) }
-    http.json_of(200, game_reply(game, ended))
+    state.game_to_run(game, tx.user_id).check_open()
+    state.end_game(tx, game)
+    http.json_of(200, game_for(state, tx.user_id, game))
   })
 }

@@ -64,7 +64,7 @@ pub DrawerIndexes is store.Indexes<LabKey, Moment> {
 // Everyone in a game may see its `pub` rows. The rest are secret, and are only handed out in
 // return for one of the checks in access.stet.
 pub type State {
-  pub games: store.Table<Text, Game, store.InMemory, GameIndexes> = store.Table(),
+  pub readonly games: store.Table<Text, Game, store.InMemory, GameIndexes> = store.Table(),
   pub labs: store.Table<LabKey, Lab, store.InMemory, LabIndexes> = store.Table(),
   pub papers: store.Table<PaperKey, Paper, store.InMemory, PaperIndexes> = store.Table(),
   pub published: Pools = Pools {},
@@ -317,7 +317,10 @@ fn is_from(study: Study, key: SampleKey, entry: Entry) -> Bool {
     and entry.gap == sample.gap()
 }
 
-pub fn State.add_game(edit self, id: Str, take game: Game, take world: World) {
+// Other modules can't edit `games`, so this is their only way to add one.
+pub fn State.add_game(edit self, creator: Creator, id: Str, take game: Game, take world: World) {
+  proved require game.instructor == creator.member_id
+
   @games.insert(id, game)
   @worlds.insert(id, world)
 }
@@ -327,4 +330,11 @@ pub fn State.end_day(edit self, tx: Tx, id: Str) {
   game.start_next_day(tx.now)
   @games.put(id, game)
   @run_studies(id, Random.bytes(32))
+}
+
+// A study that's still running never gets its data.
+pub fn State.end_game(edit self, tx: Tx, id: Str) {
+  game = @games.get(id) else panic("a game is never removed")
+  @games.put(id, Game { ..game, is_revealed: true, day_ends_at: none })
+  for lab in @labs.all().under(id).keys() { @drawers_to_open.put(lab, tx.now) }
 }

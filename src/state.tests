@@ -23,7 +23,8 @@ fn new_game() -> Game {
 
 fn class() -> State {
   var state = State {}
-  state.add_game("g", new_game(), World { variables: ["rain", "moss"], links: [] })
+  world = World { variables: ["rain", "moss"], links: [] }
+  state.add_game(Creator { member_id: "prof" }, "g", new_game(), world)
   state.labs.insert(("g", "ann"), Lab { name: "Ann Lab" })
   state.labs.insert(("g", "bo"), Lab { name: "Bo Lab" })
   state
