@@ -2,10 +2,6 @@
 
 ## Open questions
 SPEC.md is a short brief, so these were decided without the owner.
-- **Who is an instructor?** Anyone can sign up, and whoever creates a game is its instructor. So a
-  stranger with two accounts can fill the server, at over 1 MB a game, and no class can then order or
-  reveal until it's given more memory. A stranger can also bury a student's list of games by enrolling
-  them in hundreds. Accounts are free, so a quota won't help. The alternative is a list of instructors.
 - **May the instructor look early?** No. The true effects and the shelved studies are sealed from
   everyone until the reveal, and then the whole class can read the report.
 - **What is a failed replication?** A rival's study, at least as large as the original, that isn't
@@ -29,8 +25,13 @@ SPEC.md is a short brief, so these were decided without the owner.
 6. A lab never spends more than it has been granted, and pays once for each study.
 7. The record is never rewritten: data isn't redrawn, predictions and papers aren't changed, and
    nothing in a game changes after its reveal.
+8. No game is created by an account that isn't in `INSTRUCTORS` at that time.
+9. Changing that list changes nothing in a game that already exists.
 
 ## Other rules that a user would notice
+- Being listed gives no right in anyone else's game, and a listed account can play a lab in one.
+- A malformed `POST /games` gets its 400 even from an unlisted account. A retry of one that made a
+  game, under the same idempotency key, gets the first reply even if its sender is no longer listed.
 - An instructor can enroll any account by its name, without asking, but can't play in their own game.
 - One student plays each lab, and can't be removed. Lab names in a game must differ by more than case.
 - A lab that's enrolled late gets the grants for the days that it missed.

@@ -8,9 +8,16 @@ what the field believed compares with the truth, and with all that was shelved.
 ## Running it
 `stet build` writes the server to tmp/main. It listens on `HOST` and `PORT` (127.0.0.1:8080), and
 keeps its data in the folder `DATA` (data/). Set `HOSTS` to its public names, if it has any.
-Anyone who can reach it can sign up and fill its memory with games, so let only your classes reach it.
 
-With it running, this plays a very short game:
+Anyone who can reach it can sign up, but only the accounts in `INSTRUCTORS` can create games. That's
+a list of names, separated by commas, which is read at the start. Case, spaces around a name and
+empty items are ignored, and a name with a comma can't be listed. If it's unset or empty, nobody can
+create a game. The list decides nothing else: whoever created a game runs it, listed or not.
+
+**A listed name belongs to whoever signs up with it first,** so list your instructors after they have
+signed up, and then restart the server.
+
+With a new server running as `INSTRUCTORS=prof tmp/main`, this plays a very short game:
 
 ```sh
 call() { curl -s -w '\n' -H "Authorization: Bearer $1" "127.0.0.1:8080$2" ${3:+--json "$3"}; }
@@ -75,7 +82,8 @@ Bodies are JSON. `POST /join` and `POST /login` take a `name` and a `password`, 
 `token`, which `POST /logout` ends. A refusal has an `error` code and a `message`. If a list has a
 `next`, pass it as `?from=`. Send an `idempotency-key` header to make a write safe to retry.
 
-`POST /games` creates a game, and `GET /games` lists yours. A game takes a `title`, and optionally
+`GET /games` lists your games. `POST /games` creates one, or answers 403 `not_instructor` if you
+aren't in `INSTRUCTORS`. A game takes a `title`, and optionally
 `days` (14, up to 60), `day_minutes` (1440), `daily_grant` (300, from 50 to 500), and either a
 `variable_count` (8, up to 12) for an invented world, or a `world` of your own as above, with each
 cause listed before its outcomes. The other routes are under `/games/ID`:

@@ -1,8 +1,26 @@
 // Who may see and do what. Handlers don't test the caller themselves.
 part of state
 
+// The accounts that may create games, as whoever runs the server has named them.
+pub data Instructors { names: List<Text> }
+
 // The right to create a game.
 pub check Creator { pub readonly member_id: Text }
+
+// Each name is looked up as a login's is, since two accounts can have the same `unicode.name_key`.
+// `by_name` would miss an account whose name is an email address.
+pub fn Instructors.creator(self, tx: Tx) -> Creator {
+  claim if succeeds { result.member_id == tx.user_id }
+
+  if not @names.any(name => tx.members.any_by_name(name)?.id == tx.user_id) {
+    fail error.forbidden(
+      "to create a game, ask whoever runs the server to list you as an instructor",
+      code: "not_instructor",
+    )
+  }
+
+  Creator { member_id: tx.user_id }
+}
 
 // Someone who takes part in a game.
 pub check Viewer { pub readonly game_id: Text, pub readonly game: Game, member_id: Text }

@@ -3,12 +3,13 @@ import codec
 import error
 import json { Json }
 import random
+import settings
 import server/http { Created, Reply, Request, Response, SignedIn }
 import server/jobs
 import server/saved_state { Tx }
 import server/verbs { Verbs }
 import ./game { DailyGrant, DayMinutes, Days, Game, Title }
-import ./state { database, State }
+import ./state { database, Instructors, State }
 import ./world { VariableCount, World }
 
 const max_games_per_instructor = 200
@@ -78,6 +79,7 @@ fn create(caller: SignedIn<Text>, request: Request, new: NewGame) -> Response {
   id = codec.hex(Random.bytes(12))
   hidden = new.make_world()
   database.write(request, caller, (state, tx) => {
+    creator = settings.Given<Instructors>.get().creator(tx)
     if state.games.count_by(it => it.instructor, tx.user_id) >= max_games_per_instructor {
       fail error.conflict("you have too many games", code: "too_many_games")
     }
@@ -91,7 +93,7 @@ fn create(caller: SignedIn<Text>, request: Request, new: NewGame) -> Response {
       variables: hidden.variables.sorted(),
     }
 
-    state.add_game(id, game, hidden)
+    state.add_game(creator, id, game, hidden)
     Created(game_reply(id, game)).respond()
   })
 }

@@ -14,7 +14,7 @@ import ./games
 import ./journal
 import ./labs
 import ./report
-import ./state { database }
+import ./state { database, Instructors }
 import ./studies
 import ./submissions
 
@@ -39,11 +39,12 @@ fn main() {
   system.private_file_modes()  // so that this machine's other users can't read what it saves
   host = settings.host("HOST") else "127.0.0.1"
   port = settings.port("PORT") else 8080
+  instructors = Instructors { names: settings.list("INSTRUCTORS") else [] }
   http_config = http.Config { max_body: 65_536, logged_params: ["game"] }
 
   // Check the settings first, since opening the data may upgrade it, and that can't be undone.
   http_config.validate(host)
-  with saved_state.Store = database.open() {
+  with saved_state.Store = database.open(), settings.Given = settings.give(instructors) {
     cores.each(config.core_count(port), _ => {
       http.serve(
         host,

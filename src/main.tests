@@ -9,16 +9,18 @@ import server/scenarios {
   Reply, TestClient, anonymous, as_user, day, kill, minute, move_clock, power_loss, start, wait,
 }
 
-fn with_server(scene: fn()) { scenarios.run(main, settings: ["INSTRUCTORS=prof"], scene) }
-
-fn sign_up(name: Str) -> TestClient {
-  as_user(name).with_login(anonymous().post("/join", "name={name}&password={name}+password", :form))
+fn with_server(scene: fn()) {
+  customers = access_test.names.map(name => "{name}prof").join(",")
+  scenarios.run(main, settings: ["INSTRUCTORS=prof,{customers}"], scene)
 }
 
-fn log_in(name: Str) -> TestClient {
-  as_user(name)
-    .with_login(anonymous().post("/login", "name={name}&password={name}+password", :form))
+fn send_name(path: Str, name: Str) -> Reply {
+  anonymous().post(path, "name={name.percent_encode()}&password=a+long+password", :form)
 }
+
+fn sign_up(name: Str) -> TestClient { as_user(name).with_login(send_name("/join", name)) }
+
+fn log_in(name: Str) -> TestClient { as_user(name).with_login(send_name("/login", name)) }
 
 // `game` is the game's path.
 data Class { game: Text, prof: TestClient, ann: TestClient, bo: TestClient }
@@ -210,6 +212,79 @@ test "only a listed account creates a game" with scenarios {
     }
 
     expect create_game(anonymous()).status() == 401
+  })
+}
+
+test "the list decides nothing in a game that exists, however it changes" with scenarios {
+  scenarios.run(main, settings: ["INSTRUCTORS= Prof ,,dean"], () => {
+    (prof, dean, ann, eve) = (sign_up("prof"), sign_up("dean"), sign_up("ann"), sign_up("eve"))
+    _ = sign_up("pro")
+    game = "/games/{create_game(prof).text_at("id")}"
+    class = Class { game, prof, ann, bo: dean }
+    expect dean.get(game).status() == 404
+    expect enroll(prof, game, "ann", "Ann Lab").status() == 201
+    expect enroll(prof, game, "dean", "Dean Lab").status() == 201
+    expect refusal(dean.post("{game}/days", `{"day":1}`)) == (403, "not_instructor")
+    expect class.go_to_day(1).status() == 200
+    variables = json.decode<List<Text>>(dean.get(game).json_at("variables"))
+    expect class.order(dean, variables[0], [variables[1]], 10).status() == 201
+    budget = dean.get("{game}/budget")
+    expect (budget.int_at("granted"), budget.int_at("spent"), class.balance(dean)) == (300, 40, 260)
+
+    start(["INSTRUCTORS=eve"])
+    expect create_game(eve).status() == 201
+    expect refusal(create_game(prof)) == (403, "not_instructor")
+    expect enroll(prof, game, "pro", "Pro Lab").status() == 201
+    expect class.go_to_day(2).status() == 200
+    expect dean.get("{game}/studies/1").int_at("results.{variables[1]}.group_size") == 10
+
+    // The first of these unsets it.
+    for setting in ["INSTRUCTORS=", "INSTRUCTORS= , "] {
+      start([setting])
+      for client in [prof, dean, eve] {
+        expect refusal(create_game(client)) == (403, "not_instructor")
+      }
+    }
+
+    expect class.end().status() == 200
+    expect ann.get("{game}/report").status() == 200
+  })
+}
+
+test "a retry gets its game back after its instructor has left the list" with scenarios {
+  with_server(() => {
+    prof = sign_up("prof")
+    retrier = prof.with_header("idempotency-key", "create")
+    created = create_game(retrier)
+    start(["INSTRUCTORS=dean"])
+    expect create_game(retrier).body == created.body
+    expect prof.get("/games").int_at("teaching.size") == 1
+  })
+}
+
+// In each row, logging in takes some of the names to be the same, and not others.
+const lookalikes: List<List<Text>> = [
+  ["kay", "KAY", "\u{212a}ay", "ka", "kay lee"],
+  ["zoé", "ZOÉ", "zoe\u{301}", "zoe"],
+  ["straße", "STRASSE", "strasse"],
+  ["İpek", "ipek", "IPEK", "ıpek"],
+  ["ΟΔΟΣ", "οδος", "οδοσ", "οδός"],
+  ["\u{fb01}n", "fin", "FIN"],
+]
+
+test "a listed name means just the account that logs in by it" with scenarios {
+  names = lookalikes[each(0..lookalikes.size)]
+  with_server(() => {
+    joined = names.map(name => send_name("/join", name)).filter(reply => reply.status() == 200)
+    expect 1 < joined.size < names.size
+    for listed in names {
+      start(["INSTRUCTORS={listed}"])
+      owner = send_name("/login", listed).text_at("id")
+      for account in joined {
+        created = create_game(as_user(account.text_at("name")).with_login(account))
+        expect created.status() == if account.text_at("id") == owner { 201 } else { 403 }
+      }
+    }
   })
 }
 
