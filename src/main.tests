@@ -288,6 +288,39 @@ test "a listed name means just the account that logs in by it" with scenarios {
   })
 }
 
+// ## Names
+
+fn expect_advice_on_name(refused: Reply) {
+  expect refusal(refused) == (400, "bad_request") and refused.text_at("field") == "student"
+  expect refused.text_at("message") == "student: needs to sign up under a name without an @"
+}
+
+test "a name with an @ is refused, and each refusal says what to do" with scenarios {
+  with_server(() => {
+    Class { game, prof, .. } = new_class()
+    for name in ["ann@uni.example", "ann@uni", "ann@", "@ann"] {
+      refused = send_name("/join", name)
+      expect refused.status() == 400 and refused.text_at("error") == "bad_name"
+      expect refused.text_at("message") == "choose a name without an @"
+      expect send_name("/login", name).status() == 401
+      expect_advice_on_name(enroll(prof, game, name, "New Lab"))
+    }
+
+    expect enroll(prof, game, "nobody", "New Lab").text_at("message") == "student: has no account"
+  })
+}
+
+test "a name with a space, a comma or an accent is enrolled in any case" with scenarios {
+  with_server(() => {
+    Class { game, prof, .. } = new_class()
+    for (name, typed) in [("Bo Lee", "bo lee"), ("Lee, Cy", "LEE, CY"), ("zoé", "Zoé")] {
+      student = sign_up(name)
+      expect enroll(prof, game, typed, "Lab of {name}").status() == 201
+      expect student.get("{game}/budget").status() == 200
+    }
+  })
+}
+
 // ## Days
 
 test "days pass by themselves, from the instructor's start to the last day" with scenarios {
