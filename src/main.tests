@@ -321,6 +321,35 @@ test "a name with a space, a comma or an accent is enrolled in any case" with sc
   })
 }
 
+// Returns whether signing up accepts the name. If it does, that name has to enroll that account.
+fn Class.join_and_enroll(self, name: Str, lab: Str) -> Bool {
+  joined = send_name("/join", name)
+  if joined.status() != 200 {
+    expect refusal(joined) is (400, "bad_name") | (409, "taken")
+    return false
+  }
+
+  expect (name, enroll(@prof, @game, name, lab).status()) == (name, 201)
+  expect as_user(lab).with_login(joined).get("{@game}/budget").status() == 200
+  true
+}
+
+test "an accepted name can be enrolled, with any ASCII character in any place" with scenarios {
+  (before, after) = each(("", "x"), ("x", "x"), ("x", ""))
+  with_server(() => {
+    class = new_class()
+    for code in 32..127 {
+      byte = u8(code)
+      is_accepted = class.join_and_enroll("{before}{Char(byte)}{after}", "Lab {code}")
+      expect is_accepted or byte is ' ' | '/' | '\\' | '@' | 'a'..='z'  // The capital came first.
+    }
+  })
+}
+
+test "an accepted name can be enrolled, whatever it is" (name: Text) with scenarios {
+  with_server(() => { _ = new_class().join_and_enroll(name, "New Lab") })
+}
+
 // ## Days
 
 test "days pass by themselves, from the instructor's start to the last day" with scenarios {
