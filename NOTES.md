@@ -27,12 +27,16 @@ SPEC.md is a short brief, so these were decided without the owner.
    nothing in a game changes after its reveal.
 8. No game is created by an account that isn't in `INSTRUCTORS` at that time.
 9. Changing that list changes nothing in a game that already exists.
+10. Every name that signing up accepts can be enrolled by that name, under the roster's usual rules.
 
 ## Other rules that a user would notice
 - Being listed gives no right in anyone else's game, and a listed account can play a lab in one.
 - A malformed `POST /games` gets its 400 even from an unlisted account. A retry of one that made a
   game, under the same idempotency key, gets the first reply even if its sender is no longer listed.
-- An instructor can enroll any account by its name, without asking, but can't play in their own game.
+- An instructor can enroll an account by its name, without asking, but can't play in their own game.
+- An older account with an `@` in its name logs in, keeps its games and labs, and can be listed. It
+  can't be enrolled if an `@` comes after its first character. When a name with an `@` isn't found,
+  the refusal says that the student needs to sign up under a name without one.
 - One student plays each lab, and can't be removed. Lab names in a game must differ by more than case.
 - A lab that's enrolled late gets the grants for the days that it missed.
 - Nothing can be ordered on day 0 or on the last day. The last day lasts until the reveal.

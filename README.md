@@ -82,6 +82,9 @@ Bodies are JSON. `POST /join` and `POST /login` take a `name` and a `password`, 
 `token`, which `POST /logout` ends. A refusal has an `error` code and a `message`. If a list has a
 `next`, pass it as `?from=`. Send an `idempotency-key` header to make a write safe to retry.
 
+A new account's name can't have an `@` in it, since the server can't tell whose email address is
+whose. `POST /join` refuses one with 400 `bad_name`.
+
 `GET /games` lists your games. `POST /games` creates one, or answers 403 `not_instructor` if you
 aren't in `INSTRUCTORS`. A game takes a `title`, and optionally
 `days` (14, up to 60), `day_minutes` (1440), `daily_grant` (300, from 50 to 500), and either a

@@ -1,4 +1,5 @@
 // Signing up, logging in and logging out.
+import error
 import server/http { Anyone, NoLimit, Request, Response, SignedIn }
 import server/members
 import server/verbs { Verbs }
@@ -16,6 +17,9 @@ pub fn add_routes(edit router: http.Router<Text>) {
 
 // server/members limits these two itself.
 fn join(_: Anyone<NoLimit>, request: Request) -> Response {
+  // The server can't confirm an email address, so a member named by one couldn't be enrolled.
+  name = members.login_in(request, "name").name
+  error.check(not name.has('@'), "choose a name without an @", code: "bad_name")
   members.sign_up_by_name(request, database)
 }
 

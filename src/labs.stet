@@ -3,6 +3,7 @@ import error
 import json { Json }
 import unicode
 import server/http { Created, Reply, Request, Response, SignedIn }
+import server/members { Member, Members }
 import server/verbs { Verbs }
 import ./game { Lab, LabName }
 import ./state { database, State }
@@ -21,7 +22,7 @@ data LabReply is Json { name: Text }
 fn enroll(caller: SignedIn<Text>, request: Request, game: Str, new: NewLab) -> Response {
   database.write(request, caller, (state, tx) => {
     state.game_to_run(game, tx.user_id).check_open()
-    student = error.check_field("student", tx.members.by_name(new.student), "has no account")
+    student = find_student(tx.members, new.student)
     if student.id == tx.user_id or state.labs.has((game, student.id)) {
       fail error.conflict("that person is already in this game", code: "already_in_game")
     }
@@ -38,6 +39,16 @@ fn enroll(caller: SignedIn<Text>, request: Request, game: Str, new: NewLab) -> R
     state.labs.insert((game, student.id), Lab { name: new.name })
     Created(LabReply { name: new.name }).respond()
   })
+}
+
+// An older account may have an @ in its name, and is found unless that looks like an email address.
+fn find_student(accounts: Members, name: Str) -> Member {
+  found = accounts.by_name(name)
+  if name.has('@') {
+    error.check_field("student", found, "needs to sign up under a name without an @")
+  } else {
+    error.check_field("student", found, "has no account")
+  }
 }
 
 pub data LabList is Json { labs: List<LabReply> }

@@ -4,6 +4,7 @@ import random { Rng }
 import tasks
 import server/access_test { Customer }
 import server/request_search
+import server/rules
 import server/two_worlds
 import server/scenarios {
   Reply, TestClient, anonymous, as_user, day, kill, minute, move_clock, power_loss, start, wait,
@@ -307,6 +308,7 @@ test "a name with an @ is refused, and each refusal says what to do" with scenar
     }
 
     expect enroll(prof, game, "nobody", "New Lab").text_at("message") == "student: has no account"
+    expect refusal(anonymous().post("/join", `{"password":"a long password"}`)) == (400, "bad_name")
   })
 }
 
@@ -348,6 +350,34 @@ test "an accepted name can be enrolled, with any ASCII character in any place" w
 
 test "an accepted name can be enrolled, whatever it is" (name: Text) with scenarios {
   with_server(() => { _ = new_class().join_and_enroll(name, "New Lab") })
+}
+
+// Stored data may have accounts whose names signing up would now refuse.
+fn add_older_accounts() {
+  with saved_state.Store = database.open() {
+    for name in ["prof@uni.example", "ann@uni.example", "@bo"] {
+      password = members.hash_password("a long password", database)
+      database.change(rules.no_caller(), (_, tx) => {
+        _ = members.add_account(edit tx, name, password, database)
+      })
+    }
+  }
+}
+
+fn main_with_older_accounts() -> u8 {
+  add_older_accounts() catch _ { panic("couldn't add the older accounts") }
+  main()
+}
+
+test "an older account with an @ still logs in, and can be listed" with scenarios {
+  scenarios.run(main_with_older_accounts, settings: ["INSTRUCTORS=Prof@uni.example"], () => {
+    (prof, ann, bo) = (log_in("prof@uni.example"), log_in("ann@uni.example"), log_in("@bo"))
+    game = "/games/{create_game(prof).text_at("id")}"
+    expect refusal(create_game(ann)) == (403, "not_instructor")
+    expect_advice_on_name(enroll(prof, game, "ann@uni.example", "Ann Lab"))
+    expect enroll(prof, game, "@bo", "Bo Lab").status() == 201
+    expect bo.get("{game}/budget").status() == 200
+  })
 }
 
 // ## Days
