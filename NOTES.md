@@ -1,21 +1,5 @@
 # Notes
 
-## Open questions
-SPEC.md is a short brief, so these were decided without the owner.
-- **May the instructor look early?** No. The true effects and the shelved studies are sealed from
-  everyone until the reveal, and then the whole class can read the report.
-- **What is a failed replication?** A rival's study, at least as large as the original, that isn't
-  significant in the claim's direction. So a true claim can fail by bad luck, as in real life.
-- **Should the last replication count double, and count a challenge again?** It does both. It's
-  weighted as planned, though nobody predicted its samples, and it pools the published ones too. So
-  one failed, unplanned challenge can cost a claim 5 points and then 10 more. The alternatives are the
-  unplanned weight, or leaving out the samples that have already challenged the claim.
-- **Is an unpublished study that was never shelved a shelved one?** Yes, for the report. A lab
-  can't keep a result out of the reveal by doing nothing with it.
-- **How long is data kept?** For good. Neither games nor accounts can be deleted.
-- **What if a student forgets their password, or the wrong account is enrolled?** Nothing can mend
-  either. The alternative is to let the instructor hand a lab to another account, with its secrets.
-
 ## Rules that must always hold
 1. A study counts as planned in advance only if its prediction was filed before its data existed.
 2. No sample enters a pooled result twice.
@@ -38,6 +22,7 @@ SPEC.md is a short brief, so these were decided without the owner.
   can't be enrolled if an `@` comes after its first character. When a name with an `@` isn't found,
   the refusal says that the student needs to sign up under a name without one.
 - One student plays each lab, and can't be removed. Lab names in a game must differ by more than case.
+- A lab stays with the account that was enrolled, even if that's the wrong one or its password is lost.
 - A lab that's enrolled late gets the grants for the days that it missed.
 - Nothing can be ordered on day 0 or on the last day. The last day lasts until the reveal.
 - Ending a day early gives the next one its full length. However long an outage is, one day passes.
@@ -47,11 +32,17 @@ SPEC.md is a short brief, so these were decided without the owner.
 - A study can't be shelved while it's running, or once any of its outcomes is published.
 - A note is refused if its sample is already in the pool.
 - A study that was run before a claim was made can still challenge it.
+- A failed replication is a rival's study, at least as large as the original, that isn't significant
+  in the claim's direction. So a true claim can fail by bad luck.
+- The last replication is weighted as planned, and pools all the other samples once each, including
+  published ones. So one failed, unplanned challenge can cost a claim 5 points and then 10 more.
 - A claim and its opposite can both stand. A lab may build on its own claims, and on shaken ones.
 - Standings and reputations can be negative. Labs that tie are listed by name.
-- The report counts the unreported outcomes of a published study as shelved.
+- Even the instructor can't see the true effects or the shelved studies before the reveal.
+- The report counts every unpublished study as shelved, and a published one's unreported outcomes too.
 - A study that's still running at the reveal gets no data and no refund, and isn't in the report.
 - After the reveal, `/claims` and `/standings` stay as they were. Final standings are in the report.
 - The report leaves out a question that has no true effect and no data. Just after a large game's
   reveal it takes a few seconds, and past 20 s it answers 503, to be asked for again.
+- Data is kept for good. Neither games nor accounts can be deleted.
 - Quotas: 200 games for each instructor, 100 labs in a game, and 20 running studies for each lab.

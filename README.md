@@ -113,6 +113,9 @@ cause listed before its outcomes. The other routes are under `/games/ID`:
 These are proved for every route and job, taking the store's library on trust. A rule about stored
 rows says what one change may do. Those rules, in src/state.stet, are also checked on every change,
 except for the one about shuffles, which would be too slow.
+- **New games.** A game's instructor is the account that created it, and no route or job can add a game
+  unless that account has passed the check against `INSTRUCTORS`. Reading that list, and that the
+  check passes just the accounts on it, is only tested.
 - **Planning.** A prediction is marked as in advance just if the study had no data when it was filed.
   A paper is marked as planned just if its outcome had such a prediction, and for a claim, one in the
   right direction. That the data can't be foreseen before it's stored is only tested.
@@ -157,5 +160,7 @@ The rest is only tested:
   standings and the winner. Where a pool is close to p = 0.05, the model accepts either finding.
 - Three pairs of games, which differ only in a shelved study, an unreported outcome or the true
   effects. A rival and the instructor try every route but the reveal, and have to get the same replies.
+- That changing `INSTRUCTORS` changes nothing in a game that exists.
+- That every name which signing up accepts can be enrolled.
 - Races, crashes and disk failures, in simulation.
 - The largest game, which test/run.stet plays on the built server.
