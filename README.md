@@ -113,9 +113,9 @@ cause listed before its outcomes. The other routes are under `/games/ID`:
 These are proved for every route and job, taking the store's library on trust. A rule about stored
 rows says what one change may do. Those rules, in src/state.stet, are also checked on every change,
 except for the one about shuffles, which would be too slow.
-- **New games.** A game's instructor is the account that created it, and no route or job can add a game
-  unless that account has passed the check against `INSTRUCTORS`. Reading that list, and that the
-  check passes just the accounts on it, is only tested.
+- **New games.** A game's instructor is the account that created it. Code outside the state's module
+  can't add a game unless src/access.stet has allowed that account to. That it allows just the
+  accounts in `INSTRUCTORS`, and that the module has no other way to add one, is only tested.
 - **Planning.** A prediction is marked as in advance just if the study had no data when it was filed.
   A paper is marked as planned just if its outcome had such a prediction, and for a claim, one in the
   right direction. That the data can't be foreseen before it's stored is only tested.
