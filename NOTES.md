@@ -4,7 +4,7 @@
 1. A study counts as planned in advance only if its prediction was filed before its data existed.
 2. No sample enters a pooled result twice.
 3. Shelved studies have no effect on public standing until the final reveal.
-4. A failed replication weakens the claim, and every claim that was built on it.
+4. Every failed replication, answered or not, weakens its claim and every claim that leans on it.
 5. Nobody sees the true effects, or a rival's unpublished work, before the reveal.
 6. A lab never spends more than it has been granted, and pays once for each study.
 7. The record is never rewritten: data isn't redrawn, predictions and papers aren't changed, and
@@ -12,6 +12,9 @@
 8. No game is created by an account that isn't in `INSTRUCTORS` at that time.
 9. Changing that list changes nothing in a game that already exists.
 10. Every name that signing up accepts can be enrolled by that name, under the roster's usual rules.
+11. A defense that has its data has exactly one defense paper, whatever it found. There's no moment,
+    even after a crash, at which its lab can see the result and the class can't.
+12. A claim has at most one defense, by its own author, from a study ordered for that purpose.
 
 ## Other rules that a user would notice
 - Being listed gives no right in anyone else's game, and a listed account can play a lab in one.
@@ -32,10 +35,14 @@
 - A study can't be shelved while it's running, or once any of its outcomes is published.
 - A note is refused if its sample is already in the pool.
 - A study that was run before a claim was made can still challenge it.
-- A failed replication is a rival's study, at least as large as the original, that isn't significant
-  in the claim's direction. So a true claim can fail by bad luck.
+- A failed replication is a challenge or a defense, at least as large as the original, that isn't
+  significant in the claim's direction. So a true claim can fail by bad luck.
+- A claim can be defended before anyone has challenged it.
+- A published defense's result can be used again, to make the opposite claim or to challenge it.
+- Only a challenge is ever answered, and never a defense or the last replication.
 - The last replication is weighted as planned, and pools all the other samples once each, including
   published ones. So one failed, unplanned challenge can cost a claim 5 points and then 10 more.
+  A defense alone is enough data for one, so it can gain or lose its claim 10 points twice.
 - A claim and its opposite can both stand. A lab may build on its own claims, and on shaken ones.
 - Standings and reputations can be negative. Labs that tie are listed by name.
 - Even the instructor can't see the true effects or the shelved studies before the reveal.
