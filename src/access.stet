@@ -66,6 +66,17 @@ pub fn State.seat_to_play(self, game_id: Str, member_id: Str) -> Seat {
 
 fn Seat.study_key(self, number: Int) -> StudyKey { (@lab.0, @lab.1, number) }
 
+// Returns the paper that made this claim, if it's the lab's own.
+fn State.claim_to_defend(self, seat: Seat, number: Int) -> Paper {
+  paper = error.found(@papers.get((seat.lab.0, number)))
+  if paper.kind is not :discovery(_) { fail error.not_found() }
+  if paper.author != seat.lab.1 {
+    fail error.forbidden("only a claim's author can defend it", code: "not_author")
+  }
+
+  paper
+}
+
 // The right to see a game's true effects, and every lab's studies.
 pub check Unsealed { pub readonly game_id: Text, pub readonly game: Game }
 

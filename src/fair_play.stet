@@ -1,5 +1,5 @@
-// What `State.rules` asks of a claim or a challenge. The routes decide that in literature.stet, and
-// this calls none of their code, so that one slip can't change both.
+// What `State.rules` asks of a claim, a challenge or a defense. The routes decide that elsewhere,
+// and this calls none of their code, so that one slip can't change both.
 part of state
 
 fn State.footing_of(self, game_id: Str, number: Int) -> Footing? {
@@ -31,6 +31,17 @@ fn may_challenge(challenge: Paper, original: Paper) -> Bool {
     and challenge.author != original.author
     and (challenge.cause, challenge.outcome) == (original.cause, original.outcome)
     and challenge.result.group_size >= original.result.group_size
+}
+
+fn may_defend(defense: Study, original: Paper) -> Bool {
+  original.kind is :discovery(_)
+    and defense.lab.1 == original.author
+    and defense.design.cause == original.cause
+    and defense.design.outcomes == [original.outcome]
+    and defense.design.group_size >= original.result.group_size
+    and defense.prediction is some(prediction)
+    and prediction.is_in_advance
+    and (prediction.outcome, prediction.expects) == (original.outcome, original.result.finding)
 }
 
 spec fn State.is_challenge_by(self, lab: LabKey, number: Int, target: Int) -> Bool {

@@ -97,6 +97,10 @@ fn Class.challenge(self, lab: TestClient, study: Int, target: Int) -> Reply {
   lab.post("{@game}/claims/{target}/challenges", json.object().put("study", study).finish())
 }
 
+fn Class.defend(self, lab: TestClient, target: Int, group_size: Int) -> Reply {
+  lab.post("{@game}/claims/{target}/defense", json.object().put("group_size", group_size).finish())
+}
+
 fn Class.end(self) -> Reply { @prof.post("{@game}/reveal", "") }
 
 fn Class.balance(self, lab: TestClient) -> Int { lab.get("{@game}/budget").int_at("balance") }
@@ -782,6 +786,124 @@ test "a sample that's sent as a note and a challenge at once is pooled once" wit
   })
 }
 
+// ## Defenses
+
+data Players { prof: TestClient, ann: TestClient, bo: TestClient, cy: TestClient, di: TestClient }
+
+fn sign_up_players() -> Players {
+  Players {
+    prof: sign_up("prof"),
+    ann: sign_up("ann"),
+    bo: sign_up("bo"),
+    cy: sign_up("cy"),
+    di: sign_up("di"),
+  }
+}
+
+const meadow = `
+  {"variables":["rain","moss","snails"],"links":[
+    {"cause":"rain","outcome":"moss","strength":100},
+    {"cause":"moss","outcome":"snails","strength":100}]}
+  `
+
+// About half of the smallest studies of rain on moss find the effect, and a grant buys this many.
+const small_studies = 12
+
+fn Class.small_study_that_found(self, lab: TestClient, finding: Str) -> Int {
+  for study in 1..=small_studies {
+    if @finding(lab, study, "moss") == finding { return study }
+  }
+
+  panic("none of the small studies had that finding")
+}
+
+// Plays a new game to day 2. Ann's claim 1, that rain raises moss, has groups of 10. Bo's claim 2
+// has groups of 100, and builds on it. Paper 3 is Cy's planned challenge to claim 1, which fails.
+fn Players.play_opening(self) -> Class {
+  Players { prof, ann, bo, cy, di } = self
+  class = Class { game: "/games/{new_game(prof, "Methods", meadow).text_at("id")}", prof, ann, bo }
+  for name in ["Ann", "Bo", "Cy", "Di"] { _ = enroll(prof, class.game, name, "{name} Lab") }
+  _ = class.go_to_day(1)
+  _ = class.order(bo, "moss", ["snails"], 100)
+  for study in 1..=small_studies {
+    for lab in [ann, cy, di] { _ = class.order(lab, "rain", ["moss"], 10) }
+    _ = class.predict(cy, study, "moss", "raises")
+  }
+
+  _ = class.go_to_day(2)
+  _ = class.make_claim(ann, class.small_study_that_found(ann, "raises"), "moss")
+  _ = class.make_claim(bo, 1, "snails", [1])
+  _ = class.challenge(cy, class.small_study_that_found(cy, "no_effect"), 1)
+  expect class.standings() == [0, 10]
+  class
+}
+
+// The standing of each claim.
+fn Class.standings(self) -> List<Int> {
+  listed = @prof.get("{@game}/claims")
+  List.filled_by(listed.int_at("claims.size"), at => listed.int_at("claims.{at}.standing"))
+}
+
+fn Class.public_record(self, reader: TestClient) -> List<Text> {
+  ["claims", "papers", "evidence", "standings"].map(path => reader.get("{@game}/{path}").body)
+}
+
+test "a claim's author orders one defense, which is secret while it runs" with scenarios {
+  with_server(() => {
+    class = sign_up_players().play_opening()
+    Class { game, prof, ann, bo } = class
+    (balance, record) = (class.balance(ann), class.public_record(bo))
+    defense = class.defend(ann, 1, 100)
+    expect defense.status() == 201 and defense.text_at("status") == "running"
+    expect defense.text_at("cause") == "rain" and defense.json_at("outcomes") == `["moss"]`
+    expect defense.int_at("cost") == 220 and defense.int_at("defends") == 1
+    expect defense.json_at("prediction")
+      == `{"outcome":"moss","expects":"raises","in_advance":true}`
+    expect ann.get("{game}/studies/{defense.int_at("number")}").body == defense.body
+    expect every_item(ann, "{game}/studies", "studies").filter(it => it.contains("defends"))
+      == [defense.body]
+    for reader in [bo, prof] { expect class.public_record(reader) == record }
+
+    expect refusal(class.defend(ann, 1, 100)) == (409, "already_defended")
+    expect refusal(class.defend(bo, 1, 100)) == (403, "not_author")
+    expect refusal(class.defend(prof, 1, 100)) == (403, "not_a_lab")
+    for number in [0, 3, 4] { expect class.defend(ann, number, 100).status() == 404 }
+    expect class.balance(ann) == balance - 220
+  })
+}
+
+test "a refused defense costs nothing, and can be ordered again" with scenarios {
+  with_server(() => {
+    class = sign_up_players().play_opening()
+    bo = class.bo
+    expect refusal(class.defend(bo, 2, 99)) == (409, "too_small")
+    too_large = class.defend(bo, 2, 501)
+    expect too_large.status() == 400 and too_large.text_at("field") == "group_size"
+    expect refusal(class.defend(bo, 2, 500)) == (409, "over_budget")
+    expect class.balance(bo) == 780
+    expect class.defend(bo, 2, 100).status() == 201
+    for size in [99, 500] {
+      expect refusal(class.defend(bo, 2, size)) == (409, "already_defended")
+    }
+  })
+}
+
+test "a defense has the limits of any study, after its own" with scenarios {
+  with_server(() => {
+    class = sign_up_players().play_opening()
+    ann = class.ann
+    for number in 3..=5 { _ = class.go_to_day(number) }
+    for _ in 0..20 { _ = class.order(ann, "rain", ["snails"], 10) }
+    expect refusal(class.defend(ann, 1, 100)) == (409, "too_many_running")
+
+    _ = class.go_to_day(6)
+    balance = class.balance(ann)
+    expect refusal(class.defend(ann, 1, 100)) == (409, "last_day")
+    expect class.balance(ann) == balance
+    expect refusal(class.defend(class.bo, 2, 99)) == (409, "too_small")
+  })
+}
+
 // ## The reveal
 
 test "the instructor's reveal ends the game for good" with scenarios {
@@ -803,6 +925,7 @@ test "the instructor's reveal ends the game for good" with scenarios {
       class.note(bo, 1, "moss"),
       class.make_claim(bo, 2, "snails"),
       class.challenge(bo, 1, 1),
+      class.defend(ann, 1, 60),
     ] {
       expect refusal(reply) == (409, "game_over")
     }
@@ -985,6 +1108,7 @@ test "until the reveal, nobody can tell what else Ann's published study measured
     expect class.make_claim(ann, 1, "moss").status() == 201
     expect class.shelve(bo, 1).status() == 200
     expect class.challenge(bo, 1, 1).status() == 201
+    expect class.note(bo, 1, "snails").status() == 201
     expect class.make_claim(bo, 1, "snails", [1]).status() == 201
   })
 }

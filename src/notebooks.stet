@@ -22,7 +22,7 @@ pub fn State.studies_of(self, seat: Seat) -> store.Iter<StudyKey, Study, store.I
 }
 
 // Returns the new study's number.
-pub fn State.order_study(edit self, seat: Seat, take design: Design) -> Int {
+pub fn State.order_study(edit self, seat: Seat, take design: Design, defends: Int? = none) -> Int {
   claim identical(self, State { ..old self, studies: @studies, spending: @spending })
 
   game = seat.game
@@ -44,8 +44,28 @@ pub fn State.order_study(edit self, seat: Seat, take design: Design) -> Int {
   }
 
   number = @studies.count_under(seat.lab) + 1
-  @studies.insert(seat.study_key(number), Study { lab: seat.lab, design, ordered_on_day: game.day })
+  study = Study { lab: seat.lab, design, ordered_on_day: game.day, defends }
+  @studies.insert(seat.study_key(number), study)
   @spending.put(seat.lab, spent)
+  number
+}
+
+// Orders a study of a claim's question, which predicts its direction. Returns the study's number.
+pub fn State.order_defense(edit self, seat: Seat, target: Int, group_size: GroupSize) -> Int {
+  claim identical(self, State { ..old self, studies: @studies, spending: @spending })
+
+  original = @claim_to_defend(seat, target)
+  if @studies.count_by(it => it.defense, (seat.lab.0, target)) > 0 {
+    fail error.conflict("a claim can be defended only once", code: "already_defended")
+  }
+
+  if group_size < original.result.group_size {
+    fail error.conflict("a defense must be as large as the original", code: "too_small")
+  }
+
+  design = Design { cause: original.cause, outcomes: [original.outcome], group_size }
+  number = @order_study(seat, design, defends: target)
+  @predict(seat, number, original.outcome, original.result.finding)
   number
 }
 

@@ -11,7 +11,7 @@ import ./game { Game, Lab, LabKey }
 import ./literature { Claim, Literature, Replication }
 import ./paper { Footing, Paper }
 import ./pools { Entry, Pools, QuestionKey, SampleKey }
-import ./study { Design, Study }
+import ./study { Design, GroupSize, Study }
 import ./world { Variable, World }
 
 pub data GameIndexes { instructor: store.Index<Text>, day_ends: store.Due }
@@ -32,11 +32,15 @@ pub LabIndexes is store.Indexes<LabKey, Lab> {
 // A LabKey, and the study's number within that lab.
 pub type StudyKey = (Text, Text, Int)
 
-pub data StudyIndexes { running: store.Index<LabKey> }
+pub data StudyIndexes {
+  running: store.Index<LabKey>,
+  defense: store.Index<PaperKey>,  // by the claim that it defends
+}
 
 pub StudyIndexes is store.Indexes<StudyKey, Study> {
-  fn add_keys(edit self, _key: StudyKey, study: Study) {
+  fn add_keys(edit self, key: StudyKey, study: Study) {
     if study.samples is none { @running.add(study.lab) }
+    if study.defends is some(target) { @defense.add((key.0, target)) }
   }
 }
 
@@ -247,6 +251,19 @@ pub State is saved_state.Stored {
 
     kept_challenges = tx.keeps_rule("a challenge is fair, and is its lab's first", fair_challenges)
     proved require kept_challenges
+
+    fair_defenses = studies.all_changes(before.studies, ((game_id, _, _), was, now) => {
+      if was is not none { return now?.defends == was?.defends }
+      study = now else return true
+      target = study.defends else return true
+      before.papers.get((game_id, target)) is some(original)
+        and may_defend(study, original)
+        and studies.count_by(it => it.defense, (game_id, target)) == 1
+    })
+
+    kept_defenses =
+      tx.keeps_rule("a defense is ordered as one, is fair, and is its claim's first", fair_defenses)
+    proved require kept_defenses
 
     // That its study is published isn't enough, since the outcomes that it left out are shelved.
     only_published = published.entries.all_changes(before.published.entries, (key, _, now) => {

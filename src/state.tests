@@ -388,6 +388,52 @@ test "each lab challenges a claim only once" {
   expect allows_paper(state, "cy", 1, :challenge(1))
 }
 
+// ## Defenses
+
+const defense_key: StudyKey = ("g", "ann", 5)
+
+// A fair defense of claim 1 in `debate`.
+fn new_defense() -> Study {
+  design = Design { cause: "rain", outcomes: ["moss"], group_size: 20 }
+  with_prediction(Study { ..new_study(), design, defends: 1 }, is_in_advance: true)
+}
+
+// Adds a study and pays for it, without the review that the routes would give it.
+fn force_order(edit state: State, study: Study) {
+  state.studies.insert(("g", study.lab.1, state.studies.count_under(study.lab) + 1), study)
+  state.spending.put(study.lab, (state.spending.get(study.lab) else 0) + study.design.cost())
+}
+
+fn debate_with(study: Study) -> State {
+  var state = debate()
+  force_order(edit state, study)
+  state
+}
+
+test "a defense is its author's planned study of just the claim's question, and as large" {
+  fair = new_defense()
+  expect allows(debate(), "ann", state => force_order(edit state, fair))
+  unfair = each(
+    Study { ..fair, lab: ("g", "bo") },
+    Study { ..fair, design: Design { ..fair.design, cause: "fog" } },
+    Study { ..fair, design: Design { ..fair.design, outcomes: ["moss", "kale"] } },
+    Study { ..fair, design: Design { ..fair.design, group_size: 19 } },
+    Study { ..fair, prediction: none },
+    with_prediction(fair, true, :lowers),
+    Study { ..fair, defends: 4 },
+    Study { ..fair, defends: 9 },
+  )
+  expect not allows(debate(), unfair.lab.1, state => force_order(edit state, unfair))
+}
+
+test "a claim has one defense, and no study becomes one or stops being one" {
+  (defense, plain) = (new_defense(), Study { ..new_defense(), defends: none })
+  expect allows(debate_with(plain), "ann", state => force_order(edit state, defense))
+  expect not allows(debate_with(defense), "ann", state => force_order(edit state, defense))
+  expect not allows(debate_with(plain), "ann", state => state.studies.put(defense_key, defense))
+  expect not allows(debate_with(defense), "ann", state => state.studies.put(defense_key, plain))
+}
+
 // ## Secrets
 
 type FewStudies = Int where 0 <= it <= 3

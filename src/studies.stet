@@ -17,6 +17,7 @@ pub fn add_routes(edit router: http.Router<Text>) {
   router.read("GET /games/:game/studies/:number/data", show_data)
   router.write("POST /games/:game/studies/:number/prediction", predict)
   router.write("POST /games/:game/studies/:number/shelve", shelve)
+  router.write("POST /games/:game/claims/:number/defense", order_defense)
 }
 
 pub data Budget is Json { granted: Int, spent: Int, balance: Int }
@@ -56,6 +57,7 @@ pub data StudyReply {
   status: Text,
   prediction: PredictionReply?,
   results: Map<Text, Analysis>?,  // by outcome
+  defends: Int??,                 // left out, and never null, unless it's a defense
 }
 
 StudyReply is Json { writes_null = true }
@@ -71,6 +73,7 @@ fn study_reply(number: Int, study: Study) -> StudyReply {
     status: if study.samples is none { "running" } else { study.fate.name },
     prediction: prediction_reply(study),
     results: study.samples.map(samples => analyses(samples)),
+    defends: study.defends.map(target => some(target)),
   }
 }
 
@@ -96,6 +99,23 @@ fn order(caller: SignedIn<Text>, request: Request, game: Str, wanted: Order) -> 
     number = state.order_study(seat, wanted.design(seat.game.variables))
     if wanted.prediction is some(new) { state.predict(seat, number, new.outcome, new.expects) }
     Created(study_reply(number, state.study(seat, number))).respond()
+  })
+}
+
+data NewDefense is Json { group_size: GroupSize }
+
+// `number` is the claim's.
+fn order_defense(
+  caller: SignedIn<Text>,
+  request: Request,
+  game: Str,
+  number: Int,
+  new: NewDefense,
+) -> Response {
+  database.write(request, caller, (state, tx) => {
+    seat = state.seat_to_play(game, tx.user_id)
+    ordered = state.order_defense(seat, number, new.group_size)
+    Created(study_reply(ordered, state.study(seat, ordered))).respond()
   })
 }
 

@@ -50,6 +50,7 @@ pub data Study {
   samples: Map<Text, Sample>? = none,
   prediction: Prediction? = none,
   fate: Fate = :undecided,
+  defends: Int? = none,  // the claim's number, if the study was ordered as its defense
 }
 
 pub fn Study.finished_samples(self) -> Map<Text, Sample> {
