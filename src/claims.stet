@@ -14,7 +14,13 @@ pub fn add_routes(edit router: http.Router<Text>) {
   router.read("GET /games/:game/standings", standings)
 }
 
-data ReplicationReply is Json { lab: Text, held: Bool, planned: Bool }
+data ReplicationReply is Json {
+  lab: Text,
+  group_size: Int,
+  held: Bool,
+  planned: Bool,
+  defense: Bool,
+}
 
 pub data ClaimReply is Json {
   number: Int,
@@ -35,8 +41,13 @@ pub fn claim_reply(state: State, game_id: Str, field: Literature, made: Claim) -
   var replications = List<ReplicationReply>(), shaken_by = Set<Int>()
   for tried in field.replications {
     if tried.target == made.number {
-      lab = lab_name(state, game_id, tried.lab)
-      replications.push(ReplicationReply { lab, held: tried.has_held, planned: tried.is_planned })
+      replications.push(ReplicationReply {
+        lab: lab_name(state, game_id, tried.lab),
+        group_size: tried.group_size,
+        held: tried.has_held,
+        planned: tried.is_planned,
+        defense: tried.is_defense,
+      })
     } else if not tried.has_held and made.footing.leans_on.has(tried.target) {
       shaken_by.add(tried.target)
     }

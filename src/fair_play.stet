@@ -44,6 +44,12 @@ fn may_defend(defense: Study, original: Paper) -> Bool {
     and (prediction.outcome, prediction.expects) == (original.outcome, original.result.finding)
 }
 
+// The paper that first reported a defense's one sample.
+fn State.first_paper_on(self, key: StudyKey, defense: Study) -> Int? {
+  Design { cause, outcomes, .. } = defense.design
+  @published.entries.get((key.0, cause, outcomes[0], key.1, key.2))?.paper
+}
+
 spec fn State.is_challenge_by(self, lab: LabKey, number: Int, target: Int) -> Bool {
   @papers.row((lab.0, number)) is some(paper)
     and paper.author == lab.1

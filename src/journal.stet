@@ -26,6 +26,7 @@ pub data PaperReply is Json {
   result: Analysis,
   planned: Bool,
   challenges: Int?,  // the claim's number
+  defends: Int?,     // the same
 }
 
 pub fn paper_reply(state: State, game_id: Str, number: Int) -> PaperReply {
@@ -36,6 +37,7 @@ pub fn paper_reply(state: State, game_id: Str, number: Int) -> PaperReply {
       :note => "note"
       :discovery(_) => "claim"
       :challenge(_) => "challenge"
+      :defense(_) => "defense"
     },
     lab: lab_name(state, game_id, paper.author),
     day: paper.day,
@@ -44,6 +46,7 @@ pub fn paper_reply(state: State, game_id: Str, number: Int) -> PaperReply {
     result: paper.result,
     planned: paper.is_planned,
     challenges: if paper.kind is :challenge(target) { target } else { none },
+    defends: if paper.kind is :defense(target) { target } else { none },
   }
 }
 

@@ -36,9 +36,17 @@ fn Claim.can_support(self, cause: Str, outcome: Str) -> Bool {
 
 // ## Replications
 
-// One lab's try at the claim numbered `target`. `paper` is the number of the challenge, which the
-// report's last replication doesn't have.
-pub data Replication { paper: Int?, lab: Text, target: Int, has_held: Bool, is_planned: Bool }
+// One lab's try at the claim numbered `target`. `paper` is the number of the challenge or defense,
+// which the report's last replication doesn't have.
+pub data Replication {
+  paper: Int?,
+  lab: Text,
+  target: Int,
+  group_size: Int,
+  has_held: Bool,
+  is_planned: Bool,
+  is_defense: Bool,
+}
 
 // A smaller study would fail too often by chance, which would make sabotage cheap.
 pub fn Claim.is_fairly_tested_by(self, result: Analysis) -> Bool {
@@ -51,8 +59,17 @@ pub fn Claim.replication(
   lab: Str,
   result: Analysis,
   is_planned: Bool,
+  is_defense: Bool = false,
 ) -> Replication {
-  Replication { paper, lab, target: @number, has_held: result.finding == @direction(), is_planned }
+  Replication {
+    paper,
+    lab,
+    target: @number,
+    group_size: result.group_size,
+    has_held: result.finding == @direction(),
+    is_planned,
+    is_defense,
+  }
 }
 
 // ## Standing
@@ -124,7 +141,7 @@ pub spec fn Literature.uses_of(self, number: Int) -> Int {
   @claims.count(it => it.number == number) + @replications.count(it => it.paper == number)
 }
 
-// A claim has to be added before its challenges.
+// A claim has to be added before its replications.
 pub fn Literature.add(edit self, number: Int, paper: Paper) {
   claim every other: Int {
     @uses_of(other) - (old self).uses_of(other)
@@ -134,15 +151,19 @@ pub fn Literature.add(edit self, number: Int, paper: Paper) {
   match paper.kind {
     :note => {}
     :discovery(footing) => @claims.push(Claim { number, paper, footing })
-    :challenge(target) => {
-      original = @find(target) else panic("a challenge comes after its claim")
-      @replications.push(original.replication(number, paper.author, paper.result, paper.is_planned))
+    :challenge(target) | :defense(target) => {
+      original = @find(target) else panic("a replication comes after its claim")
+      is_defense = paper.kind is :defense(_)
+      tried = original.replication(number, paper.author, paper.result, paper.is_planned, is_defense)
+      @replications.push(tried)
     }
   }
 }
 
 pub fn Literature.challenge_points(self, lab: Str) -> Int {
-  @replications.sum(it => if it.lab == lab { challenger_points * weight(it.is_planned) } else { 0 })
+  @replications.sum(it => {
+    if it.lab == lab and not it.is_defense { challenger_points * weight(it.is_planned) } else { 0 }
+  })
 }
 
 pub fn Literature.claim_points(self, lab: Str) -> Int {

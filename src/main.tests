@@ -763,7 +763,8 @@ test "a rival challenges a claim once, with a large enough study of the same que
     expect class.challenge(bo, 1, 2).status() == 404
 
     tested = class.challenge(bo, 1, 1)
-    expect tested.json_at("replications") == `[{"lab":"Bo Lab","held":true,"planned":false}]`
+    expect tested.json_at("replications")
+      == `[{"lab":"Bo Lab","group_size":60,"held":true,"planned":false,"defense":false}]`
     expect tested.int_at("standing") == 25
     expect refusal(class.challenge(bo, 1, 1)) == (409, "already_challenged")
     expect ann.get("{game}/standings").int_at("standings.1.reputation") == 1
@@ -901,6 +902,89 @@ test "a defense has the limits of any study, after its own" with scenarios {
     expect refusal(class.defend(ann, 1, 100)) == (409, "last_day")
     expect class.balance(ann) == balance
     expect refusal(class.defend(class.bo, 2, 99)) == (409, "too_small")
+  })
+}
+
+fn Class.reputation(self, lab: Str) -> Int {
+  listed = @prof.get("{@game}/standings")
+  for at in 0..listed.int_at("standings.size") {
+    if listed.text_at("standings.{at}.lab") == lab {
+      return listed.int_at("standings.{at}.reputation")
+    }
+  }
+
+  panic("every lab is listed")
+}
+
+test "a defense is published when the day ends, and its lab can't take it back" with scenarios {
+  with_server(() => {
+    class = sign_up_players().play_opening()
+    Class { game, ann, bo, .. } = class
+    study = class.defend(ann, 1, 100).int_at("number")
+    kill()
+    start([])
+    wait(day + minute)
+
+    papers = bo.get("{game}/papers")
+    expect papers.int_at("papers.size") == 4 and papers.body.count("defends") == 1
+    expect papers.text_at("papers.3.kind") == "defense" and papers.int_at("papers.3.defends") == 1
+    expect papers.text_at("papers.3.lab") == "Ann Lab" and papers.int_at("papers.3.day") == 3
+    expect papers.json_at("papers.3.planned") == "true"
+    expect papers.text_at("papers.3.result.finding") == "raises"
+    expect class.reputation("Ann Lab") == class.standings()[0]
+
+    pool = bo.get("{game}/evidence")
+    expect pool.int_at("evidence.1.pooled.samples") == 3
+    expect pool.int_at("evidence.1.pooled.group_size") == 120
+    expect pool.json_at("evidence.1.papers") == "[1,3,4]"
+
+    own = ann.get("{game}/studies/{study}")
+    expect own.text_at("status") == "published" and own.int_at("defends") == 1
+    expect own.json_at("results.moss") == papers.json_at("papers.3.result")
+    expect refusal(class.shelve(ann, study)) == (409, "already_published")
+    expect refusal(class.note(ann, study, "moss")) == (409, "already_published")
+    expect refusal(class.defend(ann, 1, 100)) == (409, "already_defended")
+
+    expect class.go_to_day(4).status() == 200
+    expect bo.get("{game}/papers").body == papers.body
+  })
+}
+
+// Each lab has the first claim in one of these games, so the labs' own order can't pass both.
+test "a night's defenses are numbered in the order of their claims" with scenarios {
+  is_ann_first = each(true, false)
+  with_server(() => {
+    class = class_with_results()
+    ann = (class.ann, 2, "kale")
+    bo = (class.bo, 2, "snails")
+    authors = if is_ann_first { [ann, bo] } else { [bo, ann] }
+    for (lab, study, outcome) in authors { _ = class.make_claim(lab, study, outcome) }
+    for at, (lab, _, _) in reverse authors { _ = class.defend(lab, at + 1, 100) }
+    _ = class.go_to_day(4)
+    papers = class.prof.get("{class.game}/papers")
+    expect papers.int_at("papers.2.defends") == 1 and papers.int_at("papers.3.defends") == 2
+    expect class.standings() == [20, 20]
+  })
+}
+
+// Plays new games until Ann's defense of claim 1 has this finding.
+fn Players.play_until_defense_finds(self, finding: Str, group_size: Int) -> Class {
+  for _ in 0..100 {
+    class = @play_opening()
+    _ = class.defend(@ann, 1, group_size)
+    _ = class.go_to_day(3)
+    if @bo.get("{class.game}/papers").text_at("papers.3.result.finding") == finding { return class }
+  }
+
+  panic("100 defenses had no such finding")
+}
+
+test "a defense that fails is published too, and weakens its claim and those above it"
+    with scenarios {
+  set_time_limit(120s)
+  with_server(() => {
+    class = sign_up_players().play_until_defense_finds("no_effect", group_size: 20)
+    expect class.standings() == [-10, 6] and class.reputation("Ann Lab") == -10
   })
 }
 

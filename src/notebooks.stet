@@ -90,17 +90,21 @@ pub fn State.shelve(edit self, seat: Seat, number: Int) {
   @studies.put(seat.study_key(number), study)
 }
 
-// Draws the data for every study that's running in this game. Each has a generator of its own, so
-// one lab's readings say nothing of another's, or of whether it ran anything.
-fn State.run_studies(edit self, game_id: Str, night_seed: [u8]) {
+// Draws the data for every study that's running in this game, except its defenses.
+fn State.run_studies(edit self, game_id: Str, truth: World, night_seed: [u8]) {
   claim identical(self, State { ..old self, studies: @studies })
 
-  truth = @worlds.get(game_id) else panic("a game is saved with its world")
   for key in @studies.all_by(it => it.running).under(game_id).keys() {
-    var study = @studies.get(key) else panic("an index lists only rows that exist")
+    study = @studies.get(key) else panic("an index lists only rows that exist")
     if key.0 != game_id or study.samples is not none { panic("the index lists running studies") }
-    var rng = random.new(sha256.sha256(concat([night_seed, "{key.1}/{key.2}"])).load_le64(0))
-    study.samples = study.design.run(truth, edit rng)
-    @studies.put(key, study)
+    if study.defends is none { @studies.put(key, with_data(key, study, truth, night_seed)) }
   }
+}
+
+// Each study has a generator of its own, so one lab's readings say nothing of another's, or of
+// whether it ran anything.
+fn with_data(key: StudyKey, take study: Study, truth: World, night_seed: [u8]) -> Study {
+  var rng = random.new(sha256.sha256(concat([night_seed, "{key.1}/{key.2}"])).load_le64(0))
+  study.samples = study.design.run(truth, edit rng)
+  study
 }

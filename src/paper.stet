@@ -7,8 +7,8 @@ import ./world { Variable }
 pub data Footing { builds_on: List<Int>, leans_on: Set<Int> }
 
 // A note puts a result on the record, a discovery makes a claim of it, and a challenge sets it
-// against a rival's claim.
-pub type Kind = note | discovery(Footing) | challenge(target: Int)
+// against a rival's claim. A defense is the study that a claim's author promised to publish.
+pub type Kind = note | discovery(Footing) | challenge(target: Int) | defense(target: Int)
 
 // A paper reports one outcome of one study. `study` is the author's own number for it, which stays
 // private, since a gap in those would count the shelved ones.

@@ -69,6 +69,23 @@ pub inline fn State.publish_challenge(edit self, seat: Seat, number: Int, target
   @publish(seat, paper)
 }
 
+// Draws the data for this game's running defenses, in the order of their claims, and publishes
+// each. Nothing else gives a defense its data, so a lab never has a result that it could hold back.
+fn State.run_defenses(edit self, game_id: Str, game: Game, truth: World, night_seed: [u8]) {
+  for key in @studies.all_by(it => it.defense).under(game_id).keys() {
+    study = @studies.get(key) else panic("an index lists only rows that exist")
+    if study.samples is not none { continue }
+    target = study.defends else panic("the index lists defenses")
+    @studies.put(key, with_data(key, study, truth, night_seed))
+
+    // The lab agreed to this when it ordered the defense.
+    seat = Seat { lab: (game_id, key.1), game: copy game }
+    var paper = @draft(seat, key.2, study.design.outcomes[0])
+    paper.kind = :defense(target)
+    _ = @publish(seat, paper)
+  }
+}
+
 fn State.draft(self, seat: Seat, number: Int, outcome: Variable) -> Paper {
   claim if succeeds {
     result.author == seat.lab.1 and result.study == number and result.outcome == outcome
@@ -117,9 +134,9 @@ fn sample_key(game_id: Str, paper: Paper) -> SampleKey {
 pub fn State.literature(self, game_id: Str) -> Literature {
   // Each claim and replication says what its paper does.
   claim every made in result.claims { @has_claim(game_id, made) }
-  claim every tried in result.replications { @has_challenge(game_id, tried) }
+  claim every tried in result.replications { @has_replication(game_id, tried) }
 
-  // No claim or challenge is left out, or counted twice.
+  // No claim, challenge or defense is left out, or counted twice.
   claim every number: Int {
     result.uses_of(number) == one_if(@is_in_debate(game_id, number))
   }
@@ -127,7 +144,7 @@ pub fn State.literature(self, game_id: Str) -> Literature {
   var field = Literature {}
   for row in @papers.all_with_key(it => it.debate, game_id) {
     invariant every made in field.claims { @has_claim(game_id, made) }
-    invariant every tried in field.replications { @has_challenge(game_id, tried) }
+    invariant every tried in field.replications { @has_replication(game_id, tried) }
     invariant every number: Int {
       field.uses_of(number)
         == one_if(@is_in_debate(game_id, number) and not _rest.rows_left().has((game_id, number)))
@@ -154,14 +171,16 @@ spec fn State.has_claim(self, game_id: Str, made: Claim) -> Bool {
     and identical(footing, made.footing)
 }
 
-spec fn State.has_challenge(self, game_id: Str, tried: Replication) -> Bool {
+spec fn State.has_replication(self, game_id: Str, tried: Replication) -> Bool {
   tried.paper is some(number)
     and @papers.row((game_id, number)) is some(paper)
-    and paper.kind is :challenge(target)
+    and paper.kind is :challenge(target) | :defense(target)
     and @papers.row((game_id, target)) is some(original)
     and original.kind is :discovery(_)
     and tried.target == target
     and tried.lab == paper.author
+    and tried.group_size == paper.result.group_size
     and tried.is_planned == paper.is_planned
+    and tried.is_defense == (paper.kind is :defense(_))
     and tried.has_held == (paper.result.finding == original.result.finding)
 }

@@ -214,16 +214,18 @@ pub State is saved_state.Stored {
     proved require kept_within_grant
 
     own_choice = studies.all_changes(before.studies, ((_, member_id, _), was, now) => {
-      now?.fate == was?.fate or (member_id == tx.user_id and was?.fate != :published)
+      may_decide = member_id == tx.user_id or (was?.defends is not none and now?.fate == :published)
+      now?.fate == was?.fate or (may_decide and was?.fate != :published)
     })
 
-    kept_own_choice = tx.keeps_rule("only its lab publishes a study, and that's final", own_choice)
+    kept_own_choice =
+      tx.keeps_rule("a study is published by its lab or as a defense, and that's final", own_choice)
     proved require kept_own_choice
 
     true_papers = papers.all_changes(before.papers, ((game_id, _), was, now) => {
       was is none
         and now is some(paper)
-        and paper.author == tx.user_id
+        and (paper.author == tx.user_id or paper.kind is :defense(_))
         and studies.get((game_id, paper.author, paper.study)) is some(study)
         and reports(paper, study)
     })
@@ -264,6 +266,34 @@ pub State is saved_state.Stored {
     kept_defenses =
       tx.keeps_rule("a defense is ordered as one, is fair, and is its claim's first", fair_defenses)
     proved require kept_defenses
+
+    never_held_back = studies.all_changes(before.studies, (key, was, now) => {
+      study = now else return true
+      target = study.defends else return true
+      gets_data = was?.samples is none and study.samples is not none
+      not gets_data
+        or (after.first_paper_on(key, study) is some(number)
+          and papers.get((key.0, number))?.kind is some(:defense(defended))
+          and defended == target)
+    })
+
+    kept_promises = tx.keeps_rule("a defense is published as its data is drawn", never_held_back)
+    proved require kept_promises
+
+    only_promised = papers.all_changes(before.papers, ((game_id, number), _, now) => {
+      paper = now else return true
+      :defense(target) = paper.kind else return true
+      key: StudyKey = (game_id, paper.author, paper.study)
+      studies.get(key) is some(study)
+        and study.defends == target
+        and after.first_paper_on(key, study) == number
+    })
+
+    kept_only_promised = tx.keeps_rule(
+      "a defense paper is the first on a study that was ordered as one",
+      only_promised,
+    )
+    proved require kept_only_promised
 
     // That its study is published isn't enough, since the outcomes that it left out are shelved.
     only_published = published.entries.all_changes(before.published.entries, (key, _, now) => {
@@ -346,7 +376,11 @@ pub fn State.end_day(edit self, tx: Tx, id: Str) {
   var game = @games.get(id) else panic("a game is never removed")
   game.start_next_day(tx.now)
   @games.put(id, game)
-  @run_studies(id, Random.bytes(32))
+
+  truth = @worlds.get(id) else panic("a game is saved with its world")
+  night_seed = Random.bytes(32)
+  @run_studies(id, truth, night_seed)
+  @run_defenses(id, game, truth, night_seed)
 }
 
 // A study that's still running never gets its data.

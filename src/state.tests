@@ -434,6 +434,37 @@ test "a claim has one defense, and no study becomes one or stops being one" {
   expect not allows(debate_with(defense), "ann", state => state.studies.put(defense_key, plain))
 }
 
+// Returns whether the rules let the day end with this study's data, and these papers on it.
+fn allows_night(study: Study, user_id: Str, kinds: [paper.Kind]) -> Bool {
+  var before = debate_with(study)
+  before.games.put("g", Game { ..new_game(), day: 1, day_ends_at: Moment.epoch() })
+  allows(before, user_id, state => {
+    state.games.put("g", Game { ..new_game(), day: 2 })
+    state.studies.put(defense_key, with_samples(study, 1))
+    for kind in kinds { force_paper(edit state, "ann", defense_key.2, kind) }
+  })
+}
+
+test "a defense gets its data along with exactly one defense paper" {
+  user_id = each("", "prof", "ann")
+  expect allows_night(new_defense(), user_id, [:defense(1)])
+  expect not allows_night(new_defense(), user_id, [])
+  expect not allows_night(new_defense(), user_id, [:note])
+  expect not allows_night(new_defense(), user_id, [:defense(2)])
+  expect not allows_night(new_defense(), user_id, [:defense(1), :defense(1)])
+}
+
+test "nothing but a defense is published for its lab, or as a defense" {
+  plain = Study { ..new_defense(), defends: none }
+  expect allows_night(plain, "prof", []) and allows_night(plain, "ann", [:note])
+  expect not allows_night(plain, "prof", [:note])
+  expect not allows_night(new_defense(), "prof", [:defense(1), :note])
+  for user_id in ["prof", "ann"] { expect not allows_night(plain, user_id, [:defense(1)]) }
+  expect not allows(debate_with(plain), "prof", state => {
+    state.studies.put(defense_key, Study { ..plain, fate: :published })
+  })
+}
+
 // ## Secrets
 
 type FewStudies = Int where 0 <= it <= 3
