@@ -20,6 +20,7 @@ data ReplicationReply is Json {
   held: Bool,
   planned: Bool,
   defense: Bool,
+  answered: Bool,
 }
 
 pub data ClaimReply is Json {
@@ -47,6 +48,7 @@ pub fn claim_reply(state: State, game_id: Str, field: Literature, made: Claim) -
         held: tried.has_held,
         planned: tried.is_planned,
         defense: tried.is_defense,
+        answered: tried.is_answered,
       })
     } else if not tried.has_held and made.footing.leans_on.has(tried.target) {
       shaken_by.add(tried.target)

@@ -46,6 +46,7 @@ pub data Replication {
   has_held: Bool,
   is_planned: Bool,
   is_defense: Bool,
+  is_answered: Bool = false,  // set by `with_answers`
 }
 
 // A smaller study would fail too often by chance, which would make sabotage cheap.
@@ -72,12 +73,31 @@ pub fn Claim.replication(
   }
 }
 
+// Returns whether this is a defense that answers `other`, whichever of them came first.
+fn Replication.answers(self, other: Replication) -> Bool {
+  @target == other.target
+    and @is_defense
+    and @has_held
+    and not other.is_defense
+    and not other.has_held
+    and 2 * other.group_size <= @group_size
+}
+
+// Marks the failed challenges that a defense has answered.
+pub fn with_answers(replications: [Replication]) -> List<Replication> {
+  defenses = replications.filter(it => it.is_defense)
+  replications.map(tried => {
+    Replication { ..tried, is_answered: defenses.any(defense => defense.answers(tried)) }
+  })
+}
+
 // ## Standing
 
 const claim_points = 10
 const points_per_foundation = 4
 const replication_points = 5
 const shaken_foundation_points = 2
+const answered_points = 1  // in place of either of the last two
 
 // A challenger earns the same whether or not the claim holds, so hiding a success doesn't pay. It's
 // little, since a challenge has no risk, and a lab that did nothing else would otherwise win.
@@ -89,10 +109,12 @@ fn weight(is_planned: Bool) -> Int {
 
 // Returns what one replication adds to this claim's standing, however many chains lead to it.
 fn Claim.impact_of(self, replication: Replication) -> Int {
-  points = if replication.target == @number {
-    if replication.has_held { replication_points } else { -replication_points }
-  } else if not replication.has_held and @footing.leans_on.has(replication.target) {
-    -shaken_foundation_points
+  points = if replication.has_held {
+    if replication.target == @number { replication_points } else { 0 }
+  } else if replication.target == @number {
+    if replication.is_answered { -answered_points } else { -replication_points }
+  } else if @footing.leans_on.has(replication.target) {
+    if replication.is_answered { -answered_points } else { -shaken_foundation_points }
   } else {
     0
   }

@@ -27,7 +27,19 @@ fn Literature.retest(edit self, target: Int, finding: Direction, is_planned: Boo
   @add(99, Paper { ..draft("bo", "a", "b", finding), is_planned, kind: :challenge(target) })
 }
 
-fn Literature.standings(self) -> List<Int> { @claims.map(it => it.standing(@replications)) }
+fn Literature.defend(edit self, target: Int, finding: Direction, group_size: Int) {
+  found = Analysis { ..result(finding), group_size }
+  @add(99, Paper {
+    ..draft("ann", "a", "b"),
+    result: found,
+    is_planned: true,
+    kind: :defense(target),
+  })
+}
+
+fn Literature.standings(self) -> List<Int> {
+  @claims.map(it => it.standing(with_answers(@replications)))
+}
 
 // 2 and 3 build on 1, 4 builds on both of those, and 5 stands alone.
 fn diamond() -> Literature {
@@ -56,6 +68,34 @@ test "a replication that holds strengthens only the original" {
   var field = diamond()
   field.retest(1, :raises, is_planned: true)
   expect field.standings() == [20, 14, 14, 18, 10] and field.reputation("bo") == 2
+}
+
+test "a defense answers earlier and later failures of its own claim, and of no other" {
+  var field = diamond()
+  field.retest(1, :no_effect)
+  field.retest(2, :no_effect)
+  expect field.standings() == [5, 7, 12, 14, 10]
+  field.defend(1, :raises, 100)
+  expect field.standings() == [19, 8, 13, 15, 10]
+  field.retest(1, :lowers, is_planned: true)
+  expect field.standings() == [17, 6, 11, 13, 10]
+  field.retest(1, :raises)
+  expect field.standings() == [22, 6, 11, 13, 10]
+  expect with_answers(field.replications).map(it => it.is_answered)
+    == [true, false, false, true, false]
+  expect field.challenge_points("ann") == 0 and field.challenge_points("bo") == 5
+}
+
+test "a defense answers nothing unless it holds, and is twice as large" {
+  (finding, group_size, expected) = each(
+    (Direction.raises, 99, [15, 12, 12, 16, 10]),
+    (Direction.no_effect, 500, [-5, 8, 8, 12, 10]),
+    (Direction.lowers, 500, [-5, 8, 8, 12, 10]),
+  )
+  var field = diamond()
+  field.retest(1, :no_effect)
+  field.defend(1, finding, group_size)
+  expect field.standings() == expected
 }
 
 test "the opposite claim isn't scooped, but can't build on the one that it contradicts" {

@@ -764,7 +764,7 @@ test "a rival challenges a claim once, with a large enough study of the same que
 
     tested = class.challenge(bo, 1, 1)
     expect tested.json_at("replications")
-      == `[{"lab":"Bo Lab","group_size":60,"held":true,"planned":false,"defense":false}]`
+      == `[{"lab":"Bo Lab","group_size":60,"held":true,"planned":false,"defense":false,"answered":false}]`
     expect tested.int_at("standing") == 25
     expect refusal(class.challenge(bo, 1, 1)) == (409, "already_challenged")
     expect ann.get("{game}/standings").int_at("standings.1.reputation") == 1
@@ -931,7 +931,7 @@ test "a defense is published when the day ends, and its lab can't take it back" 
     expect papers.text_at("papers.3.lab") == "Ann Lab" and papers.int_at("papers.3.day") == 3
     expect papers.json_at("papers.3.planned") == "true"
     expect papers.text_at("papers.3.result.finding") == "raises"
-    expect class.reputation("Ann Lab") == class.standings()[0]
+    expect class.standings() == [18, 12] and class.reputation("Ann Lab") == 18
 
     pool = bo.get("{game}/evidence")
     expect pool.int_at("evidence.1.pooled.samples") == 3
@@ -985,6 +985,61 @@ test "a defense that fails is published too, and weakens its claim and those abo
   with_server(() => {
     class = sign_up_players().play_until_defense_finds("no_effect", group_size: 20)
     expect class.standings() == [-10, 6] and class.reputation("Ann Lab") == -10
+    expect class.bo.get("{class.game}/claims/1").body.count(`"answered":false`) == 2
+  })
+}
+
+fn replication_json(lab: Str, group_size: Int, held: Bool, defense: Bool, answered: Bool) -> Text {
+  json.object()
+    .put("lab", lab)
+    .put("group_size", group_size)
+    .put("held", held)
+    .put("planned", true)
+    .put("defense", defense)
+    .put("answered", answered)
+    .finish()
+}
+
+test "a defense that holds answers small challenges, before it and after" with scenarios {
+  with_server(() => {
+    players = sign_up_players()
+    class = players.play_opening()
+    Class { game, ann, bo, .. } = class
+    _ = class.defend(ann, 1, 100)
+    wait(day + minute)
+    challenge = replication_json("Cy Lab", 10, held: false, defense: false, answered: true)
+    defense = replication_json("Ann Lab", 100, held: true, defense: true, answered: false)
+    expect bo.get("{game}/claims/1").json_at("replications") == "[{challenge},{defense}]"
+    expect bo.get("{game}/claims/2").json_at("shaken_by") == "[1]"
+    expect ["Ann", "Bo", "Cy", "Di"].map(name => class.reputation("{name} Lab")) == [18, 12, 2, 0]
+
+    later = class.challenge(players.di, class.small_study_that_found(players.di, "no_effect"), 1)
+    expect later.status() == 201 and later.text_at("replications.2.lab") == "Di Lab"
+    expect later.json_at("replications.2.answered") == "true"
+    expect class.standings() == [17, 11] and class.reputation("Di Lab") == 1
+  })
+}
+
+test "a defense answers a challenge of just half its size, and no larger" with scenarios {
+  (group_size, is_answered, standings) = each((20, true, [18, 12]), (19, false, [10, 10]))
+  with_server(() => {
+    class = sign_up_players().play_until_defense_finds("raises", group_size)
+    expect class.standings() == standings
+    expect class.bo.get("{class.game}/claims/1").json_at("replications.0.answered")
+      == "{is_answered}"
+  })
+}
+
+test "a claim and one that leans on it are defended in the same night" with scenarios {
+  with_server(() => {
+    class = sign_up_players().play_opening()
+    _ = class.defend(class.bo, 2, 100)
+    _ = class.defend(class.ann, 1, 100)
+    _ = class.go_to_day(3)
+    papers = class.prof.get("{class.game}/papers")
+    expect papers.text_at("papers.3.lab") == "Ann Lab"
+      and papers.text_at("papers.4.lab") == "Bo Lab"
+    expect class.standings() == [18, 22]
   })
 }
 

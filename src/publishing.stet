@@ -153,6 +153,7 @@ pub fn State.literature(self, game_id: Str) -> Literature {
     field.add(row.key().1, row.value())
   }
 
+  field.replications = literature.with_answers(field.replications)
   field
 }
 
