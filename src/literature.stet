@@ -1,6 +1,6 @@
 // The field's claims, which of them lean on which, and the standing that each has.
 import error
-import ./evidence { Analysis, Direction }
+import ./evidence { Analysis, Direction, Points }
 import ./paper { Footing, Paper }
 
 // A claim has the number of the paper that made it.
@@ -43,6 +43,7 @@ pub data Replication {
   lab: Text,
   target: Int,
   group_size: Int,
+  effect: Points,
   has_held: Bool,
   is_planned: Bool,
   is_defense: Bool,
@@ -67,6 +68,7 @@ pub fn Claim.replication(
     lab,
     target: @number,
     group_size: result.group_size,
+    effect: result.effect,
     has_held: result.finding == @direction(),
     is_planned,
     is_defense,

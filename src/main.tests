@@ -1114,6 +1114,51 @@ test "the report sets the field's beliefs beside the truth and the shelved resul
   })
 }
 
+test "the report sets a defense beside its claim, and pools it in the last replication"
+    with scenarios {
+  with_server(() => {
+    players = sign_up_players()
+    class = players.play_opening()
+    Class { game, prof, ann, .. } = class
+    _ = class.defend(ann, 1, 100)
+    _ = class.go_to_day(3)
+    _ = class.challenge(players.di, class.small_study_that_found(players.di, "no_effect"), 1)
+    _ = class.end()
+
+    final = prof.get("{game}/report")
+    effect = prof.get("{game}/papers").json_at("papers.3.result.effect")
+    expect final.json_at("claims.0.defense_held") == "true"
+    expect final.json_at("claims.0.defense_effect") == effect
+    expect final.json_at("claims.0.last_replication_held") == "true"
+    expect final.int_at("claims.0.final_standing") == 27
+    expect final.int_at("claims.1.final_standing") == 11
+    for field in ["defense_held", "defense_effect", "last_replication_held"] {
+      expect final.json_at("claims.1.{field}") == "null"
+    }
+  })
+}
+
+test "a defense that's running at the reveal gets no data, paper or refund" with scenarios {
+  with_server(() => {
+    class = sign_up_players().play_opening()
+    Class { game, prof, ann, bo } = class
+    balance = class.balance(ann)
+    defense = class.defend(ann, 1, 100)
+    _ = class.end()
+    wait(2 * day)
+    expect ann.get("{game}/studies/{defense.int_at("number")}").body == defense.body
+    expect prof.get("{game}/papers").int_at("papers.size") == 3
+    expect class.balance(ann) == balance - 220 and class.standings() == [0, 10]
+    for field in ["defense_held", "defense_effect"] {
+      expect prof.get("{game}/report").json_at("claims.0.{field}") == "null"
+    }
+
+    for number in 1..=3 {
+      expect refusal(class.defend(bo, number, 100)) == (409, "game_over")
+    }
+  })
+}
+
 data Readings is json.Json { treated: List<Int> = [], control: List<Int> = [] }
 
 // How much more the treated subjects saw of owls than the controls did, in all.

@@ -181,6 +181,7 @@ spec fn State.has_replication(self, game_id: Str, tried: Replication) -> Bool {
     and tried.target == target
     and tried.lab == paper.author
     and tried.group_size == paper.result.group_size
+    and tried.effect == paper.result.effect
     and tried.is_planned == paper.is_planned
     and tried.is_defense == (paper.kind is :defense(_))
     and tried.has_held == (paper.result.finding == original.result.finding)

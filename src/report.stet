@@ -36,7 +36,8 @@ data Summary is Json {
   verdicts_with_shelved: Map<Text, Int>,
 }
 
-// `last_replication_held` is null if there was too little other data for one.
+// `last_replication_held` is null if there was too little other data for one, and the two fields
+// about a defense are null unless one was published.
 data ClaimOutcome {
   number: Int,
   lab: Text,
@@ -47,6 +48,8 @@ data ClaimOutcome {
   claimed_effect: Points,
   true_effect: Int,
   is_true: Bool,
+  defense_held: Bool?,
+  defense_effect: Points?,
   last_replication_held: Bool?,
   standing: Int,
   final_standing: Int,
@@ -108,6 +111,7 @@ fn judge_claims(state: State, unsealed: Unsealed) -> List<ClaimOutcome> {
   all_replications = field.replications + last_replications
   field.claims.map(made => {
     true_effect = truth.effect(made.paper.cause, made.paper.outcome)
+    defense = field.replications.first_where(it => it.is_defense and it.target == made.number)
     ClaimOutcome {
       number: made.number,
       lab: lab_name(state, unsealed.game_id, made.paper.author),
@@ -118,6 +122,8 @@ fn judge_claims(state: State, unsealed: Unsealed) -> List<ClaimOutcome> {
       claimed_effect: made.paper.result.effect,
       true_effect,
       is_true: made.direction() == direction_of(true_effect),
+      defense_held: defense?.has_held,
+      defense_effect: defense?.effect,
       last_replication_held: last_replications.first_where(
         it => it.target == made.number
       )?.has_held,
