@@ -19,7 +19,10 @@ pub fn add_routes(edit router: http.Router<Text>) {
   router.write("POST /games", create)
   router.read("GET /games", list)
   router.read("GET /games/:game", show)
-  router.write("POST /games/:game/days", start_day)
+
+  // The largest night, with 264 defenses to shuffle, takes about the one second that a change gets
+  // by default. This gives it as long as when the clock ends the day.
+  router.with(http.Options { cpu: 5s }, group => group.write("POST /games/:game/days", start_day))
   router.write("POST /games/:game/reveal", reveal_game)
   router.background(() => {
     jobs.when_due(database, state => state.games.times(it => it.day_ends), end_day_on_time)

@@ -63,6 +63,7 @@ pub fn State.order_defense(edit self, seat: Seat, target: Int, group_size: Group
     fail error.conflict("a defense must be as large as the original", code: "too_small")
   }
 
+  // allow(slow-guard): the list has one outcome
   design = Design { cause: original.cause, outcomes: [original.outcome], group_size }
   number = @order_study(seat, design, defends: target)
   @predict(seat, number, original.outcome, original.result.finding)

@@ -6,39 +6,12 @@ import json { Json }
 import settings
 import unix
 import web
+import ./harness { Game, go_to_day, sign_up, start }
 
-data Joined is Json { token: Text }
-data Game is Json { id: Text, variables: List<Text> }
 data Summary is Json { published_samples: Int, shelved_samples: Int }
 data Report is Json { summary: Summary }
 
 const lab_count = 100
-
-// Starts the server, and waits until it says that it's ready.
-fn start() -> exec.Child {
-  program = settings.program("PROGRAM") else panic("PROGRAM isn't set")
-  options = exec.Start {
-    output: :pipe,
-    error: :inherit,
-    settings: [exec.EnvVar { name: "INSTRUCTORS", value: "prof" }],
-    overrides: exec.any_environment(),
-  }
-
-  :started(server) = exec.start(program, options) else panic("the server didn't start")
-  if Exec.stream(server, :output)?.next() is none { panic("the server didn't start") }
-  server
-}
-
-fn sign_up(url: Url, name: Str) -> web.Client {
-  var api = web.Client { site: web.site(url), timeout: 60s }
-  login = json.object().put("name", name).put("password", "a long password")
-  api.auth = web.bearer_from_secret(api.post_json<Joined>("/join", login.finish()).token, url)
-  api
-}
-
-fn go_to_day(prof: web.Client, game: Game, day: Int) {
-  _ = prof.post_json<Game>("/games/{game.id}/days", json.object().put("day", day).finish())
-}
 
 // Each lab orders 29 samples of the largest size, and publishes one.
 fn play(url: Url, prof: web.Client) -> Game {
