@@ -1322,6 +1322,53 @@ test "until the reveal, nobody can tell a true effect that they haven't studied"
   })
 }
 
+test "until the day ends, nobody can tell that Ann is defending her claim" with scenarios {
+  set_time_limit(5m)
+  two_worlds.run(with_server, except: ["POST /games/:game/days"], worlds => {
+    class = new_class(world: swamp)
+    Class { prof, ann, bo, .. } = class
+    _ = class.go_to_day(1)
+    _ = class.order(ann, "rain", ["moss"], 10)
+    _ = class.order(bo, "rain", ["moss", "snails"], 10)
+    _ = class.go_to_day(2)
+    expect class.make_claim(ann, 1, "moss").status() == 201
+    _ = worlds.secretly(owner: ann, outsiders: [bo, prof], () => class.defend(ann, 1, 20))
+    expect refusal(class.defend(bo, 1, 20)) == (403, "not_author")
+    expect class.shelve(bo, 1).status() == 200
+    expect class.note(bo, 1, "moss").status() == 201
+    expect class.challenge(bo, 1, 1).status() == 201
+    expect class.make_claim(bo, 1, "snails", [1]).status() == 201
+    expect class.defend(bo, 4, 10).status() == 201
+  })
+}
+
+fn class_with_one_claim() -> Class {
+  class = class_with_one_discovery()
+  expect class.make_claim(class.ann, 1, "moss").status() == 201
+  class
+}
+
+fn Class.defense_papers(self) -> Int { @bo.get("{@game}/papers").body.count(`"kind":"defense"`) }
+
+test "defenses that race each other and the end of the day give one study and one paper"
+    with scenarios {
+  with_server(() => {
+    class = class_with_one_claim()
+    Class { game, ann, .. } = class
+    balance = class.balance(ann)
+    statuses = simulate(only: [], () => tasks.map_index(3, who => {
+      if who == 0 { return class.go_to_day(3).status() }
+      status = class.defend(ann, 1, 60).status()
+      if ann.get("{game}/studies/2/data").status() == 200 { expect class.defense_papers() == 1 }
+      status
+    }))
+
+    expect statuses.sorted() == [200, 201, 409] and class.balance(ann) == balance + 500 - 140
+    _ = class.go_to_day(4)
+    expect class.defense_papers() == 1
+  })
+}
+
 // This runs many times, each with a different fault: a crash, a power loss, a full disk or a failed
 // sync. A client that got no answer then sends the same request again.
 test "whatever fails, a study is paid for once and its sample is pooled once" with scenarios {
@@ -1354,6 +1401,30 @@ test "whatever fails, a study is paid for once and its sample is pooled once" wi
   })
 }
 
+test "whatever fails as the day ends, a defense has its data just when it has its paper"
+    with scenarios {
+  ends_early = each(true, false)
+  with_server(() => {
+    class = class_with_one_claim()
+    Class { game, ann, .. } = class
+    _ = class.defend(ann, 1, 60)
+    if not ends_early { wait(day - minute) }
+    simulate(() => if ends_early { _ = class.go_to_day(3) } else { wait(2 * minute) })
+
+    papers_before = class.defense_papers()
+    has_data = ann.get("{game}/studies/2/data").status() == 200
+    expect papers_before <= Int(has_data) <= class.defense_papers()
+
+    _ = class.go_to_day(3)
+    power_loss()
+    start([])
+    expect class.defense_papers() == 1 and class.standings() == [20]
+    expect ann.get("{game}/evidence").int_at("evidence.0.pooled.group_size") == 120
+    expect ann.get("{game}/studies/2").json_at("results.moss")
+      == ann.get("{game}/papers").json_at("papers.1.result")
+  })
+}
+
 test "whatever fails as the drawers are opened, the report counts each sample once" with scenarios {
   with_server(() => {
     class = class_with_results()
@@ -1381,7 +1452,10 @@ data ModelStudy {
   finding: Text = "",
   readings: Readings = Readings {},
   is_published: Bool = false,
+  defends: Int? = none,
 }
+
+const no_lab = -1
 
 data ModelClaim { number: Int, study: ModelStudy, builds_on: List<Int> }
 data ModelChallenge { target: Int, study: ModelStudy }
@@ -1402,18 +1476,38 @@ fn Model.leans_on(self, made: ModelClaim, target: Int) -> Bool {
   })
 }
 
+fn Model.defense_of(self, made: ModelClaim) -> ModelStudy? {
+  @studies.first_where(it => it.defends == made.number)
+}
+
 fn Model.standing(self, made: ModelClaim) -> Int {
   var points = 4 * made.builds_on.size
     + if made.study.planned == made.study.finding { 20 } else { 10 }
   for original in @claims {
+    defense = @defense_of(original)
+    if defense is some(study) {
+      has_held = study.finding == original.study.finding
+      if original.number == made.number {
+        points += if has_held { 10 } else { -10 }
+      }
+
+      if @leans_on(made, original.number) and not has_held { points -= 4 }
+    }
+
     for challenge in @challenges.filter(it => it.target == original.number) {
       has_held = challenge.study.finding == original.study.finding
       times = if challenge.study.planned == "" { 1 } else { 2 }
+      is_answered = defense is some(study)
+        and study.finding == original.study.finding
+        and challenge.study.size <= study.size / 2
+        and challenge.study.lab != no_lab
       if original.number == made.number {
-        points += times * if has_held { 5 } else { -5 }
+        points += times * if has_held { 5 } else if is_answered { -1 } else { -5 }
       }
 
-      if @leans_on(made, original.number) and not has_held { points -= times * 2 }
+      if @leans_on(made, original.number) and not has_held {
+        points -= times * if is_answered { 1 } else { 2 }
+      }
     }
   }
 
@@ -1462,8 +1556,34 @@ fn Model.act(edit self, class: Class, at: Int, edit rng: Rng) {
   if reply.status() == 201 { @studies[at].is_published = true }
 }
 
+// Either lab tries to defend the claim. Other studies have groups of 12 or 15, so these sizes are
+// on each side of being large enough, and of answering a challenge.
+fn Model.try_defense(edit self, class: Class, made: ModelClaim, edit rng: Rng) {
+  (lab, size) = (rng.below(2), [12, 23, 24, 29, 30, 30][rng.below(6)])
+  reply = class.defend([class.ann, class.bo][lab], made.number, size)
+  if lab != made.study.lab {
+    expect refusal(reply) == (403, "not_author")
+  } else if @defense_of(made) is not none {
+    expect refusal(reply) == (409, "already_defended")
+  } else if size < made.study.size {
+    expect refusal(reply) == (409, "too_small")
+  } else {
+    @studies.push(ModelStudy {
+      lab,
+      number: reply.int_at("number"),
+      cause: made.study.cause,
+      outcome: made.study.outcome,
+      size,
+      planned: made.study.finding,
+      is_published: true,  // by the time that the model next looks
+      defends: made.number,
+    })
+  }
+}
+
 fn Model.has_failed(self, made: ModelClaim) -> Bool {
   @challenges.any(it => it.target == made.number and it.study.finding != made.study.finding)
+    or (@defense_of(made) is some(defense) and defense.finding != made.study.finding)
 }
 
 fn Model.check_public_record(self, class: Class) {
@@ -1580,7 +1700,7 @@ fn Model.with_last_replications(self, final: Reply) -> Model {
 
     finding = possible_findings(others).first_where(it => "{it == own.finding}" == has_held)
     expect finding is not none
-    study = ModelStudy { ..own, lab: -1, planned: own.finding, finding: finding else "" }
+    study = ModelStudy { ..own, lab: no_lab, planned: own.finding, finding: finding else "" }
     ended.challenges.push(ModelChallenge { target: made.number, study })
   }
 
@@ -1599,6 +1719,15 @@ fn Model.check_final_standings(self, final: Reply) {
     expect final.int_at("claims.{at}.standing") == @standing(made)
     expect final.int_at("claims.{at}.final_standing") == ended.standing(made)
     expect final.json_at("claims.{at}.is_true") == "{made.is_true()}"
+    (held, effect) =
+      (final.json_at("claims.{at}.defense_held"), final.json_at("claims.{at}.defense_effect"))
+    if @defense_of(made) is some(defense) {
+      expect held == "{defense.finding == made.study.finding}"
+      expect effect.to_float() is some(shown)
+        and (shown - F64(defense.gap()) / F64(defense.size)).abs() < 0.051
+    } else {
+      expect held == "null" and effect == "null"
+    }
   }
 
   // Ann Lab comes first in a tie, by its name.
@@ -1639,6 +1768,7 @@ test "a season of random play agrees with the model" (seed: u64) with scenarios 
         model.studies.push(ModelStudy { lab, number, cause, outcome, size, planned })
       }
 
+      for made in copy model.claims { model.try_defense(class, made, edit rng) }
       _ = class.go_to_day(tomorrow)
       for edit study in model.studies {
         if study.finding != "" { continue }
@@ -1684,6 +1814,7 @@ fn set_up_class(name: Str) -> Customer {
   _ = class.make_claim(ann, 2, "kale", [2, 3])
   _ = class.challenge(bo, 1, 2)
   _ = class.shelve(bo, 2)
+  _ = class.defend(ann, 2, 80)
 
   // A second game is played to its end, so that there's a report to read.
   created = prof.post("/games", `{"title":"Last term","variable_count":3,"day_minutes":60}`)
