@@ -50,6 +50,13 @@ fn State.first_paper_on(self, key: StudyKey, defense: Study) -> Int? {
   @published.entries.get((key.0, cause, outcomes[0], key.1, key.2))?.paper
 }
 
+fn State.has_defense_paper(self, key: StudyKey) -> Bool {
+  @studies.get(key) is some(study)
+    and @first_paper_on(key, study) is some(number)
+    and @papers.get((key.0, number))?.kind is some(:defense(target))
+    and study.defends == target
+}
+
 spec fn State.is_challenge_by(self, lab: LabKey, number: Int, target: Int) -> Bool {
   @papers.row((lab.0, number)) is some(paper)
     and paper.author == lab.1

@@ -91,21 +91,37 @@ pub fn State.shelve(edit self, seat: Seat, number: Int) {
   @studies.put(seat.study_key(number), study)
 }
 
-// Draws the data for every study that's running in this game, except its defenses.
-fn State.run_studies(edit self, game_id: Str, truth: World, night_seed: [u8]) {
+// Draws the data for every study that's running in this game. Each has a generator of its own, so
+// one lab's readings say nothing of another's, or of whether it ran anything.
+//
+// Returns the defenses among them, which have to get their papers in the same change.
+fn State.run_studies(edit self, game_id: Str, night_seed: [u8]) -> List<StudyKey> {
   claim identical(self, State { ..old self, studies: @studies })
 
+  truth = @worlds.get(game_id) else panic("a game is saved with its world")
+  var defenses = List<StudyKey>()
   for key in @studies.all_by(it => it.running).under(game_id).keys() {
-    study = @studies.get(key) else panic("an index lists only rows that exist")
-    if key.0 != game_id or study.samples is not none { panic("the index lists running studies") }
-    if study.defends is none { @studies.put(key, with_data(key, study, truth, night_seed)) }
-  }
-}
+    invariant every other: StudyKey {
+      (@studies.row(other) is none) == ((old @studies).row(other) is none)
+    }
 
-// Each study has a generator of its own, so one lab's readings say nothing of another's, or of
-// whether it ran anything.
-fn with_data(key: StudyKey, take study: Study, truth: World, night_seed: [u8]) -> Study {
-  var rng = random.new(sha256.sha256(concat([night_seed, "{key.1}/{key.2}"])).load_le64(0))
-  study.samples = study.design.run(truth, edit rng)
-  study
+    invariant every other: StudyKey {
+      if @studies.row(other)?.defends is not none {
+        defenses.has(other) or identical(@studies.row(other), (old @studies).row(other))
+      }
+    }
+
+    var study = @studies.get(key) else panic("an index lists only rows that exist")
+    if key.0 != game_id or study.samples is not none { panic("the index lists running studies") }
+    var rng = random.new(sha256.sha256(concat([night_seed, "{key.1}/{key.2}"])).load_le64(0))
+    study.samples = study.design.run(truth, edit rng)
+    if study.defends is not none {
+      study.fate = :published
+      defenses.push(key)
+    }
+
+    @studies.put(key, study)
+  }
+
+  defenses
 }

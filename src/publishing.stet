@@ -69,20 +69,27 @@ pub inline fn State.publish_challenge(edit self, seat: Seat, number: Int, target
   @publish(seat, paper)
 }
 
-// Draws the data for this game's running defenses, in the order of their claims, and publishes
-// each. Nothing else gives a defense its data, so a lab never has a result that it could hold back.
-fn State.run_defenses(edit self, game_id: Str, game: Game, truth: World, night_seed: [u8]) {
-  for key in @studies.all_by(it => it.defense).under(game_id).keys() {
-    study = @studies.get(key) else panic("an index lists only rows that exist")
-    if study.samples is not none { continue }
-    target = study.defends else panic("the index lists defenses")
-    @studies.put(key, with_data(key, study, truth, night_seed))
+// Writes up the defenses that have just got their data, in the order of their claims.
+fn State.publish_defenses(edit self, game_id: Str, day: Size, defenses: [StudyKey]) {
+  in_order = defenses.sorted_by(key => @studies.get(key)?.defends else panic("it's a defense"))
+  for done, key in in_order {
+    invariant every at in 0..done { @has_defense_paper(in_order[at]) }
+    invariant every pooled: SampleKey {
+      identical(@published.entries.row(pooled), (old @published).entries.row(pooled))
+        or (@published.entries.row(pooled) is some(entry) and @is_pooled_by_paper(pooled, entry))
+    }
 
-    // The lab agreed to this when it ordered the defense.
-    seat = Seat { lab: (game_id, key.1), game: copy game }
-    var paper = @draft(seat, key.2, study.design.outcomes[0])
+    study = @studies.get(key) else panic("a study is never removed")
+    target = study.defends else panic("it's a defense")
+    var paper = write_up(key, study, study.design.outcomes[0], day)
     paper.kind = :defense(target)
-    _ = @publish(seat, paper)
+    if key.0 != game_id
+        or study.fate != :published
+        or @published.entries.has(sample_key(game_id, paper)) {
+      panic("the defense has only just been run")
+    }
+
+    _ = @add_paper(game_id, paper, study.sample(paper.outcome))
   }
 }
 
@@ -91,11 +98,14 @@ fn State.draft(self, seat: Seat, number: Int, outcome: Variable) -> Paper {
     result.author == seat.lab.1 and result.study == number and result.outcome == outcome
   }
 
-  study = @study(seat, number)
+  write_up(seat.study_key(number), @study(seat, number), outcome, seat.game.day)
+}
+
+fn write_up(key: StudyKey, study: Study, outcome: Variable, day: Size) -> Paper {
   Paper {
-    author: seat.lab.1,
-    study: number,
-    day: seat.game.day,
+    author: key.1,
+    study: key.2,
+    day,
     cause: study.design.cause,
     outcome,
     result: study.sample(outcome).analysis(),
@@ -117,13 +127,17 @@ inline fn State.publish(edit self, seat: Seat, paper: Paper) -> Int {
 
   claim if succeeds { shuffles_add_up(@published, old @published, @studies) }
 
-  game_id = seat.lab.0
   var study = @study(seat, paper.study)
-  number = @papers.count_under(game_id) + 1
-  @papers.insert((game_id, number), paper)
-  @published.add_once(sample_key(game_id, paper), study.sample(paper.outcome), number)
+  number = @add_paper(seat.lab.0, paper, study.sample(paper.outcome))
   study.fate = :published
   @studies.put(seat.study_key(paper.study), study)
+  number
+}
+
+inline fn State.add_paper(edit self, game_id: Str, paper: Paper, sample: Sample) -> Int {
+  number = @papers.count_under(game_id) + 1
+  @papers.insert((game_id, number), paper)
+  @published.add_once(sample_key(game_id, paper), sample, number)
   number
 }
 

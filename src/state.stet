@@ -268,13 +268,8 @@ pub State is saved_state.Stored {
     proved require kept_defenses
 
     never_held_back = studies.all_changes(before.studies, (key, was, now) => {
-      study = now else return true
-      target = study.defends else return true
-      gets_data = was?.samples is none and study.samples is not none
-      not gets_data
-        or (after.first_paper_on(key, study) is some(number)
-          and papers.get((key.0, number))?.kind is some(:defense(defended))
-          and defended == target)
+      gets_data = was?.samples is none and now?.samples is not none
+      now?.defends is none or not gets_data or after.has_defense_paper(key)
     })
 
     kept_promises = tx.keeps_rule("a defense is published as its data is drawn", never_held_back)
@@ -297,13 +292,7 @@ pub State is saved_state.Stored {
 
     // That its study is published isn't enough, since the outcomes that it left out are shelved.
     only_published = published.entries.all_changes(before.published.entries, (key, _, now) => {
-      now is some(entry)
-        and entry.paper is some(number)
-        and papers.get((key.0, number)) is some(paper)
-        and (paper.cause, paper.outcome, paper.author, paper.study) == (key.1, key.2, key.3, key.4)
-        and studies.get((key.0, key.3, key.4)) is some(study)
-        and study.fate == :published
-        and is_from(study, key, entry)
+      now is some(entry) and after.is_pooled_by_paper(key, entry)
     })
 
     kept_only_published = tx.keeps_rule("a sample is pooled only by its paper", only_published)
@@ -356,6 +345,15 @@ fn reports(paper: Paper, study: Study) -> Bool {
     and paper.result == sample.analysis()
 }
 
+fn State.is_pooled_by_paper(self, key: SampleKey, entry: Entry) -> Bool {
+  entry.paper is some(number)
+    and @papers.get((key.0, number)) is some(paper)
+    and (paper.cause, paper.outcome, paper.author, paper.study) == (key.1, key.2, key.3, key.4)
+    and @studies.get((key.0, key.3, key.4)) is some(study)
+    and study.fate == :published
+    and is_from(study, key, entry)
+}
+
 fn is_from(study: Study, key: SampleKey, entry: Entry) -> Bool {
   study.design.cause == key.1
     and study.samples is some(samples)
@@ -376,11 +374,8 @@ pub fn State.end_day(edit self, tx: Tx, id: Str) {
   var game = @games.get(id) else panic("a game is never removed")
   game.start_next_day(tx.now)
   @games.put(id, game)
-
-  truth = @worlds.get(id) else panic("a game is saved with its world")
-  night_seed = Random.bytes(32)
-  @run_studies(id, truth, night_seed)
-  @run_defenses(id, game, truth, night_seed)
+  defenses = @run_studies(id, Random.bytes(32))
+  @publish_defenses(id, game.day, defenses)
 }
 
 // A study that's still running never gets its data.
