@@ -42,7 +42,7 @@ pub data Replication {
   paper: Int?,
   lab: Text,
   target: Int,
-  group_size: Int,
+  group_size: Size,
   effect: Points,
   has_held: Bool,
   is_planned: Bool,
@@ -87,10 +87,16 @@ fn Replication.answers(self, other: Replication) -> Bool {
 
 // Marks the failed challenges that a defense has answered.
 pub fn with_answers(replications: [Replication]) -> List<Replication> {
+  claim result == replications.map(tried => marked(tried, replications))
+
   defenses = replications.filter(it => it.is_defense)
   replications.map(tried => {
     Replication { ..tried, is_answered: defenses.any(defense => defense.answers(tried)) }
   })
+}
+
+spec fn marked(tried: Replication, all: [Replication]) -> Replication {
+  Replication { ..tried, is_answered: all.any(it => it.answers(tried)) }
 }
 
 // ## Standing
@@ -149,6 +155,55 @@ pub proof fn what_a_replication_does(
   // No claim is ever hurt by a success, or by the fate of one that it doesn't lean on.
   claim if new.has_held { made.standing(after) >= made.standing(before) }
   claim if not is_at_stake { made.standing(after) == made.standing(before) }
+}
+
+// The same holds when the answers are worked out afresh, though a defense then changes what the
+// other replications cost.
+pub proof fn what_it_does_with_answers(
+  made: Claim,
+  before: [Replication],
+  after: [Replication],
+  at: Size,
+) {
+  require at < after.size and before == after[..at] + after[at + 1..]
+
+  spec new = after[at]
+  spec is_at_stake = new.target == made.number or made.footing.leans_on.has(new.target)
+
+  claim if is_at_stake and not new.has_held {
+    made.standing(with_answers(after)) < made.standing(with_answers(before))
+  }
+
+  claim if new.has_held {
+    made.standing(with_answers(after)) >= made.standing(with_answers(before))
+  }
+
+  claim if not is_at_stake {
+    made.standing(with_answers(after)) == made.standing(with_answers(before))
+  }
+
+  prove made.standing(with_answers(after)) - made.standing(with_answers(before))
+    == after.sum(it => made.impact_of(marked(it, after)))
+      - before.sum(it => made.impact_of(marked(it, before)))
+  prove before == after.without(at)
+  sum_without(after, at, it => made.impact_of(marked(it, after)))
+  prove every tried in before {
+    marked(tried, after).is_answered == (marked(tried, before).is_answered or new.answers(tried))
+  }
+
+  if is_at_stake and new.has_held {
+    sum_le(
+      before,
+      it => made.impact_of(marked(it, before)),
+      it => made.impact_of(marked(it, after)),
+    )
+  } else {
+    sum_same(
+      before,
+      it => made.impact_of(marked(it, before)),
+      it => made.impact_of(marked(it, after)),
+    )
+  }
 }
 
 // ## A whole game's claims

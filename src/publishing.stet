@@ -155,6 +155,17 @@ pub fn State.literature(self, game_id: Str) -> Literature {
     result.uses_of(number) == one_if(@is_in_debate(game_id, number))
   }
 
+  // A failed challenge is answered just if a defense of its claim has held, and is twice as large.
+  claim every tried in result.replications {
+    tried.is_answered
+      == (not tried.has_held and not tried.is_defense and result.replications.any(it => {
+        it.is_defense
+          and it.has_held
+          and it.target == tried.target
+          and it.group_size >= 2 * tried.group_size
+      }))
+  }
+
   var field = Literature {}
   for row in @papers.all_with_key(it => it.debate, game_id) {
     invariant every made in field.claims { @has_claim(game_id, made) }
