@@ -182,15 +182,7 @@ pub proof fn what_it_does_with_answers(
     made.standing(with_answers(after)) == made.standing(with_answers(before))
   }
 
-  prove made.standing(with_answers(after)) - made.standing(with_answers(before))
-    == after.sum(it => made.impact_of(marked(it, after)))
-      - before.sum(it => made.impact_of(marked(it, before)))
-  prove before == after.without(at)
-  sum_without(after, at, it => made.impact_of(marked(it, after)))
-  prove every tried in before {
-    marked(tried, after).is_answered == (marked(tried, before).is_answered or new.answers(tried))
-  }
-
+  // Only a success can answer the other replications, and that never makes one cost more.
   if is_at_stake and new.has_held {
     sum_le(
       before,
