@@ -63,6 +63,23 @@ outcome. A pool is tested by shuffling within each sample, and its finding is wh
   claim holds if the result is significant in its direction, and otherwise fails.
 - A *note* just adds a result to the pool, and earns nothing.
 
+**Defenses.** Small replications can sink a true claim by bad luck. So a claim's author may *defend*
+it once, with a new study that's promised to the journal before its data exists.
+- You choose only the size of its groups, which must be at least the claim's. It studies the claim's
+  question and predicts its direction, with the cost and limits of any study. It's secret as it runs.
+- When the day ends, it's published and pooled whatever it found, and you can't take it back. One
+  night's defenses are numbered in the order of their claims. One that's still running at the reveal
+  gets no data, paper or refund.
+- It's a planned replication, which holds or fails as a challenge does, but earns no challenger's points.
+- If it holds, it *answers* each failed challenge to the claim, earlier or later, whose groups are at
+  most half the size of its own. So groups of 20 answer a challenge with groups of 10, and 19 don't.
+  An answered challenge costs less. It's still a failure, counts in `shaken_by`, stays in the pool
+  and earns its challenger the same.
+
+A defense's study and paper have `defends`, which is the claim's number, and the paper's `kind` is
+`defense`. A claim's `replications` lists its challenges and its defense in the papers' order. Each
+has its `lab` and `group_size`, and says whether it `held`, was `planned`, is a `defense` and is `answered`.
+
 | A claim's standing | Points | If that paper was planned |
 |-|-:|-:|
 | Making it | 10 | 20 |
@@ -70,12 +87,15 @@ outcome. A pool is tested by shuffling within each sample, and its finding is wh
 | Each replication of it that holds | 5 | 10 |
 | Each that fails | -5 | -10 |
 | Each failed replication of a claim that it leans on, through any chain | -2 | -4 |
+| Each answered challenge, in place of either of the last two | -1 | -2 |
 
 A lab's reputation is the sum of its claims' standings, plus 1 for each challenge (2 if planned).
 
 **The reveal** ends the game. Each claim then faces one last, planned replication: the pool of every
 other sample on its question, published or shelved, if that's at least as large as the original.
-The lab with the highest final reputation wins.
+That pool includes its defense. The lab with the highest final reputation wins. Beside each claimed
+effect, the report has `defense_held` and `defense_effect`, from a study that couldn't be shelved.
+Both are null if no defense was published.
 
 ## Routes
 Bodies are JSON. `POST /join` and `POST /login` take a `name` and a `password`, and return a bearer
@@ -103,11 +123,15 @@ cause listed before its outcomes. The other routes are under `/games/ID`:
 | | `POST /studies/N/shelve` | Shelves a study |
 | | `POST /claims` `{study, outcome, builds_on?}` | Makes a claim |
 | | `POST /claims/N/challenges` `{study}` | Challenges one |
+| | `POST /claims/N/defense` `{group_size}` | Orders a defense of its own claim, and returns that study |
 | | `POST /notes` `{study, outcome}` | Publishes a note |
 | Both | `GET /games/ID` itself, `/labs` | The day and the variables, and the roster |
 | | `GET /papers`, `/evidence` | All that's published, and its pooled results |
 | | `GET /claims`, `/claims/N`, `/standings` | Claims, what they lean on, and the ranking |
 | | `GET /report`, `/report/shelved` | After the reveal: the report, and each shelved result |
+
+A defense is refused with 404 if N isn't a claim, then 403 `not_author`, 409 `already_defended` or
+409 `too_small`, and then as any study is. A refusal costs nothing, and doesn't use up the defense.
 
 ## What's proved, and what's tested
 These are proved for every route and job, taking the store's library on trust. A rule about stored
@@ -133,16 +157,23 @@ except for the one about shuffles, which would be too slow.
   builds on and all that they lean on. A stored challenge is to a rival's claim, on the same question,
   at least as large, and its lab's only one to that claim. That a claim goes to the first lab, that
   its foundations are related to it, and that a fair paper is accepted, is only tested.
-- **Weakening.** Each challenge counts as just one replication, of the claim that it names, and holds
-  just if it has that claim's finding. One more failed replication always lowers the standing of its
-  claim, and of each that leans on it, and of no other. The number of points, adding them up into
-  reputations and final standings, and that the replies show those standings, is only tested.
+- **Defenses.** A claim has at most one. It's a study that the claim's author ordered as one, of just
+  that question, at least as large, with the claim's direction predicted in advance. The change that
+  stores its data also stores its one defense paper, and no other study gets such a paper. That a fair
+  defense is accepted, which refusal an unfair one gets, and its paper's number and day, is only tested.
+- **Weakening.** Each challenge or defense counts as just one replication, of the claim that it names,
+  and holds just if it has that claim's finding. A challenge is answered just if it failed, and a
+  defense of that claim held with groups at least twice as large. One more failed replication,
+  answered or not, always lowers the standing of its claim, and of each that leans on it, and of no
+  other. One that holds lowers none. The number of points, adding them up into reputations and final
+  standings, and that the replies show those standings, is only tested.
 - **Shelving and secrets.** No GET that a whole class may send depends on any study, any lab's
   spending, the shelved pool or the true effects, even in a refusal. The report's two routes are the
   exception, and until the reveal they always refuse, in words that don't depend on those either.
-  The functions that order, predict, draw data and shelve change no public table. What a lab reads of
-  its own work depends on the truth only through its data, and its budget and each of its studies don't
-  depend on a rival's. These proofs cover the GETs that src/secrecy.stet lists, trust each handler to
+  The functions that order, predict, draw data and shelve change no public table, though a defense
+  is published as soon as it has its data. What a lab reads of its own work depends on the truth only
+  through its data, and its budget and each of its studies don't depend on a rival's.
+  These proofs cover the GETs that src/secrecy.stet lists, trust each handler to
   pass the real caller and do nothing more, and say nothing of timing. They take a stored paper as
   public, so that no reply shows its study's private number is only tested. So is that a lab's *list*
   of studies and the replies to writes give nothing away, and that classes are kept apart.
@@ -160,7 +191,10 @@ The rest is only tested:
   standings and the winner. Where a pool is close to p = 0.05, the model accepts either finding.
 - Three pairs of games, which differ only in a shelved study, an unreported outcome or the true
   effects. A rival and the instructor try every route but the reveal, and have to get the same replies.
+  A fourth pair differs in a running defense, and there they try every route but ending the day.
 - That changing `INSTRUCTORS` changes nothing in a game that exists.
 - That every name which signing up accepts can be enrolled.
 - Races, crashes and disk failures, in simulation.
 - The largest game, which test/run.stet plays on the built server.
+- The night when all 264 possible claims are defended, which holds up other writes for about a second.
+  test/defenses.stet ends it early. slow/defenses_by_clock.stet waits for the clock, and is run by hand.
