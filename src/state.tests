@@ -465,6 +465,18 @@ test "nothing but a defense is published for its lab, or as a defense" {
   })
 }
 
+test "a published defense can challenge the opposite claim, and is still pooled once" {
+  var state = debate_with(new_defense())
+  opposite = add_result(edit state, "bo", "rain", "moss", 20, shift: -50)
+  force_paper(edit state, "bo", opposite, discovery([], []))
+  state.end_day(saved_state.fake_tx("prof", Moment.epoch()), "g")
+  pool = state.published.total(question)
+  expect pool.samples == 4
+  expect state.publish_challenge(state.seat("g", "ann"), defense_key.2, target: 5) == 7
+  expect state.published.total(question) == pool
+  expect state.literature("g").challenge_points("ann") == 2
+}
+
 // ## Secrets
 
 type FewStudies = Int where 0 <= it <= 3
