@@ -15,6 +15,9 @@
 11. A defense that has its data has exactly one defense paper, whatever it found. There's no moment,
     even after a crash, at which its lab can see the result and the class can't.
 12. A claim has at most one defense, by its own author, from a study ordered for that purpose.
+13. Asking for `/my-evidence` changes nothing: no study's status, budget, pool or standing.
+14. What a lab reads at `/my-evidence` doesn't depend on a rival's unpublished work, even after the
+    reveal, and depends on the true effects only through data that the lab can already see.
 
 ## Other rules that a user would notice
 - Being listed gives no right in anyone else's game, and a listed account can play a lab in one.
@@ -34,6 +37,8 @@
 - A late prediction is kept and shown as late, but doesn't count. It can't be replaced either.
 - A study can't be shelved while it's running, or once any of its outcomes is published.
 - A note is refused if its sample is already in the pool.
+- At `/my-evidence`, a result that the lab has published is in both `own` and `published`, and counts
+  once in `combined`. Its study's unreported outcomes are in `own` and `combined` alone.
 - A study that was run before a claim was made can still challenge it.
 - A failed replication is a challenge or a defense, at least as large as the original, that isn't
   significant in the claim's direction. So a true claim can fail by bad luck.
