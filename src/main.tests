@@ -1161,9 +1161,9 @@ test "a defense that's running at the reveal gets no data, paper or refund" with
 
 data Readings is json.Json { treated: List<Int> = [], control: List<Int> = [] }
 
-// How much more the treated subjects saw of owls than the controls did, in all.
-fn Class.owl_gap(self, lab: TestClient, study: Int) -> Int {
-  readings = json.decode<Readings>(lab.get("{@game}/studies/{study}/data").json_at("owls"))
+// How much more the treated subjects saw of an outcome than the controls did, in all.
+fn Class.gap(self, lab: TestClient, study: Int, outcome: Str) -> Int {
+  readings = json.decode<Readings>(lab.get("{@game}/studies/{study}/data").json_at(outcome))
   readings.treated.sum() - readings.control.sum()
 }
 
@@ -1174,7 +1174,7 @@ fn Class.claim_a_fluke(self, lab: TestClient, earlier_gap: Int) -> Int {
   for today in 2..60 {
     ordered = List.filled_by(12, _ => @order(lab, "rain", ["owls"], 10).int_at("number"))
     _ = @go_to_day(today + 1)
-    gaps = ordered.map(study => @owl_gap(lab, study))
+    gaps = ordered.map(study => @gap(lab, study, "owls"))
     total_gap += gaps.sum()
     for at, study in ordered {
       is_alone = gaps[at].sign() != (total_gap - gaps[at]).sign()
@@ -1196,7 +1196,7 @@ test "a fluke stands until the reveal, when the shelved studies weaken it and wh
     _ = class.order(bo, "rain", ["moss"], 60)
     _ = class.order(bo, "rain", ["owls"], 150)
     _ = class.go_to_day(2)
-    fluke = class.claim_a_fluke(ann, earlier_gap: class.owl_gap(bo, 2))
+    fluke = class.claim_a_fluke(ann, earlier_gap: class.gap(bo, 2, "owls"))
     _ = class.make_claim(bo, 1, "moss", [fluke])
     _ = class.shelve(bo, 2)
     before = prof.get("{game}/claims")
@@ -1220,6 +1220,159 @@ test "a fluke stands until the reveal, when the shelved studies weaken it and wh
         .put("reputation", 14)
         .put("final_reputation", 10)
         .finish()
+  })
+}
+
+// ## A lab's own evidence
+
+fn Class.own_evidence(self, lab: TestClient) -> Reply { lab.get("{@game}/my-evidence") }
+
+// The count of samples and the group size, of one pool in a reply's first entry.
+fn sizes(reply: Reply, pool: Str) -> (Int, Int) {
+  (reply.int_at("evidence.0.{pool}.samples"), reply.int_at("evidence.0.{pool}.group_size"))
+}
+
+// Plays a new game to day 1, on which Ann and Bo each order two studies of rain.
+fn Players.order_rain_studies(self) -> Class {
+  Players { prof, ann, bo, .. } = self
+  class = Class { game: "/games/{new_game(prof, "Methods", meadow).text_at("id")}", prof, ann, bo }
+  for name in ["Ann", "Bo", "Cy"] { _ = enroll(prof, class.game, name, "{name} Lab") }
+  _ = class.go_to_day(1)
+  _ = class.order(ann, "rain", ["moss", "snails"], 20)
+  _ = class.order(ann, "rain", ["moss"], 30)
+  _ = class.order(bo, "rain", ["moss"], 50)
+  _ = class.order(bo, "rain", ["moss"], 40)
+  class
+}
+
+fn Class.shelve_two_and_order_another(self) {
+  expect @shelve(@ann, 2).status() == 200
+  expect @order(@ann, "rain", ["moss"], 10).int_at("number") == 3
+  expect @shelve(@bo, 2).status() == 200
+}
+
+// Plays that game on to day 3. Ann has three results on moss, and Bo has published one of his two.
+fn Players.finish_rain_studies(self) -> Class {
+  class = @order_rain_studies()
+  _ = class.go_to_day(2)
+  class.shelve_two_and_order_another()
+  _ = class.note(@bo, 1, "moss")
+  _ = class.go_to_day(3)
+  class
+}
+
+test "only a lab has evidence of its own, and a running study adds none" with scenarios {
+  with_server(() => {
+    players = sign_up_players()
+    class = players.order_rain_studies()
+    expect class.own_evidence(class.ann).status() == 200
+    expect class.own_evidence(class.ann).body == `{"evidence":[]}`
+    expect refusal(class.own_evidence(class.prof)) == (403, "not_a_lab")
+    expect class.own_evidence(players.di).status() == 404
+    expect class.own_evidence(anonymous()).status() == 401
+  })
+}
+
+test "a lab's results are pooled by question, for free and for it alone" with scenarios {
+  with_server(() => {
+    players = sign_up_players()
+    class = players.order_rain_studies()
+    Class { game, ann, .. } = class
+    _ = class.go_to_day(2)
+    shown = class.own_evidence(ann)
+    expect shown.int_at("evidence.size") == 2
+    for at, (outcome, studies) in [("moss", "[1,2]"), ("snails", "[1]")] {
+      entry = "evidence.{at}"
+      expect shown.text_at("{entry}.cause") == "rain"
+        and shown.text_at("{entry}.outcome") == outcome
+      expect shown.json_at("{entry}.studies") == studies
+      expect shown.json_at("{entry}.published") == "null"
+      expect shown.json_at("{entry}.combined") == shown.json_at("{entry}.own")
+    }
+
+    // A mean of 50 readings is never halfway between two tenths.
+    gap = [1, 2].sum(study => class.gap(ann, study, "moss"))
+    expect sizes(shown, "own") == (2, 50)
+    expect shown.json_at("evidence.0.own.effect") == (F64(gap) / 50.0).to_fixed(1)
+    expect shown.json_at("evidence.1.own") == ann.get("{game}/studies/1").json_at("results.snails")
+
+    expect class.own_evidence(players.cy).body == `{"evidence":[]}`
+    expect ann.get("{game}/evidence").body == `{"evidence":[]}`
+    expect ann.get("{game}/budget").int_at("spent") == 180
+  })
+}
+
+test "a lab's evidence grows with its data and the field's papers, and with nothing else"
+    with scenarios {
+  with_server(() => {
+    players = sign_up_players()
+    class = players.order_rain_studies()
+    Class { game, prof, ann, bo } = class
+    _ = class.go_to_day(2)
+    first = class.own_evidence(ann)
+    class.shelve_two_and_order_another()
+    kill()
+    start([])
+    expect class.own_evidence(ann).body == first.body
+
+    _ = class.note(bo, 1, "moss")
+    second = class.own_evidence(ann)
+    expect second.json_at("evidence.0.own") == first.json_at("evidence.0.own")
+    expect second.json_at("evidence.0.published")
+      == ann.get("{game}/evidence").json_at("evidence.0.pooled")
+    expect sizes(second, "published") == (1, 50) and sizes(second, "combined") == (3, 100)
+    expect second.json_at("evidence.1") == first.json_at("evidence.1")
+    expect class.own_evidence(players.cy).body == `{"evidence":[]}`
+
+    _ = class.go_to_day(3)
+    third = class.own_evidence(ann)
+    expect third.json_at("evidence.0.studies") == "[1,2,3]"
+    expect sizes(third, "own") == (3, 60) and sizes(third, "combined") == (4, 110)
+
+    _ = class.end()
+    final = prof.get("{game}/report")
+    expect final.text_at("questions.1.cause") == "rain"
+      and final.text_at("questions.1.outcome") == "moss"
+    expect final.int_at("questions.1.combined.samples") == 5
+    expect final.int_at("questions.1.combined.group_size") == 150
+    expect class.own_evidence(ann).body == third.body
+  })
+}
+
+test "the combined pool is what the field sees once the lab publishes, and stays the same"
+    with scenarios {
+  with_server(() => {
+    players = sign_up_players()
+    class = players.finish_rain_studies()
+    before = class.own_evidence(class.ann)
+    for study in 1..=3 {
+      expect class.note(class.ann, study, "moss").status() == 201
+      after = class.own_evidence(class.ann)
+      expect sizes(after, "published").0 == 1 + study
+      for pool in ["0.own", "0.combined", "1"] {
+        expect after.json_at("evidence.{pool}") == before.json_at("evidence.{pool}")
+      }
+    }
+
+    expect players.cy.get("{class.game}/evidence").json_at("evidence.0.pooled")
+      == before.json_at("evidence.0.combined")
+  })
+}
+
+test "a lab's 708 studies of one question are all pooled" with scenarios {
+  set_time_limit(120s)
+  with_server(() => {
+    class = new_class(days: 60, world: meadow)
+    for today in 1..=59 {
+      _ = class.go_to_day(today)
+      for _ in 0..12 { _ = class.order(class.ann, "rain", ["moss"], 10) }
+    }
+
+    _ = class.go_to_day(60)
+    shown = class.own_evidence(class.ann)
+    expect shown.int_at("evidence.size") == 1
+    expect shown.json_at("evidence.0.studies") == json.encode(List.filled_by(708, at => at + 1))
+    expect sizes(shown, "own") == (708, 7_080) and sizes(shown, "combined") == (708, 7_080)
   })
 }
 

@@ -21,6 +21,14 @@ pub fn State.studies_of(self, seat: Seat) -> store.Iter<StudyKey, Study, store.I
   @studies.all().under(seat.lab)
 }
 
+// Returns all of a lab's studies, from number 1 on. It fetches them by number, since a proof can't
+// tell that a walk finds the same rows after a rival's have changed.
+pub fn State.notebook(self, seat: Seat) -> List<Study> {
+  List.filled_by(@studies.count_under(seat.lab), at => {
+    @studies.get(seat.study_key(at + 1)) else panic("a lab's studies are numbered without a gap")
+  })
+}
+
 // Returns the new study's number.
 pub fn State.order_study(edit self, seat: Seat, take design: Design, defends: Int? = none) -> Int {
   claim identical(self, State { ..old self, studies: @studies, spending: @spending })

@@ -6,6 +6,7 @@ import server/verbs { Verbs }
 import ./evidence { Analysis, Direction, Sample }
 import ./games { Cursor }
 import ./state { database, State }
+import ./stocktaking { Summary }
 import ./study { Design, GroupSize, Outcomes, Study }
 import ./world { Variable }
 
@@ -18,6 +19,7 @@ pub fn add_routes(edit router: http.Router<Text>) {
   router.write("POST /games/:game/studies/:number/prediction", predict)
   router.write("POST /games/:game/studies/:number/shelve", shelve)
   router.write("POST /games/:game/claims/:number/defense", order_defense)
+  router.read("GET /games/:game/my-evidence", show_own_evidence)
 }
 
 pub data Budget is Json { granted: Int, spent: Int, balance: Int }
@@ -179,4 +181,18 @@ pub fn readings_for(state: State, member_id: Str, game: Str, number: Int) -> Map
   Map.of_pairs(samples.map((outcome, sample) => {
     (outcome, Readings { treated: sample.treated, control: sample.control })
   }))
+}
+
+pub data OwnEvidence is Json { evidence: List<Summary> }
+
+fn show_own_evidence(caller: SignedIn<Text>, request: Request, game: Str) -> OwnEvidence {
+  database.read(request, state => own_evidence_for(state, caller.id, game))
+}
+
+pub fn own_evidence_for(state: State, member_id: Str, game: Str) -> OwnEvidence {
+  seat = state.seat(game, member_id)
+  notebook = state.notebook(seat)
+  OwnEvidence {
+    evidence: stocktaking.summaries(seat.game.variables, seat.lab, notebook, state.published),
+  }
 }
