@@ -1359,6 +1359,80 @@ test "the combined pool is what the field sees once the lab publishes, and stays
   })
 }
 
+test "a published study's unreported outcome is in the combined pool, until it's reported"
+    with scenarios {
+  with_server(() => {
+    class = sign_up_players().finish_rain_studies()
+    _ = class.note(class.ann, 1, "snails")
+    shown = class.own_evidence(class.ann)
+    expect sizes(shown, "published") == (1, 50) and sizes(shown, "combined") == (4, 110)
+    for pool in ["published", "combined"] {
+      expect shown.json_at("evidence.1.{pool}") == shown.json_at("evidence.1.own")
+    }
+  })
+}
+
+test "a lab's questions are in the order of the field's, and are all from this game"
+    with scenarios {
+  with_server(() => {
+    names: List<Text> = ["b", "a_b", "a", "ab", "a1"]
+    world = json.object().put("variables", names).put("links", List<Text>()).finish()
+    class = new_class(world: world)
+    Class { game, prof, ann, .. } = class
+    other = Class { ..class, game: "/games/{new_game(prof, "Methods", world).text_at("id")}" }
+    _ = enroll(prof, other.game, "ann", "Ann Lab")
+    for played in [class, other] {
+      _ = played.go_to_day(1)
+      for cause in names {
+        _ = played.order(ann, cause, names.filter(it => it != cause), 10)
+      }
+
+      _ = played.go_to_day(2)
+    }
+
+    untouched = other.own_evidence(ann)
+    for at, cause in names {
+      for outcome in names.filter(it => it != cause) { _ = class.note(ann, at + 1, outcome) }
+    }
+
+    (own, field) = (class.own_evidence(ann), ann.get("{game}/evidence"))
+    expect own.int_at("evidence.size") == 20
+    for at in 0..20 {
+      for (mine, theirs) in [("cause", "cause"), ("outcome", "outcome"), ("combined", "pooled")] {
+        expect own.json_at("evidence.{at}.{mine}") == field.json_at("evidence.{at}.{theirs}")
+      }
+    }
+
+    expect other.own_evidence(ann).body == untouched.body
+  })
+}
+
+test "asking for its evidence changes nothing that a lab or its rival can read" with scenarios {
+  with_server(() => {
+    class = sign_up_players().finish_rain_studies()
+    paths = ["studies", "budget", "papers", "evidence", "claims", "standings", "my-evidence"]
+    before = class.read_as_each_lab(paths)
+    for lab in [class.ann, class.bo] { expect class.own_evidence(lab).status() == 200 }
+    expect class.read_as_each_lab(paths) == before
+  })
+}
+
+fn Class.read_as_each_lab(self, paths: [Str]) -> List<Text> {
+  [@ann, @bo].flat_map(lab => paths.map(path => lab.get("{@game}/{path}").body))
+}
+
+test "a lab that asks as its result is published counts that result once" with scenarios {
+  with_server(() => {
+    class = sign_up_players().finish_rain_studies()
+    combined = class.own_evidence(class.ann).json_at("evidence.0.combined")
+    _ = simulate(only: [], () => tasks.map_index(4, who => {
+      if who > 0 { expect class.note(class.ann, who, "moss").status() == 201 }
+      expect class.own_evidence(class.ann).json_at("evidence.0.combined") == combined
+      who
+    }))
+  })
+}
+
 test "a lab's 708 studies of one question are all pooled" with scenarios {
   set_time_limit(120s)
   with_server(() => {
@@ -1765,6 +1839,25 @@ fn Model.check_public_record(self, class: Class) {
   }
 }
 
+fn Model.check_own_evidence(self, class: Class) {
+  for lab, client in [class.ann, class.bo] {
+    shown = class.own_evidence(client)
+    run = @studies.filter(it => it.lab == lab)
+    questions = Set.of(run.map(it => (it.cause, it.outcome))).keys().sorted()
+    expect shown.int_at("evidence.size") == questions.size
+    for at, question in questions {
+      path = "evidence.{at}"
+      pool = @studies.filter(it => (it.cause, it.outcome) == question)
+      own = pool.filter(it => it.lab == lab)
+      expect (shown.text_at("{path}.cause"), shown.text_at("{path}.outcome")) == question
+      expect shown.json_at("{path}.studies") == json.encode(own.map(it => it.number))
+      check_pool(shown, "{path}.own", own)
+      check_pool(shown, "{path}.published", pool.filter(it => it.is_published))
+      check_pool(shown, "{path}.combined", pool.filter(it => it.lab == lab or it.is_published))
+    }
+  }
+}
+
 fn ModelStudy.gap(self) -> Int { @readings.treated.sum() - @readings.control.sum() }
 
 // The variance of the gap, over every way to split the subjects.
@@ -1936,6 +2029,7 @@ test "a season of random play agrees with the model" (seed: u64) with scenarios 
 
       for _ in 0..16 { model.act(class, rng.below(model.studies.size), edit rng) }
       model.check_public_record(class)
+      model.check_own_evidence(class)
     }
 
     _ = class.end()
@@ -1944,6 +2038,7 @@ test "a season of random play agrees with the model" (seed: u64) with scenarios 
     model.check_drawers(class)
     model.check_final_standings(final)
     model.check_public_record(class)
+    model.check_own_evidence(class)
   })
 }
 
