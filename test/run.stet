@@ -4,12 +4,16 @@
 import exec
 import json { Json }
 import settings
+import tasks
 import unix
 import web
 import ./harness { Game, go_to_day, sign_up, start }
 
 data Summary is Json { published_samples: Int, shelved_samples: Int }
 data Report is Json { summary: Summary }
+data Pool is Json { samples: Int }
+data Question is Json { own: Pool, combined: Pool }
+data OwnEvidence is Json { evidence: List<Question> }
 
 const lab_count = 100
 
@@ -45,7 +49,17 @@ fn play(url: Url, prof: web.Client) -> Game {
     _ = lab.post("/games/{game.id}/notes", :json(note.finish()))
   }
 
+  _ = tasks.map(labs, lab => check_own_evidence(lab, game))
   game
+}
+
+// The combined pools have the lab's own samples, and the one that each rival has published.
+fn check_own_evidence(lab: web.Client, game: Game) {
+  questions = lab.get_json<OwnEvidence>("/games/{game.id}/my-evidence").evidence
+  if questions.sum(it => it.own.samples) != 29
+      or questions.sum(it => it.combined.samples) != 29 + lab_count - 1 {
+    panic("a lab's evidence has lost a sample, or counted one twice")
+  }
 }
 
 fn main() {
