@@ -112,6 +112,7 @@ data NotebookReplies {
   budget: Outcome<studies.Budget>,
   study: Outcome<studies.StudyReply>,
   readings: Outcome<Map<Text, studies.Readings>>,
+  own_evidence: Outcome<studies.OwnEvidence>,
 }
 
 fn notebook_replies(state: State, asked: Asked) -> NotebookReplies {
@@ -120,6 +121,7 @@ fn notebook_replies(state: State, asked: Asked) -> NotebookReplies {
     budget: outcome(() => studies.budget_for(state, member_id, game)),
     study: outcome(() => studies.study_for(state, member_id, game, number)),
     readings: outcome(() => studies.readings_for(state, member_id, game, number)),
+    own_evidence: outcome(() => studies.own_evidence_for(state, member_id, game)),
   }
 }
 
@@ -138,10 +140,12 @@ fn study_list(state: State, asked: Asked) -> Outcome<studies.StudyList> {
   outcome(() => studies.studies_for(state, asked.member_id, asked.game, asked.cursor))
 }
 
-// Another lab may add or change any study, and spend anything. This leaves out the list of a lab's
-// studies, since a proof can't tell that a walk of a changed table finds the same rows.
+// Another lab may add or change any study, and spend anything, and the reveal may have put anything
+// in the shelved pool. This leaves out the list of a lab's studies, since a proof can't tell that a
+// walk of a changed table finds the same rows.
 pub fn notebook_ignores_rivals(
   edit state: State,
+  other: State,
   asked: Asked,
   key: StudyKey,
   changed: Study,
@@ -153,6 +157,8 @@ pub fn notebook_ignores_rivals(
   before = notebook_replies(state, asked)
   state.studies.put(key, changed)
   state.spending.put((key.0, key.1), spent)
+  state.shelved = copy other.shelved
+  state.drawers_to_open = copy other.drawers_to_open
   after = notebook_replies(state, asked)
   proof_only(identical(before, after))
 }
