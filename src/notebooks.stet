@@ -24,6 +24,11 @@ pub fn State.studies_of(self, seat: Seat) -> store.Iter<StudyKey, Study, store.I
 // Returns all of a lab's studies, from number 1 on. It fetches them by number, since a proof can't
 // tell that a walk finds the same rows after a rival's have changed.
 pub fn State.notebook(self, seat: Seat) -> List<Study> {
+  claim result.size == @studies.count_under(seat.lab)
+  claim every at, study in result {
+    @studies.row((seat.lab.0, seat.lab.1, at + 1)) is some(stored) and identical(stored, study)
+  }
+
   List.filled_by(@studies.count_under(seat.lab), at => {
     @studies.get(seat.study_key(at + 1)) else panic("a lab's studies are numbered without a gap")
   })
