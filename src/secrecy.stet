@@ -112,7 +112,6 @@ data NotebookReplies {
   budget: Outcome<studies.Budget>,
   study: Outcome<studies.StudyReply>,
   readings: Outcome<Map<Text, studies.Readings>>,
-  own_evidence: Outcome<studies.OwnEvidence>,
 }
 
 fn notebook_replies(state: State, asked: Asked) -> NotebookReplies {
@@ -121,7 +120,6 @@ fn notebook_replies(state: State, asked: Asked) -> NotebookReplies {
     budget: outcome(() => studies.budget_for(state, member_id, game)),
     study: outcome(() => studies.study_for(state, member_id, game, number)),
     readings: outcome(() => studies.readings_for(state, member_id, game, number)),
-    own_evidence: outcome(() => studies.own_evidence_for(state, member_id, game)),
   }
 }
 
@@ -160,5 +158,27 @@ pub fn notebook_ignores_rivals(
   state.shelved = copy other.shelved
   state.drawers_to_open = copy other.drawers_to_open
   after = notebook_replies(state, asked)
+  proof_only(identical(before, after))
+}
+
+// A lab's evidence depends on no secret but its own studies, before the reveal or after. This is
+// apart from the other replies, since one proof of them all takes too long.
+pub fn own_evidence_ignores_secrets(
+  edit state: State,
+  other: State,
+  asked: Asked,
+  key: StudyKey,
+  changed: Study,
+) -> ProofOnly<Bool> fails nothing {
+  claim result
+
+  if key.0 == asked.game and key.1 == asked.member_id { return proof_only(true) }
+  before = outcome(() => studies.own_evidence_for(state, asked.member_id, asked.game))
+  state.studies.put(key, changed)
+  state.spending = copy other.spending
+  state.worlds = copy other.worlds
+  state.shelved = copy other.shelved
+  state.drawers_to_open = copy other.drawers_to_open
+  after = outcome(() => studies.own_evidence_for(state, asked.member_id, asked.game))
   proof_only(identical(before, after))
 }
