@@ -56,6 +56,20 @@ which is when the data is drawn. A claim also has to go in the predicted directi
 less. Every published *sample*, which is one outcome of one study, joins the pool for its cause and
 outcome. A pool is tested by shuffling within each sample, and its finding is what the field believes.
 
+**Your own evidence.** Before you pay for a large study or a defense, `GET /my-evidence` shows what
+all the evidence within your reach says. Its `evidence` has an entry for each `cause` and `outcome`
+on which your lab has a result, ordered as in `/evidence`, and has no pages. Every outcome of every
+finished study counts, whether it's undecided, shelved or published. A running study adds nothing.
+- `studies` has the numbers of your studies with a result on that question, lowest first.
+- `own` is the pool of those results.
+- `published` is the field's pool as `/evidence` shows it, or null if there's none.
+- `combined` is the two together, with each sample once. It's the pool that the field would see if
+  you published all of those results now.
+
+Each pool has the usual `samples`, `group_size`, `effect`, `p` and `finding`. Asking is free, changes
+nothing, and can't get you a luckier p-value. It works on every day and after the reveal, and never
+includes a rival's unpublished results. A claim, challenge or defense still rests on one study.
+
 **Papers.** One result can be used in several of these, even after it's been shelved.
 - A *claim* needs a significant result, and goes to the first lab to make it. It may build on up to
   three earlier claims about other questions that share a variable with it.
@@ -119,6 +133,7 @@ cause listed before its outcomes. The other routes are under `/games/ID`:
 | A lab | `GET /budget` | Its grants and spending |
 | | `POST /studies` `{cause, outcomes, group_size, prediction?}` | Orders a study |
 | | `GET /studies`, `/studies/N`, `/studies/N/data` | Its own studies, results and raw readings |
+| | `GET /my-evidence` | Its results, pooled alone and with the published ones |
 | | `POST /studies/N/prediction` `{outcome, expects}` | Files a prediction |
 | | `POST /studies/N/shelve` | Shelves a study |
 | | `POST /claims` `{study, outcome, builds_on?}` | Makes a claim |
@@ -153,6 +168,11 @@ except for the one about shuffles, which would be too slow.
   the reveal, and shares no sample with it. The report's combined pool is the sum of the two, and a
   claim's last replication is that sum less the claim's own sample. That every unpublished sample
   reaches the shelved pool in time, and that the replies show the right pools, is only tested.
+- **A lab's own evidence.** Given a lab's studies, there's an entry for just the game's questions on
+  which they have a result, and it lists just those studies, lowest first. `own` adds up each of their
+  samples once, shuffles included, and `combined` is the published pool plus each of them that isn't in
+  it. That the route passes in the right studies and pools, and the entries' order, is only tested.
+  The compiler checks that asking saves nothing.
 - **Claims and challenges.** A stored claim is significant, and leans on just the claims that it
   builds on and all that they lean on. A stored challenge is to a rival's claim, on the same question,
   at least as large, and its lab's only one to that claim. That a claim goes to the first lab, that
@@ -172,7 +192,9 @@ except for the one about shuffles, which would be too slow.
   exception, and until the reveal they always refuse, in words that don't depend on those either.
   The functions that order, predict, draw data and shelve change no public table, though a defense
   is published as soon as it has its data. What a lab reads of its own work depends on the truth only
-  through its data, and its budget and each of its studies don't depend on a rival's.
+  through its data, and its budget and each of its studies don't depend on a rival's. Its
+  `/my-evidence` also depends on the published pools, but not on a rival's studies, the shelved pool
+  or the true effects themselves, even after the reveal.
   These proofs cover the GETs that src/secrecy.stet lists, trust each handler to
   pass the real caller and do nothing more, and say nothing of timing. They take a stored paper as
   public, so that no reply shows its study's private number is only tested. So is that a lab's *list*
@@ -187,14 +209,16 @@ except for the one about shuffles, which would be too slow.
 
 The rest is only tested:
 - The p-values, against exact ones and textbook error rates.
-- Random seasons, against a plain model of the pools, the points, the last replications, the final
-  standings and the winner. Where a pool is close to p = 0.05, the model accepts either finding.
+- Random seasons, against a plain model of the pools, each lab's own evidence, the points, the last
+  replications, the final standings and the winner. Where a pool is close to p = 0.05, the model
+  accepts either finding.
 - Three pairs of games, which differ only in a shelved study, an unreported outcome or the true
   effects. A rival and the instructor try every route but the reveal, and have to get the same replies.
   A fourth pair differs in a running defense, and there they try every route but ending the day.
 - That changing `INSTRUCTORS` changes nothing in a game that exists.
 - That every name which signing up accepts can be enrolled.
 - Races, crashes and disk failures, in simulation.
-- The largest game, which test/run.stet plays on the built server.
+- The largest game, which test/run.stet plays on the built server. All 100 of its labs ask for their
+  evidence at once.
 - The night when all 264 possible claims are defended, which holds up other writes for about a second.
   test/defenses.stet ends it early. slow/defenses_by_clock.stet waits for the clock, and is run by hand.
