@@ -149,63 +149,68 @@ A defense is refused with 404 if N isn't a claim, then 403 `not_author`, 409 `al
 409 `too_small`, and then as any study is. A refusal costs nothing, and doesn't use up the defense.
 
 ## What's proved, and what's tested
-These are proved for every route and job, taking the store's library on trust. A rule about stored
-rows says what one change may do. Those rules, in src/state.stet, are also checked on every change,
-except for the one about shuffles, which would be too slow.
+The rules below are proved, apart from what each calls only tested. They all have these limits:
+- The proofs take the store's library on trust.
+- A rule about stored data is proved of every change that a route or job can make. It says nothing
+  of data that was saved before the rule existed. The server also checks these rules (src/state.stet)
+  on every change, except for the one about shuffles, which would be too slow.
+- The proofs cover what's stored and how it's added up. It's only tested that a fair request is
+  accepted, that a route saves what was asked for, and that its reply shows the right numbers.
+
+The rules:
 - **New games.** A game's instructor is the account that created it. Code outside the state's module
-  can't add a game unless src/access.stet has allowed that account to. That it allows just the
-  accounts in `INSTRUCTORS`, and that the module has no other way to add one, is only tested.
-- **Planning.** A prediction is marked as in advance just if the study had no data when it was filed.
-  A paper is marked as planned just if its outcome had such a prediction, and for a claim, one in the
-  right direction. That the data can't be foreseen before it's stored is only tested.
+  can't add a game without permission from src/access.stet. That only the accounts in `INSTRUCTORS`
+  get permission, and that the module has no other way to add a game, is only tested.
+- **Planning.** A prediction is marked as in advance exactly when it was filed before the study had
+  data. A paper is marked as planned exactly when its outcome had such a prediction, which for a claim
+  has to be in the claim's direction. That the data can't be foreseen is only tested.
 - **Papers.** A paper's size, effect, p-value and finding are those of the sample that it reports,
-  which comes from its author's own study. A finding is `raises` or `lowers` just if p is 0.05 or
-  less. Working out the difference between a sample's groups, and that the shuffles are fair ones,
-  is only tested.
-- **Pooling.** A pool's count of samples, its size, its difference between groups and each of its
-  shuffles add up each of its samples just once. The published pool has every paper's sample and no
-  other, so it has none of a published study's unreported outcomes. The shelved pool is empty until
-  the reveal, and shares no sample with it. The report's combined pool is the sum of the two, and a
-  claim's last replication is that sum less the claim's own sample. That every unpublished sample
-  reaches the shelved pool in time, and that the replies show the right pools, is only tested.
-- **A lab's own evidence.** Given a lab's studies, there's an entry for just the game's questions on
-  which they have a result, and it lists just those studies, lowest first. `own` adds up each of their
-  samples once, shuffles included, and `combined` is the published pool plus each of them that isn't in
-  it. That the route passes in the right studies and pools, and the entries' order, is only tested.
-  The compiler checks that asking saves nothing.
-- **Claims and challenges.** A stored claim is significant, and leans on just the claims that it
-  builds on and all that they lean on. A stored challenge is to a rival's claim, on the same question,
-  at least as large, and its lab's only one to that claim. That a claim goes to the first lab, that
-  its foundations are related to it, and that a fair paper is accepted, is only tested.
-- **Defenses.** A claim has at most one. It's a study that the claim's author ordered as one, of just
-  that question, at least as large, with the claim's direction predicted in advance. The change that
-  stores its data also stores its one defense paper, and no other study gets such a paper. That a fair
-  defense is accepted, which refusal an unfair one gets, and its paper's number and day, is only tested.
-- **Weakening.** Each challenge or defense counts as just one replication, of the claim that it names,
-  and holds just if it has that claim's finding. A challenge is answered just if it failed, and a
-  defense of that claim held with groups at least twice as large. One more failed replication,
-  answered or not, always lowers the standing of its claim, and of each that leans on it, and of no
-  other. One that holds lowers none. The number of points, adding them up into reputations and final
-  standings, and that the replies show those standings, is only tested.
-- **Shelving and secrets.** No GET that a whole class may send depends on any study, any lab's
-  spending, the shelved pool or the true effects, even in a refusal. The report's two routes are the
-  exception, and until the reveal they always refuse, in words that don't depend on those either.
-  The functions that order, predict, draw data and shelve change no public table, though a defense
-  is published as soon as it has its data. What a lab reads of its own work depends on the truth only
-  through its data, and its budget and each of its studies don't depend on a rival's. Its
-  `/my-evidence` also depends on the published pools, but not on a rival's studies, the shelved pool
-  or the true effects themselves, even after the reveal.
-  These proofs cover the GETs that src/secrecy.stet lists, trust each handler to
-  pass the real caller and do nothing more, and say nothing of timing. They take a stored paper as
-  public, so that no reply shows its study's private number is only tested. So is that a lab's *list*
-  of studies and the replies to writes give nothing away, and that classes are kept apart.
+  which comes from its author's own study. A finding is `raises` or `lowers` exactly when p is 0.05 or
+  less. Working out the difference between a sample's groups, and shuffling fairly, is only tested.
+- **Pooling.** A pool counts each of its samples once, in its size, its effect and its shuffles. The
+  published pool has every paper's sample and no other, so it has none of a published study's
+  unreported outcomes. The shelved pool is empty until the reveal, and has no published sample. The
+  report's combined pool is the two together, and a claim's last replication is that without the
+  claim's own sample. That every unpublished sample reaches the report is only tested.
+- **A lab's own evidence.** It covers exactly the questions on which the lab has a result, and lists
+  the studies with those results, lowest first. `own` counts each of their samples once, and `combined`
+  is the published pool plus those that aren't in it yet. That the route starts from the right studies
+  and pools, and the entries' order, is only tested. The compiler checks that asking saves nothing.
+- **Claims and challenges.** A claim is significant. It leans on the claims that it builds on, on all
+  that they lean on, and on no others. A challenge is to a rival's claim, on the same question, at
+  least as large, and its lab's only one to that claim. That a claim goes to the first lab, and builds
+  only on related claims, is only tested.
+- **Defenses.** A claim has at most one. It's a study that the claim's author ordered as a defense, of
+  that question alone, at least as large, with the claim's direction predicted in advance. Its data and
+  its one defense paper are saved together, and no other study gets such a paper. Which refusal an
+  unfair defense gets, and the paper's number and day, is only tested.
+- **Weakening.** Each challenge or defense counts as one replication of the claim that it names, and
+  holds exactly when it has that claim's finding. A challenge is answered exactly when it failed and a
+  defense of that claim held with groups at least twice as large. Every failed replication, answered
+  or not, lowers the standing of its claim, of each claim that leans on it, and of no other. One that
+  holds lowers none. The number of points, reputations and final standings are only tested.
+- **Shelving.** Standings, and all else that the whole class can read before the reveal, come from the
+  public record alone: the game's settings and day, its roster, its papers and their pools. Neither
+  those replies nor their refusals draw on the stored studies, spending, shelved pool or true effects.
+  The report is always refused until the reveal. Ordering, predicting, drawing data and shelving add
+  nothing to the public record, except that a defense is published as soon as it has its data.
+- **A lab's secrets.** What a lab reads of its own work depends on the truth only through its data,
+  and at `/my-evidence` through the published pools too. Its budget, each of its studies and its
+  `/my-evidence` don't depend on a rival's unpublished work, even after the reveal.
 - **Money.** A lab's spending is the sum of its studies' costs, and is never over its grants. What a
   study costs is only tested.
-- **Days.** Only the instructor ends a day before its deadline. A deadline is at least half a day away
-  when it's set, and is never moved. That a day has one, and ends when it comes, is only tested.
+- **Days.** Only the instructor ends a day before its deadline. A deadline is at least half a game day
+  away when it's set, and is never moved. That a day has one, and ends when it comes, is only tested.
 - **The record.** Data is drawn at most once, as a day ends. Worlds, predictions and papers never
   change. Only the instructor reveals a game, and no study, paper or published pool changes after that.
   That each study does get its data, as it was ordered and from the true effects, is only tested.
+
+The proofs about shelving and secrets cover the GETs that src/secrecy.stet lists, and say nothing of
+timing. They trust each route to pass on the real caller and do nothing more. These are only tested:
+- That the public record itself gives no secret away. For example, the order of a game's variables
+  mustn't show which are causes, and a paper mustn't show its study's private number.
+- That a lab's *list* of studies shows nothing of a rival's, and that replies to writes give nothing away.
+- That nobody outside a game can read it.
 
 The rest is only tested:
 - The p-values, against exact ones and textbook error rates.
