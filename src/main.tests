@@ -64,6 +64,12 @@ fn new_class(prefix: Str = "", days: Int = 6, world: Str = garden) -> Class {
 
 fn Class.go_to_day(self, number: Int) -> Reply { @prof.post("{@game}/days", "\{\"day\":{number}}") }
 
+fn Class.skip_to_day(self, number: Int) {
+  for today in @prof.get(@game).int_at("day")..number {
+    expect @go_to_day(today + 1).status() == 200
+  }
+}
+
 fn Class.order(self, lab: TestClient, cause: Str, outcomes: List<Text>, group_size: Int) -> Reply {
   design = json.object().put("cause", cause).put("outcomes", outcomes).put("group_size", group_size)
   lab.post("{@game}/studies", design.finish())
@@ -101,7 +107,9 @@ fn Class.defend(self, lab: TestClient, target: Int, group_size: Int) -> Reply {
   lab.post("{@game}/claims/{target}/defense", json.object().put("group_size", group_size).finish())
 }
 
-fn Class.end(self) -> Reply { @prof.post("{@game}/reveal", "") }
+fn Class.send_reveal(self, body: Str) -> Reply { @prof.post("{@game}/reveal", body) }
+
+fn Class.end(self) -> Reply { @send_reveal(`{"early":true}`) }
 
 fn Class.balance(self, lab: TestClient) -> Int { lab.get("{@game}/budget").int_at("balance") }
 
@@ -151,7 +159,7 @@ test "no two invented worlds are the same" with scenarios {
     prof = sign_up("prof")
     links = List.filled_by(3, _ => {
       game = "/games/{prof.post("/games", `{"title":"Methods"}`).text_at("id")}"
-      _ = prof.post("{game}/reveal", "")
+      _ = prof.post("{game}/reveal", `{"early":true}`)
       prof.get("{game}/report").json_at("links")
     })
 
@@ -807,6 +815,13 @@ const meadow = `
     {"cause":"moss","outcome":"snails","strength":100}]}
   `
 
+fn Players.enroll_in_meadow(self, days: Int = 6) -> Class {
+  Players { prof, ann, bo, .. } = self
+  game = "/games/{new_game(prof, "Methods", meadow, days).text_at("id")}"
+  for name in ["Ann", "Bo", "Cy", "Di"] { _ = enroll(prof, game, name, "{name} Lab") }
+  Class { game, prof, ann, bo }
+}
+
 // About half of the smallest studies of rain on moss find the effect, and a grant buys this many.
 const small_studies = 12
 
@@ -821,9 +836,8 @@ fn Class.small_study_that_found(self, lab: TestClient, finding: Str) -> Int {
 // Plays a new game to day 2. Ann's claim 1, that rain raises moss, has groups of 10. Bo's claim 2
 // has groups of 100, and builds on it. Paper 3 is Cy's planned challenge to claim 1, which fails.
 fn Players.play_opening(self) -> Class {
-  Players { prof, ann, bo, cy, di } = self
-  class = Class { game: "/games/{new_game(prof, "Methods", meadow).text_at("id")}", prof, ann, bo }
-  for name in ["Ann", "Bo", "Cy", "Di"] { _ = enroll(prof, class.game, name, "{name} Lab") }
+  Players { ann, bo, cy, di, .. } = self
+  class = @enroll_in_meadow()
   _ = class.go_to_day(1)
   _ = class.order(bo, "moss", ["snails"], 100)
   for study in 1..=small_studies {
@@ -1044,6 +1058,77 @@ test "a claim and one that leans on it are defended in the same night" with scen
 }
 
 // ## The reveal
+
+test "an early reveal that isn't confirmed changes nothing, and shows nothing of what's running"
+    with scenarios {
+  with_server(() => {
+    players = sign_up_players()
+    (class, idle) = (players.play_opening(), players.play_opening())
+    Class { game, prof, ann, .. } = class
+    expect class.defend(ann, 1, 100).status() == 201
+    for body in ["", `{}`, `{"early":false}`] {
+      refused = class.send_reveal(body)
+      expect refused.status() == 409 and refused.text_at("error") == "not_last_day"
+      expect refused.body == idle.send_reveal(body).body
+      for advice in ["can't be undone", "running studies get no data", `{"early": true}`] {
+        expect refused.text_at("message").contains(advice)
+      }
+    }
+
+    for body in [`{}`, `{"early":true}`] {
+      expect refusal(ann.post("{game}/reveal", body)) == (403, "not_instructor")
+    }
+
+    expect sign_up("eve").post("{game}/reveal", `{}`).status() == 404
+    expect refusal(prof.get("{game}/report")) == (409, "not_revealed")
+    expect class.go_to_day(3).status() == 200 and class.defense_papers() == 1
+  })
+}
+
+test "a malformed reveal is refused, even on the last day" with scenarios {
+  today = each(2, 6)
+  with_server(() => {
+    class = new_class()
+    class.skip_to_day(today)
+    for body in [
+      `{"early":"yes"}`,
+      `{"early":"true"}`,
+      `{"early":1}`,
+      `{"early":null}`,
+      `{"early":false,"early":true}`,
+      `{"erly":true}`,
+      "nonsense",
+      "true",
+      "null",
+      " ",
+    ] {
+      expect class.send_reveal(body).status() == 400
+    }
+
+    expect class.prof.post("{class.game}/reveal", "early=true", :form).status() == 400
+    expect refusal(class.prof.get("{class.game}/report")) == (409, "not_revealed")
+  })
+}
+
+test "a reveal has to be confirmed on day 0" with scenarios {
+  with_server(() => {
+    class = new_class()
+    expect refusal(class.send_reveal(`{}`)) == (409, "not_last_day")
+    expect class.send_reveal(`{"early":true}`).status() == 200
+    expect refusal(class.send_reveal(`{}`)) == (409, "game_over")
+  })
+}
+
+test "a reveal needs no confirming once the last day has come" with scenarios {
+  body = each("", `{}`, `{"early":false}`, `{"early":true}`)
+  with_server(() => {
+    class = new_class()
+    class.skip_to_day(5)
+    expect refusal(class.send_reveal(`{}`)) == (409, "not_last_day")
+    class.skip_to_day(6)
+    expect class.send_reveal(body).status() == 200
+  })
+}
 
 test "the instructor's reveal ends the game for good" with scenarios {
   with_server(() => {
