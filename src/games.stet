@@ -158,7 +158,7 @@ fn end_day_on_time(edit state: State, edit tx: Tx, id: Str) {
 fn reveal_game(caller: SignedIn<Text>, request: Request, game: Str) -> Response {
   database.write(request, caller, (state, tx) => {
     state.game_to_run(game, tx.user_id).check_open()
-    state.end_game(tx, game)
+    state.end_game(tx, game, is_confirmed: false)
     http.json_of(200, game_for(state, tx.user_id, game))
   })
 }

@@ -9,6 +9,7 @@ import server/two_worlds
 import server/scenarios {
   Reply, TestClient, anonymous, as_user, day, kill, minute, move_clock, power_loss, start, wait,
 }
+import ./game { Days }
 
 fn with_server(scene: fn()) {
   customers = access_test.names.map(name => "{name}prof").join(",")
@@ -1127,6 +1128,34 @@ test "a reveal needs no confirming once the last day has come" with scenarios {
     expect refusal(class.send_reveal(`{}`)) == (409, "not_last_day")
     class.skip_to_day(6)
     expect class.send_reveal(body).status() == 200
+  })
+}
+
+type RevealBody = empty | unstated | early(Bool) | quoted(Text)
+
+fn RevealBody.json(self) -> Text {
+  match self {
+    :empty => ""
+    :unstated => `{}`
+    :early(is_early) => json.object().put("early", is_early).finish()
+    :quoted(words) => json.object().put("early", words).finish()
+  }
+}
+
+test "a game of any length ends before its last day only if its instructor confirms that" (
+  days: Days,
+  body: RevealBody,
+) with scenarios {
+  with_server(() => {
+    class = new_class(days: days)
+    for today in 0..=days {
+      class.skip_to_day(today)
+      _ = class.ann.post("{class.game}/reveal", `{"early":true}`)
+      _ = class.send_reveal(body.json())
+      should_end = body is :early(true) or (today == days and body is not :quoted(_))
+      expect class.ann.get(class.game).json_at("revealed") == "{should_end}"
+      if should_end { break }
+    }
   })
 }
 

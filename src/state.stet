@@ -379,7 +379,12 @@ pub fn State.end_day(edit self, tx: Tx, id: Str) {
 }
 
 // A study that's still running never gets its data.
-pub fn State.end_game(edit self, tx: Tx, id: Str) {
+pub fn State.end_game(edit self, tx: Tx, id: Str, is_confirmed: Bool) {
+  // Without confirmation, a class loses none of its days.
+  claim if not is_confirmed and (old @games).get(id) is some(was) and was.day < was.days {
+    fails and identical(self, old self)
+  }
+
   game = @games.get(id) else panic("a game is never removed")
   @games.put(id, Game { ..game, is_revealed: true, day_ends_at: none })
   for lab in @labs.all().under(id).keys() { @drawers_to_open.put(lab, tx.now) }
