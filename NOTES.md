@@ -18,6 +18,7 @@
 13. Asking for `/my-evidence` changes nothing: no study's status, budget, pool or standing.
 14. What a lab reads at `/my-evidence` doesn't depend on a rival's unpublished work, even after the
     reveal, and depends on the true effects only through data that the lab can already see.
+15. No game ends before its last day unless its instructor confirmed that.
 
 ## Other rules that a user would notice
 - Being listed gives no right in anyone else's game, and a listed account can play a lab in one.

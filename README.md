@@ -38,7 +38,7 @@ call $prof $game/days '{"day": 2}'    # or wait until tomorrow
 
 call $ann $game/claims '{"study": 1, "outcome": "moss"}'
 call $bo $game/claims/1/challenges '{"study": 1}'
-call $prof $game/reveal '{}'
+call $prof $game/reveal '{"early": true}'    # since this is only day 2 of 14
 call $prof $game/report
 ```
 
@@ -105,8 +105,12 @@ has its `lab` and `group_size`, and says whether it `held`, was `planned`, is a 
 
 A lab's reputation is the sum of its claims' standings, plus 1 for each challenge (2 if planned).
 
-**The reveal** ends the game. Each claim then faces one last, planned replication: the pool of every
-other sample on its question, published or shelved, if that's at least as large as the original.
+**The reveal** ends the game. It can't be undone, and any running studies get no data. So before the
+last day it needs the body `{"early": true}`, or else gets 409 `not_last_day` and changes nothing. On
+the last day it needs no confirmation. An empty body, or `{}`, means that `early` is false.
+
+**The last replication.** At the reveal, each claim faces one more, planned replication: the pool of
+every other sample on its question, published or shelved, if that's at least as large as the original.
 That pool includes its defense. The lab with the highest final reputation wins. Beside each claimed
 effect, the report has `defense_held` and `defense_effect`, from a study that couldn't be shelved.
 Both are null if no defense was published.
@@ -129,7 +133,7 @@ cause listed before its outcomes. The other routes are under `/games/ID`:
 |-|-|-|
 | Instructor | `POST /labs` `{student, name}` | Enrolls an account as a lab |
 | | `POST /days` `{day}` | Starts day 1, or a later day early. Otherwise days pass by themselves |
-| | `POST /reveal` | Ends the game |
+| | `POST /reveal` `{early?}` | Ends the game. Before the last day, `early` has to be true |
 | A lab | `GET /budget` | Its grants and spending |
 | | `POST /studies` `{cause, outcomes, group_size, prediction?}` | Orders a study |
 | | `GET /studies`, `/studies/N`, `/studies/N/data` | Its own studies, results and raw readings |
@@ -147,6 +151,9 @@ cause listed before its outcomes. The other routes are under `/games/ID`:
 
 A defense is refused with 404 if N isn't a claim, then 403 `not_author`, 409 `already_defended` or
 409 `too_small`, and then as any study is. A refusal costs nothing, and doesn't use up the defense.
+
+A reveal is refused with 400 if its body isn't JSON, has another field, or has an `early` that isn't
+true or false. Then come 404, 403 `not_instructor`, 409 `game_over` and 409 `not_last_day`.
 
 ## What's proved, and what's tested
 The rules below are proved, apart from what each calls only tested. They all have these limits:

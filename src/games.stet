@@ -155,10 +155,19 @@ fn end_day_on_time(edit state: State, edit tx: Tx, id: Str) {
   state.end_day(tx, id)
 }
 
-fn reveal_game(caller: SignedIn<Text>, request: Request, game: Str) -> Response {
+data Reveal is Json { early: Bool = false }
+
+fn reveal_game(
+  caller: SignedIn<Text>,
+  request: Request,
+  game: Str,
+  body: http.Body,
+  sent: http.Later<Reveal>,  // read later, since the body may be empty
+) -> Response {
+  is_confirmed = not body.bytes.is_empty() and sent.read().early
   database.write(request, caller, (state, tx) => {
     state.game_to_run(game, tx.user_id).check_open()
-    state.end_game(tx, game, is_confirmed: false)
+    state.end_game(tx, game, is_confirmed)
     http.json_of(200, game_for(state, tx.user_id, game))
   })
 }

@@ -2187,6 +2187,17 @@ fn set_up_class(name: Str) -> Customer {
   _ = past.go_to_day(2)
   _ = past.end()
 
+  // The access test doesn't find a request that works for these by itself.
+  expect ann.get("{past.game}/report").status() == 200
+  for list in [
+    "/games",
+    "{class.game}/papers",
+    "{class.game}/studies",
+    "{past.game}/report/shelved",
+  ] {
+    expect ann.get("{list}?from=").status() == 200
+  }
+
   spare = log_in("{name}prof")
   Customer { people: [prof, ann, bo], leavers: [(spare, spare.new_request("POST", "/logout", ""))] }
 }

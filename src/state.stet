@@ -386,6 +386,13 @@ pub fn State.end_game(edit self, tx: Tx, id: Str, is_confirmed: Bool) {
   }
 
   game = @games.get(id) else panic("a game is never removed")
+  if game.day < game.days and not is_confirmed {
+    fail error.conflict(
+      "a reveal can't be undone, and any running studies get no data. To end the game before its last day, send \{\"early\": true}",
+      code: "not_last_day",
+    )
+  }
+
   @games.put(id, Game { ..game, is_revealed: true, day_ends_at: none })
   for lab in @labs.all().under(id).keys() { @drawers_to_open.put(lab, tx.now) }
 }
