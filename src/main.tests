@@ -1337,6 +1337,117 @@ test "a fluke stands until the reveal, when the shelved studies weaken it and wh
   })
 }
 
+// ## Late challenges
+
+// Plays new games to day 2, until Ann has claim 1, that rain raises moss, with groups of 10, and Cy
+// has a planned study that would fail as a challenge to it. Bo's claim 2 builds on claim 1. Di
+// shelves a study of claim 1's question, so its last replication pools Cy's and hers.
+fn Players.hold_back_a_challenge(self, cy_size: Int = 10, di_size: Int = 200) -> Class {
+  Players { ann, bo, cy, di, .. } = self
+  for _ in 0..100 {
+    class = @enroll_in_meadow()
+    _ = class.go_to_day(1)
+    _ = class.order(bo, "moss", ["snails"], 100)
+    for (lab, size) in [(ann, 10), (cy, cy_size), (di, di_size)] {
+      _ = class.order(lab, "rain", ["moss"], size)
+    }
+
+    _ = class.predict(cy, 1, "moss", "raises")
+    _ = class.go_to_day(2)
+    if class.finding(ann, 1, "moss") != "raises" { continue }
+    if class.finding(cy, 1, "moss") != "no_effect" { continue }
+    _ = class.make_claim(ann, 1, "moss")
+    _ = class.make_claim(bo, 1, "snails", [1])
+    _ = class.shelve(di, 1)
+    expect class.standings() == [10, 14]
+    return class
+  }
+
+  panic("100 games had no such findings")
+}
+
+fn Class.challenge_on_day(self, lab: TestClient, number: Int) {
+  @skip_to_day(number)
+  expect @challenge(lab, 1, 1).status() == 201
+}
+
+// One field of each item in one of the report's lists.
+fn Class.reported(self, list: Str, field: Str) -> List<Int> {
+  final = @prof.get("{@game}/report")
+  List.filled_by(final.int_at("{list}.size"), at => final.int_at("{list}.{at}.{field}"))
+}
+
+test "a late challenge is answered by the last replication, in the final standings alone"
+    with scenarios {
+  with_server(() => {
+    players = sign_up_players()
+    class = players.hold_back_a_challenge()
+    Class { game, bo, .. } = class
+    class.challenge_on_day(players.cy, 6)
+    record = class.public_record(bo)
+    expect class.standings() == [0, 10]
+    expect bo.get("{game}/claims/1").json_at("replications.0.answered") == "false"
+
+    kill()
+    start([])
+    expect class.send_reveal("").status() == 200
+    expect class.reported("claims", "standing") == [0, 10]
+    expect class.reported("claims", "final_standing") == [18, 12]
+    expect class.reported("labs", "reputation") == [0, 10, 2, 0]
+    expect class.reported("labs", "final_reputation") == [18, 12, 2, 0]
+    expect bo.get("{game}/report").text_at("labs.0.lab") == "Ann Lab"
+    expect class.public_record(bo) == record
+  })
+}
+
+test "a late challenge that a defense has answered costs the same in the end" with scenarios {
+  with_server(() => {
+    players = sign_up_players()
+    class = players.hold_back_a_challenge()
+    _ = class.defend(class.ann, 1, 100)
+    class.challenge_on_day(players.cy, 6)
+    _ = class.end()
+    expect class.reported("claims", "final_standing") == [28, 12]
+  })
+}
+
+test "a late challenge is one from the day of the reveal, or the day before" with scenarios {
+  (challenge_day, reveal_day, standings) =
+    each((5, 6, [18, 12]), (4, 6, [10, 10]), (2, 3, [18, 12]), (2, 4, [10, 10]))
+  with_server(() => {
+    players = sign_up_players()
+    class = players.hold_back_a_challenge()
+    class.challenge_on_day(players.cy, challenge_day)
+    class.skip_to_day(reveal_day)
+    _ = class.end()
+    expect class.reported("claims", "final_standing") == standings
+  })
+}
+
+// Plays new games to their end, until a small last replication of claim 1 goes this way.
+fn Players.play_until_last_replication(self, has_held: Bool, cy_size: Int) -> Class {
+  for _ in 0..100 {
+    class = @hold_back_a_challenge(cy_size, di_size: 10)
+    class.challenge_on_day(@cy, 6)
+    _ = class.end()
+    final = @prof.get("{class.game}/report")
+    if final.json_at("claims.0.last_replication_held") == "{has_held}" { return class }
+  }
+
+  panic("100 last replications went the other way")
+}
+
+test "a late challenge is answered only if the last replication holds, and is twice as large"
+    with scenarios {
+  set_time_limit(120s)
+  (has_held, cy_size, standings) =
+    each((true, 10, [18, 12]), (false, 10, [-10, 6]), (true, 11, [10, 10]))
+  with_server(() => {
+    class = sign_up_players().play_until_last_replication(has_held, cy_size)
+    expect class.reported("claims", "final_standing") == standings
+  })
+}
+
 // ## A lab's own evidence
 
 fn Class.own_evidence(self, lab: TestClient) -> Reply { lab.get("{@game}/my-evidence") }
