@@ -1910,9 +1910,10 @@ data ModelStudy {
 const no_lab = -1
 
 data ModelClaim { number: Int, study: ModelStudy, builds_on: List<Int> }
-data ModelChallenge { target: Int, study: ModelStudy }
+data ModelChallenge { target: Int, study: ModelStudy, day: Int }
 
 data Model {
+  day: Int = 1,
   studies: List<ModelStudy> = [],
   claims: List<ModelClaim> = [],
   challenges: List<ModelChallenge> = [],
@@ -1932,6 +1933,15 @@ fn Model.defense_of(self, made: ModelClaim) -> ModelStudy? {
   @studies.first_where(it => it.defends == made.number)
 }
 
+// The claim's defense, and for a late challenge its last replication, once there is one.
+fn Model.possible_answers(self, made: ModelClaim, challenge: ModelChallenge) -> List<ModelStudy> {
+  if challenge.study.lab == no_lab { return [] }
+  defense = @studies.filter(it => it.defends == made.number)
+  last = @challenges.filter(it => it.target == made.number and it.study.lab == no_lab)
+  is_late = challenge.day == @day or challenge.day == @day - 1
+  if is_late { defense + last.map(it => it.study) } else { defense }
+}
+
 fn Model.standing(self, made: ModelClaim) -> Int {
   var points = 4 * made.builds_on.size
     + if made.study.planned == made.study.finding { 20 } else { 10 }
@@ -1949,10 +1959,10 @@ fn Model.standing(self, made: ModelClaim) -> Int {
     for challenge in @challenges.filter(it => it.target == original.number) {
       has_held = challenge.study.finding == original.study.finding
       times = if challenge.study.planned == "" { 1 } else { 2 }
-      is_answered = defense is some(study)
-        and study.finding == original.study.finding
-        and challenge.study.size <= study.size / 2
-        and challenge.study.lab != no_lab
+      is_answered = @possible_answers(original, challenge).any(study => {
+        study.finding == original.study.finding and challenge.study.size <= study.size / 2
+      })
+
       if original.number == made.number {
         points += times * if has_held { 5 } else if is_answered { -1 } else { -5 }
       }
@@ -1985,7 +1995,7 @@ fn Model.act(edit self, class: Class, at: Int, edit rng: Rng) {
         and study.size >= original.study.size
         and not @challenges.any(it => it.target == original.number and it.study.lab == study.lab)
       if is_fair {
-        @challenges.push(ModelChallenge { target: original.number, study })
+        @challenges.push(ModelChallenge { target: original.number, study, day: @day })
       }
 
       (class.challenge(lab, study.number, original.number), is_fair)
@@ -2164,15 +2174,16 @@ fn Model.with_last_replications(self, final: Reply) -> Model {
     others =
       @studies.filter(it => it.is_about(own) and (it.lab, it.number) != (own.lab, own.number))
     has_held = final.json_at("claims.{at}.last_replication_held")
-    if others.sum(it => it.size) < own.size {
+    size = others.sum(it => it.size)
+    if size < own.size {
       expect has_held == "null"
       continue
     }
 
     finding = possible_findings(others).first_where(it => "{it == own.finding}" == has_held)
     expect finding is not none
-    study = ModelStudy { ..own, lab: no_lab, planned: own.finding, finding: finding else "" }
-    ended.challenges.push(ModelChallenge { target: made.number, study })
+    study = ModelStudy { ..own, lab: no_lab, size, planned: own.finding, finding: finding else "" }
+    ended.challenges.push(ModelChallenge { target: made.number, study, day: @day })
   }
 
   ended
@@ -2241,6 +2252,7 @@ test "a season of random play agrees with the model" (seed: u64) with scenarios 
 
       for made in copy model.claims { model.try_defense(class, made, edit rng) }
       _ = class.go_to_day(tomorrow)
+      model.day = tomorrow
       for edit study in model.studies {
         if study.finding != "" { continue }
         late = class.predict(labs[study.lab], study.number, study.outcome, "raises")
@@ -2257,6 +2269,8 @@ test "a season of random play agrees with the model" (seed: u64) with scenarios 
       model.check_own_evidence(class)
     }
 
+    model.day += rng.below(2)  // A quiet day makes fewer of the challenges late.
+    class.skip_to_day(model.day)
     _ = class.end()
     final = class.prof.get("{class.game}/report")
     model.check_questions(final)

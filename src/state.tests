@@ -477,6 +477,66 @@ test "a published defense can challenge the opposite claim, and is still pooled 
   expect state.literature("g").challenge_points("ann") == 2
 }
 
+// ## Late challenges
+
+type PlayDay = Int where 2 <= it <= 5
+type ClaimNumber = Int where 1 <= it <= 3
+type FairSize = Int where 20 <= it <= 45
+
+data Attempt { target: ClaimNumber, day: PlayDay, group_size: FairSize }
+type Attempts = List<Attempt> where it.size <= 5
+
+// Each attempt is a new lab's failed challenge to a claim in `debate`. Bo has two unpublished
+// studies of each claim's question, which find the effect.
+fn final_report(attempts: [Attempt], shelved_size: FairSize, reveal_day: PlayDay) -> json.Doc {
+  var state = debate()
+  causes: List<Variable> = ["rain", "dew", "fog"]
+  for cause in causes + causes {
+    _ = add_result(edit state, "bo", cause, "moss", shelved_size)
+  }
+
+  for at, Attempt { target, day, group_size } in attempts.sorted_by(it => it.day) {
+    rival = "rival{at}"
+    state.games.put("g", Game { ..new_game(), day })
+    state.labs.insert(("g", rival), Lab { name: "Lab {at}" })
+    number = add_result(edit state, rival, causes[target - 1], "moss", group_size, shift: 0)
+    force_paper(edit state, rival, number, :challenge(target))
+  }
+
+  state.games.put("g", Game { ..new_game(), day: reveal_day, is_revealed: true })
+  state.open_drawer(("g", "bo"))
+  json.parse(json.encode(report.report_for(state, "prof", "g") else panic("the report is ready")))
+}
+
+test "whenever a challenge fails, it costs less in the end just if it was late and is outweighed" (
+  attempts: Attempts,
+  shelved_size: FairSize,
+  reveal_day: PlayDay,
+) {
+  made = attempts.filter(it => it.day <= reveal_day)
+  final = final_report(made, shelved_size, reveal_day)
+  var expected: List<Int> = [10, 14, 10]
+  for at, outcome in final.at("claims").items() {
+    has_held = outcome.at("last_replication_held").bool()
+    expected[at] += if has_held { 10 } else { -10 }
+    if at == 0 and not has_held { expected[1] -= 4 }
+
+    challenges = made.filter(it => it.target == at + 1)
+    note_size = if at == 0 { 20 } else { 0 }
+    pooled_size = note_size + 2 * shelved_size + challenges.sum(it => it.group_size)
+    for challenge in challenges {
+      is_late = [reveal_day - 1, reveal_day].has(challenge.day)
+      is_answered = is_late and has_held and challenge.group_size <= pooled_size / 2
+      expected[at] -= if is_answered { 1 } else { 5 }
+      if at == 0 {
+        expected[1] -= if is_answered { 1 } else { 2 }
+      }
+    }
+  }
+
+  expect final.at("claims").items().map(it => it.at("final_standing").int()) == expected
+}
+
 // ## Secrets
 
 type FewStudies = Int where 0 <= it <= 3
