@@ -4,7 +4,8 @@
 1. A study counts as planned in advance only if its prediction was filed before its data existed.
 2. No sample enters a pooled result twice.
 3. Shelved studies have no effect on public standing until the final reveal.
-4. Every failed replication, answered or not, weakens its claim and every claim that leans on it.
+4. Every failed replication, answered or not, weakens its claim and every claim that leans on it, in
+   the final standings too.
 5. Nobody sees the true effects, or a rival's unpublished work, before the reveal.
 6. A lab never spends more than it has been granted, and pays once for each study.
 7. The record is never rewritten: data isn't redrawn, predictions and papers aren't changed, and
@@ -19,6 +20,7 @@
 14. What a lab reads at `/my-evidence` doesn't depend on a rival's unpublished work, even after the
     reveal, and depends on the true effects only through data that the lab can already see.
 15. No game ends before its last day unless its instructor confirmed that.
+16. A game keeps the scoring that it began with.
 
 ## Other rules that a user would notice
 - Being listed gives no right in anyone else's game, and a listed account can play a lab in one.
@@ -49,6 +51,8 @@
 - The last replication is weighted as planned, and pools all the other samples once each, including
   published ones. So one failed, unplanned challenge can cost a claim 5 points and then 10 more.
   A defense alone is enough data for one, so it can gain or lose its claim 10 points twice.
+- A late challenge's own sample counts toward the size of the last replication that answers it.
+- A game's scoring is fixed when it's created, even if it's still on day 0. No reply says which it has.
 - A claim and its opposite can both stand. A lab may build on its own claims, and on shaken ones.
 - Standings and reputations can be negative. Labs that tie are listed by name.
 - Even the instructor can't see the true effects or the shelved studies before the reveal.

@@ -115,6 +115,14 @@ That pool includes its defense. The lab with the highest final reputation wins. 
 effect, the report has `defense_held` and `defense_effect`, from a study that couldn't be shelved.
 Both are null if no defense was published.
 
+**Late challenges.** A challenge is *late* if it was published on the game day of the reveal, or on
+the day before. A last replication that holds answers each failed late challenge to its claim whose
+groups are at most half its pooled `group_size`. That challenge then costs what any answered one does,
+for its claim and each that leans on it. This changes only the report's `final_standing`,
+`final_reputation` and order of labs, and not `/claims` or `/standings`. Only a defense answers any
+other challenge, and nothing answers a failed defense. A game that was created before the server had
+this rule keeps its scoring, in which only a defense answers a challenge.
+
 ## Routes
 Bodies are JSON. `POST /join` and `POST /login` take a `name` and a `password`, and return a bearer
 `token`, which `POST /logout` ends. A refusal has an `error` code and a `message`. If a list has a

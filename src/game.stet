@@ -16,6 +16,8 @@ pub data Game {
   day_minutes: DayMinutes,
   daily_grant: DailyGrant,
   variables: List<Variable>,  // in alphabetical order, which says nothing of what causes what
+  // Whether last replications answer late challenges. The default is for older, stored games.
+  answers_late_challenges: Bool = false,
   // Deadlines go by this count and never by the clock, which can be set back. Day 0 is for
   // enrolling, and lasts until the instructor ends it.
   day: Size = 0,

@@ -94,6 +94,7 @@ fn create(caller: SignedIn<Text>, request: Request, new: NewGame) -> Response {
       day_minutes: new.day_minutes,
       daily_grant: new.daily_grant,
       variables: hidden.variables.sorted(),
+      answers_late_challenges: true,
     }
 
     state.add_game(creator, id, game, hidden)

@@ -117,5 +117,5 @@ pub fn last_replication(state: State, unsealed: Unsealed, made: Claim) -> Replic
 
   others = try other_samples(state, unsealed, made).analysis()
   if not made.is_fairly_tested_by(others) { return none }
-  made.replication(paper: none, lab: "", result: others, is_planned: true)
+  made.replication(paper: none, lab: "", day: unsealed.game.day, result: others, is_planned: true)
 }

@@ -1,6 +1,7 @@
 // The field's claims, which of them lean on which, and the standing that each has.
 import error
 import ./evidence { Analysis, Direction, Points }
+import ./game { Game }
 import ./paper { Footing, Paper }
 
 // A claim has the number of the paper that made it.
@@ -37,17 +38,18 @@ fn Claim.can_support(self, cause: Str, outcome: Str) -> Bool {
 // ## Replications
 
 // One lab's try at the claim numbered `target`. `paper` is the number of the challenge or defense,
-// which the report's last replication doesn't have.
+// which the report's last replication doesn't have. That one's `day` is the reveal's.
 pub data Replication {
   paper: Int?,
   lab: Text,
   target: Int,
+  day: Size,
   group_size: Size,
   effect: Points,
   has_held: Bool,
   is_planned: Bool,
   is_defense: Bool,
-  is_answered: Bool = false,  // set by `with_answers`
+  is_answered: Bool = false,  // set by `with_answers` and `at_reveal`
 }
 
 // A smaller study would fail too often by chance, which would make sabotage cheap.
@@ -59,6 +61,7 @@ pub fn Claim.replication(
   self,
   paper: Int?,
   lab: Str,
+  day: Size,
   result: Analysis,
   is_planned: Bool,
   is_defense: Bool = false,
@@ -67,6 +70,7 @@ pub fn Claim.replication(
     paper,
     lab,
     target: @number,
+    day,
     group_size: result.group_size,
     effect: result.effect,
     has_held: result.finding == @direction(),
@@ -75,15 +79,17 @@ pub fn Claim.replication(
   }
 }
 
-// Returns whether this is a defense that answers `other`, whichever of them came first.
-fn Replication.answers(self, other: Replication) -> Bool {
+// Returns whether this held, and `other` is a small, failed challenge to the same claim.
+fn Replication.outweighs(self, other: Replication) -> Bool {
   @target == other.target
-    and @is_defense
     and @has_held
     and not other.is_defense
     and not other.has_held
     and 2 * other.group_size <= @group_size
 }
+
+// Returns whether this is a defense that answers `other`, whichever of them came first.
+fn Replication.answers(self, other: Replication) -> Bool { @is_defense and @outweighs(other) }
 
 // Marks the failed challenges that a defense has answered.
 pub fn with_answers(replications: [Replication]) -> List<Replication> {
@@ -97,6 +103,21 @@ pub fn with_answers(replications: [Replication]) -> List<Replication> {
 
 spec fn marked(tried: Replication, all: [Replication]) -> Replication {
   Replication { ..tried, is_answered: all.any(it => it.answers(tried)) }
+}
+
+// Returns whether this last replication answers `other`, as having come too late for a defense.
+fn Replication.answers_late(self, other: Replication) -> Bool {
+  @outweighs(other) and other.day >= @day - 1
+}
+
+// Returns all that counts toward the final standings. `last` has the claims' last replications.
+pub fn at_reveal(game: Game, published: [Replication], last: [Replication]) -> List<Replication> {
+  answered = published.map(tried => {
+    has_late_answer = game.answers_late_challenges and last.any(it => it.answers_late(tried))
+    Replication { ..tried, is_answered: tried.is_answered or has_late_answer }
+  })
+
+  answered + last
 }
 
 // ## Standing
@@ -225,7 +246,9 @@ pub fn Literature.add(edit self, number: Int, paper: Paper) {
     :challenge(target) | :defense(target) => {
       original = @find(target) else panic("a replication comes after its claim")
       is_defense = paper.kind is :defense(_)
-      tried = original.replication(number, paper.author, paper.result, paper.is_planned, is_defense)
+      tried = original.replication(
+        number, paper.author, paper.day, paper.result, paper.is_planned, is_defense,
+      )
       @replications.push(tried)
     }
   }

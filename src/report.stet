@@ -11,6 +11,7 @@ import ./games { Cursor }
 import ./game { LabKey }
 import ./hindsight { Comparison, Verdict }
 import ./journal { lab_name }
+import ./literature
 import ./state { database, State, Unsealed }
 import ./studies { PredictionReply, analyses, prediction_reply }
 import ./world { Link }
@@ -108,7 +109,7 @@ fn judge_claims(state: State, unsealed: Unsealed) -> List<ClaimOutcome> {
   (truth, field) = (state.truth(unsealed), state.literature(unsealed.game_id))
   last_replications =
     field.claims.filter_map(made => hindsight.last_replication(state, unsealed, made))
-  all_replications = field.replications + last_replications
+  all_replications = literature.at_reveal(unsealed.game, field.replications, last_replications)
   field.claims.map(made => {
     true_effect = truth.effect(made.paper.cause, made.paper.outcome)
     defense = field.replications.first_where(it => it.is_defense and it.target == made.number)

@@ -18,6 +18,7 @@ fn new_game() -> Game {
     day_minutes: 60,
     daily_grant: 300,
     variables: ["moss", "rain"],
+    answers_late_challenges: true,
   }
 }
 
@@ -35,6 +36,8 @@ test "a game keeps its instructor and its settings" {
   expect not allows(class(), "ann", state => state.games.insert("h", new_game()))
   expect not allows(class(), "prof", state => state.games.remove("g"))
   expect not allows(class(), "prof", state => state.games.put("g", Game { ..new_game(), days: 9 }))
+  rescored = Game { ..new_game(), answers_late_challenges: false }
+  expect not allows(class(), "prof", state => state.games.put("g", rescored))
 }
 
 test "only the instructor adds a lab, and can't play one" {
