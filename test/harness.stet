@@ -22,10 +22,14 @@ pub fn start() -> exec.Child {
   server
 }
 
-pub fn sign_up(url: Url, name: Str) -> web.Client {
+pub fn sign_up(url: Url, name: Str) -> web.Client { send_name(url, "/join", name) }
+
+pub fn log_in(url: Url, name: Str) -> web.Client { send_name(url, "/login", name) }
+
+fn send_name(url: Url, path: Url, name: Str) -> web.Client {
   var api = web.Client { site: web.site(url), timeout: 60s }
   login = json.object().put("name", name).put("password", "a long password")
-  api.auth = web.bearer_from_secret(api.post_json<Joined>("/join", login.finish()).token, url)
+  api.auth = web.bearer_from_secret(api.post_json<Joined>(path, login.finish()).token, url)
   api
 }
 
