@@ -111,7 +111,9 @@ pub fn last_replication(state: State, unsealed: Unsealed, made: Claim) -> Replic
   claim if result is some(last) {
     last.target == made.number
       and last.is_planned
+      and last.day == unsealed.game.day
       and other_samples(state, unsealed, made).analysis() is some(others)
+      and last.group_size == others.group_size
       and last.has_held == (others.finding == made.paper.result.finding)
   }
 

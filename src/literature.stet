@@ -112,12 +112,27 @@ fn Replication.answers_late(self, other: Replication) -> Bool {
 
 // Returns all that counts toward the final standings. `last` has the claims' last replications.
 pub fn at_reveal(game: Game, published: [Replication], last: [Replication]) -> List<Replication> {
+  claim result == published.map(tried => marked_late(game, tried, last)) + last
+
   answered = published.map(tried => {
     has_late_answer = game.answers_late_challenges and last.any(it => it.answers_late(tried))
     Replication { ..tried, is_answered: tried.is_answered or has_late_answer }
   })
 
   answered + last
+}
+
+// What README.md says of a late challenge. It calls none of the code above, so that it checks that.
+spec fn marked_late(game: Game, tried: Replication, last: [Replication]) -> Replication {
+  is_failed_challenge = not tried.has_held and not tried.is_defense
+  has_answer = game.answers_late_challenges and is_failed_challenge and last.any(it => {
+    it.target == tried.target
+      and it.has_held
+      and it.day - tried.day <= 1
+      and tried.group_size <= it.group_size / 2
+  })
+
+  Replication { ..tried, is_answered: tried.is_answered or has_answer }
 }
 
 // ## Standing
@@ -217,6 +232,53 @@ pub proof fn what_it_does_with_answers(
       it => made.impact_of(marked(it, after)),
     )
   }
+}
+
+// A published failure still does that in the final standings. Publishing a result doesn't change
+// the last replications, which pool it either way.
+pub proof fn a_failure_counts_at_reveal(
+  game: Game,
+  made: Claim,
+  before: [Replication],
+  after: [Replication],
+  at: Size,
+  last: [Replication],
+) {
+  require at < after.size and before == after[..at] + after[at + 1..]
+  require not after[at].has_held
+  require after[at].target == made.number or made.footing.leans_on.has(after[at].target)
+
+  claim made.standing(at_reveal(game, with_answers(after), last))
+    < made.standing(at_reveal(game, with_answers(before), last))
+
+  sum_same(
+    before,
+    it => made.impact_of(marked_late(game, marked(it, before), last)),
+    it => made.impact_of(marked_late(game, marked(it, after), last)),
+  )
+}
+
+// So does a last replication that fails. Here `before` and `after` are lists of those.
+pub proof fn a_last_failure_counts(
+  game: Game,
+  made: Claim,
+  published: [Replication],
+  before: [Replication],
+  after: [Replication],
+  at: Size,
+) {
+  require at < after.size and before == after[..at] + after[at + 1..]
+  require not after[at].has_held
+  require after[at].target == made.number or made.footing.leans_on.has(after[at].target)
+
+  claim made.standing(at_reveal(game, published, after))
+    < made.standing(at_reveal(game, published, before))
+
+  sum_same(
+    published,
+    it => made.impact_of(marked_late(game, it, before)),
+    it => made.impact_of(marked_late(game, it, after)),
+  )
 }
 
 // ## A whole game's claims

@@ -205,6 +205,7 @@ spec fn State.has_replication(self, game_id: Str, tried: Replication) -> Bool {
     and original.kind is :discovery(_)
     and tried.target == target
     and tried.lab == paper.author
+    and tried.day == paper.day
     and tried.group_size == paper.result.group_size
     and tried.effect == paper.result.effect
     and tried.is_planned == paper.is_planned
