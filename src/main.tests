@@ -1890,6 +1890,38 @@ test "whatever fails as the drawers are opened, the report counts each sample on
   })
 }
 
+// ## Idempotency keys
+
+fn keyed(client: TestClient, key: Str) -> TestClient { client.with_header("idempotency-key", key) }
+
+fn Class.spent(self, lab: TestClient) -> Int { lab.get("{@game}/budget").int_at("spent") }
+
+test "a key lasts 30 days from its first use, across restarts, and then counts as new"
+    with scenarios {
+  with_server(() => {
+    class = new_class(days: 60, world: meadow)
+    _ = class.go_to_day(1)
+    first = class.order(keyed(class.ann, "k"), "rain", ["moss"], 200)
+
+    // These end 25 hours, 29 days and just under 30 days after the first use.
+    for pause in [25h, 29 * day - 25h, day - 5m] {
+      wait(pause)
+      again = class.order(keyed(class.ann, "k"), "rain", ["moss"], 200)
+      expect class.spent(class.ann) == 420
+      expect again.status() == 201 and again.body == first.body
+      expect class.ann.get("{class.game}/studies").int_at("studies.size") == 1
+      kill()
+      start([])
+    }
+
+    wait(each(10m, day + 5m))
+    expect class.ann.get(class.game).status() == 401  // Her token has lapsed too.
+    ann = log_in("ann")
+    expect class.order(keyed(ann, "k"), "rain", ["moss"], 200).int_at("number") == 2
+    expect class.spent(ann) == 840
+  })
+}
+
 // ## A whole season, against a plain model
 
 // The model is written from README.md. It takes each study's readings and finding from the server,
