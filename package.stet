@@ -10,3 +10,5 @@ limits src/main.stet
   only src/studies, src/submissions may use src/state.State.seat, src/state.State.seat_to_play
   only src/report may use src/state.State.unseal
   nobody may use saved_state.Tx.skip_proof
+  // A write that's made in either of these ways would be done again when it's retried.
+  nobody may use saved_state.Database.change, rules.Actor.ignore_idempotency_key

@@ -1922,6 +1922,51 @@ test "a key lasts 30 days from its first use, across restarts, and then counts a
   })
 }
 
+// Who sends each write under a game's path, and its body, in an order that works in the swamp.
+const every_write: List<(Text, Text, Text)> = [
+  ("prof", "labs", `{"student":"ann","name":"Ann Lab"}`),
+  ("prof", "labs", `{"student":"bo","name":"Bo Lab"}`),
+  ("prof", "days", `{"day":1}`),
+  ("ann", "studies", `{"cause":"rain","outcomes":["moss"],"group_size":10}`),
+  ("bo", "studies", `{"cause":"rain","outcomes":["moss"],"group_size":10}`),
+  ("ann", "studies/1/prediction", `{"outcome":"moss","expects":"raises"}`),
+  ("prof", "days", `{"day":2}`),
+  ("bo", "studies/1/shelve", ""),
+  ("ann", "claims", `{"study":1,"outcome":"moss"}`),
+  ("bo", "notes", `{"study":1,"outcome":"moss"}`),
+  ("bo", "claims/1/challenges", `{"study":1}`),
+  ("ann", "claims/1/defense", `{"group_size":10}`),
+  ("prof", "reveal", `{"early":true}`),
+]
+
+type HoursLeft = Int where 1 <= it <= 720
+
+test "any write that's retried within 30 days gets its first reply, even after a new login" (
+  hours_left: HoursLeft,
+  loses_power: Bool,
+) with scenarios {
+  with_server(() => {
+    for name in ["prof", "ann", "bo"] { _ = sign_up(name) }
+    created = new_game(keyed(log_in("prof"), "new"), "Methods", swamp)
+    first = send_every_write(created)
+    expect first.all(((status, _)) => status is 200 | 201)
+
+    if loses_power { power_loss() }
+    wait(30 * day - hours_left * 1h)
+    if loses_power { start([]) }
+    expect new_game(keyed(log_in("prof"), "new"), "Methods", swamp).body == created.body
+    expect send_every_write(created) == first
+  })
+}
+
+fn send_every_write(created: Reply) -> List<(Int, Text)> {
+  List.filled_by(every_write.size, at => {
+    (name, path, body) = every_write[at]
+    reply = keyed(log_in(name), "key {at}").post("/games/{created.text_at("id")}/{path}", body)
+    (reply.status(), reply.body)
+  })
+}
+
 // ## A whole season, against a plain model
 
 // The model is written from README.md. It takes each study's readings and finding from the server,
