@@ -21,6 +21,7 @@
     reveal, and depends on the true effects only through data that the lab can already see.
 15. No game ends before its last day unless its instructor confirmed that.
 16. A game keeps the scoring that it began with.
+17. A write that's retried under its key within 30 days happens once.
 
 ## Other rules that a user would notice
 - Being listed gives no right in anyone else's game, and a listed account can play a lab in one.

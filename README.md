@@ -125,8 +125,13 @@ this rule keeps its scoring, in which only a defense answers a challenge.
 
 ## Routes
 Bodies are JSON. `POST /join` and `POST /login` take a `name` and a `password`, and return a bearer
-`token`, which `POST /logout` ends. A refusal has an `error` code and a `message`. If a list has a
-`next`, pass it as `?from=`. Send an `idempotency-key` header to make a write safe to retry.
+`token`. It lasts 30 days, or until `POST /logout`, so log in again during a longer game. A refusal has
+an `error` code and a `message`. If a list has a `next`, pass it as `?from=`.
+
+Send an `idempotency-key` header to make a write safe to retry. The same request under the same key
+then gets the first reply, and isn't done again. A key belongs to your account, and lasts 30 days from
+its first use, across restarts and logins. After that it counts as new. A refused write doesn't use
+up its key. Signing up, logging in and logging out ignore keys.
 
 A new account's name can't have an `@` in it, since the server can't tell whose email address is
 whose. `POST /join` refuses one with 400 `bad_name`.

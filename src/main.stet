@@ -41,10 +41,12 @@ fn main() {
   port = settings.port("PORT") else 8080
   instructors = Instructors { names: settings.list("INSTRUCTORS") else [] }
   http_config = http.Config { max_body: 65_536, logged_params: ["game"] }
+  store_options = saved_state.Options { idempotency_key_ttl: 30 * 24h }
 
   // Check the settings first, since opening the data may upgrade it, and that can't be undone.
   http_config.validate(host)
-  with saved_state.Store = database.open(), settings.Given = settings.give(instructors) {
+  with saved_state.Store = database.open(store_options),
+      settings.Given = settings.give(instructors) {
     cores.each(config.core_count(port), _ => {
       http.serve(
         host,
