@@ -1967,6 +1967,24 @@ fn send_every_write(created: Reply) -> List<(Int, Text)> {
   })
 }
 
+fn Class.use_up_keys(self, lab: TestClient, count: Int) {
+  for at in 0..count { expect @shelve(keyed(lab, "shelve {at}"), 1).status() == 200 }
+}
+
+test "an account has at most 5,000 keys, and all else still works past that" with scenarios {
+  set_time_limit(5m)
+  with_server(() => {
+    players = sign_up_players()
+    (class, di) = (players.hold_back_a_challenge(), players.di)
+    class.use_up_keys(di, 5_000)
+    expect class.order(keyed(di, "one more"), "rain", ["moss"], 10).status() == 429
+    expect class.spent(di) == 420
+    expect class.shelve(keyed(di, "shelve 0"), 1).status() == 200
+    expect class.order(di, "rain", ["moss"], 10).status() == 201
+    expect class.order(keyed(class.bo, "one more"), "rain", ["moss"], 10).status() == 201
+  })
+}
+
 // ## A whole season, against a plain model
 
 // The model is written from README.md. It takes each study's readings and finding from the server,
