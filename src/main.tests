@@ -1985,6 +1985,42 @@ test "an account has at most 5,000 keys, and all else still works past that" wit
   })
 }
 
+test "no other route, game, login, restart or race gets an account more keys, until some lapse"
+    with scenarios {
+  set_time_limit(5m)
+  with_server(() => {
+    class = class_with_one_discovery()
+    Class { game, prof, ann, bo } = class
+    other = Class { ..class, game: "/games/{new_game(prof, "Methods", swamp, 60).text_at("id")}" }
+    _ = enroll(prof, other.game, "ann", "Ann Lab")
+    _ = other.go_to_day(1)
+    _ = class.make_claim(bo, 1, "moss")
+    expect other.order(keyed(ann, "oldest"), "rain", ["moss"], 10).status() == 201
+
+    wait(2 * day)
+    class.use_up_keys(ann, 4_997)
+    raced = tasks.map_index(4, at => other.shelve(keyed(ann, "race {at}"), 1).status())
+    expect raced.sorted() == [200, 200, 429, 429]
+
+    power_loss()
+    start(["INSTRUCTORS=ann"])
+    wait(27 * day)
+    flooder = keyed(log_in("ann"), "one more")
+    expect refusal(create_game(flooder)) == (429, "too_many")
+    for (_, path, body) in every_write {
+      for played in [game, other.game] {
+        expect refusal(flooder.post("{played}/{path}", body)) == (429, "too_many")
+      }
+    }
+
+    expect other.spent(ann) == 40 and class.standings() == [10]
+
+    wait(day + 5m)  // Just the oldest key has now lapsed.
+    expect class.shelve(flooder, 1).status() == 200
+    expect class.shelve(keyed(log_in("ann"), "two more"), 1).status() == 429
+  })
+}
+
 // ## A whole season, against a plain model
 
 // The model is written from README.md. It takes each study's readings and finding from the server,
