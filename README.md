@@ -133,6 +133,9 @@ then gets the first reply, and isn't done again. A key belongs to your account, 
 its first use, across restarts and logins. After that it counts as new. A refused write doesn't use
 up its key. Signing up, logging in and logging out ignore keys.
 
+An account may have at most 5,000 keys in those 30 days. Past that, a write under a new key gets 429
+`too_many` and changes nothing. Its retries, its writes without a key and other accounts still work.
+
 A new account's name can't have an `@` in it, since the server can't tell whose email address is
 whose. `POST /join` refuses one with 400 `bad_name`.
 

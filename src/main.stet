@@ -41,7 +41,10 @@ fn main() {
   port = settings.port("PORT") else 8080
   instructors = Instructors { names: settings.list("INSTRUCTORS") else [] }
   http_config = http.Config { max_body: 65_536, logged_params: ["game"] }
-  store_options = saved_state.Options { idempotency_key_ttl: 30 * 24h }
+  store_options = saved_state.Options {
+    idempotency_key_ttl: 30 * 24h,
+    max_idempotency_keys_per_caller: 5_000,
+  }
 
   // Check the settings first, since opening the data may upgrade it, and that can't be undone.
   http_config.validate(host)
