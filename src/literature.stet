@@ -273,12 +273,6 @@ pub proof fn a_last_failure_counts(
 
   claim made.standing(at_reveal(game, published, after))
     < made.standing(at_reveal(game, published, before))
-
-  sum_same(
-    published,
-    it => made.impact_of(marked_late(game, it, before)),
-    it => made.impact_of(marked_late(game, it, after)),
-  )
 }
 
 // ## A whole game's claims
