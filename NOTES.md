@@ -1,5 +1,9 @@
 # Notes
 
+## Open questions
+- Should a key outlast a wrong clock? Its 30 days go by the server's clock, as deadlines do. So a
+  clock that briefly runs 20 days fast can make keys over 10 days old lapse, and a retry pay twice.
+
 ## Rules that must always hold
 1. A study counts as planned in advance only if its prediction was filed before its data existed.
 2. No sample enters a pooled result twice.
@@ -62,5 +66,9 @@
 - After the reveal, `/claims` and `/standings` stay as they were. Final standings are in the report.
 - The report leaves out a question that has no true effect and no data. Just after a large game's
   reveal it takes a few seconds, and past 20 s it answers 503, to be asked for again.
+- Another request under a used key gets 409 `key_reused`. If the server's memory was half full, a reply
+  of over 2,000 bytes wasn't kept, and its retry gets 409 `already_done`.
+- The 429 for too many keys comes before a game's own refusals. Its `retry-after` says a day, but
+  there's only room for a new key once an old one lapses.
 - Data is kept for good. Neither games nor accounts can be deleted.
 - Quotas: 200 games for each instructor, 100 labs in a game, and 20 running studies for each lab.

@@ -17,6 +17,10 @@ create a game. The list decides nothing else: whoever created a game runs it, li
 **A listed name belongs to whoever signs up with it first,** so list your instructors after they have
 signed up, and then restart the server.
 
+Days end by the server's clock, and a deadline is never moved. So if a wrong clock leaves a deadline
+far off, the instructor can end that day by hand, with `POST /days`. Idempotency keys lapse by that
+clock too, so one that runs fast shortens their 30 days.
+
 With a new server running as `INSTRUCTORS=prof tmp/main`, this plays a very short game:
 
 ```sh
@@ -208,10 +212,15 @@ The rules:
   its one defense paper are saved together, and no other study gets such a paper. Which refusal an
   unfair defense gets, and the paper's number and day, is only tested.
 - **Weakening.** Each challenge or defense counts as one replication of the claim that it names, and
-  holds exactly when it has that claim's finding. A challenge is answered exactly when it failed and a
-  defense of that claim held with groups at least twice as large. Every failed replication, answered
-  or not, lowers the standing of its claim, of each claim that leans on it, and of no other. One that
-  holds lowers none. The number of points, reputations and final standings are only tested.
+  holds exactly when it has that claim's finding. In the public standings, a challenge is answered
+  exactly when it failed and a defense of that claim held with groups at least twice as large. Every
+  failed replication, answered or not, lowers the standing of its claim, of each claim that leans on it,
+  and of no other. One that holds lowers none. The number of points, and reputations, are only tested.
+- **Final standings.** They add an answer to exactly the failed late challenges whose claim's last
+  replication held with groups at least twice as large, and add none in a game with the older scoring.
+  Every failed challenge, defense or last replication still lowers the final standing of its claim, and
+  of each that leans on it. A game's scoring never changes. Which scoring a new or a stored game has,
+  and that the report adds up the right replications, is only tested.
 - **Shelving.** Standings, and all else that the whole class can read before the reveal, come from the
   public record alone: the game's settings and day, its roster, its papers and their pools. Neither
   those replies nor their refusals draw on the stored studies, spending, shelved pool or true effects.
@@ -224,6 +233,9 @@ The rules:
   study costs is only tested.
 - **Days.** Only the instructor ends a day before its deadline. A deadline is at least half a game day
   away when it's set, and is never moved. That a day has one, and ends when it comes, is only tested.
+- **Early reveals.** Before a game's last day, the code that ends it refuses and changes nothing, unless
+  it's told of a confirmation. That only `{"early": true}` counts as one, and that the state's module
+  has no other way to end a game, is only tested.
 - **The record.** Data is drawn at most once, as a day ends. Worlds, predictions and papers never
   change. Only the instructor reveals a game, and no study, paper or published pool changes after that.
   That each study does get its data, as it was ordered and from the true effects, is only tested.
@@ -240,6 +252,10 @@ The rest is only tested:
 - Random seasons, against a plain model of the pools, each lab's own evidence, the points, the last
   replications, the final standings and the winner. Where a pool is close to p = 0.05, the model
   accepts either finding.
+- Random challenges, of any day and size, against what each should cost in the final standings.
+- That games from before the rule on late challenges keep their scoring. test/older_games.stet opens
+  data that such a build wrote.
+- That each kind of write happens once if it's retried within 30 days, and the limit of 5,000 keys.
 - Three pairs of games, which differ only in a shelved study, an unreported outcome or the true
   effects. A rival and the instructor try every route but the reveal, and have to get the same replies.
   A fourth pair differs in a running defense, and there they try every route but ending the day.

@@ -1,4 +1,6 @@
 # Reviews
+The owner has settled all nine questions below. Numbers 3, 5, 7 and 8 led to the rules in README.md on
+late challenges, early reveals and idempotency keys. Numbers 1, 2, 4, 6 and 9 stay as they are.
 
 ## 2027-01-07, of 88bd30d
 **No bug found.**
@@ -66,7 +68,7 @@ Each of these was seen, and is allowed by README.md or NOTES.md, but could hurt 
 - **Fishing.** In 10 games, a lab that claimed every fluke never beat one with a single planned, true claim.
 
 ### For the owner to decide
-These come after the six above, which are still open. Each was seen, 7 and 9 on a simulated clock.
+These come after the six above. Each was seen, 7 and 9 on a simulated clock.
 
 7. **A retry is only safe for a day.** README.md says that an `idempotency-key` makes a write safe to
    retry, and gives no limit. Ann's order for 420 credits, sent again under its key after 23 hours, got
