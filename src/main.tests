@@ -5,130 +5,21 @@ import tasks
 import server/access_test { Customer }
 import server/request_search
 import server/rules
-import server/two_worlds
 import server/scenarios {
   Reply, TestClient, anonymous, as_user, day, kill, minute, move_clock, power_loss, start, wait,
 }
+import server/two_worlds
 import ./game { Days }
+import ./scenes/helpers {
+  Class, Readings, create_game, enroll, every_item, keyed, log_in, new_class, new_game,
+  planned_order, refusal, send_name, sign_up,
+}
+import ./scenes/worlds { garden, meadow, other_swamp, swamp }
 
 fn with_server(scene: fn()) {
   customers = access_test.names.map(name => "{name}prof").join(",")
   scenarios.run(main, settings: ["INSTRUCTORS=prof,{customers}"], scene)
 }
-
-fn send_name(path: Str, name: Str) -> Reply {
-  anonymous().post(path, "name={name.percent_encode()}&password=a+long+password", :form)
-}
-
-fn sign_up(name: Str) -> TestClient { as_user(name).with_login(send_name("/join", name)) }
-
-fn log_in(name: Str) -> TestClient { as_user(name).with_login(send_name("/login", name)) }
-
-// `game` is the game's path.
-data Class { game: Text, prof: TestClient, ann: TestClient, bo: TestClient }
-
-fn enroll(prof: TestClient, game: Str, student: Str, lab: Str) -> Reply {
-  prof.post("{game}/labs", json.object().put("student", student).put("name", lab).finish())
-}
-
-// Rain raises moss, which raises snails, which lower kale. Nothing touches owls. Simulated
-// randomness is the same on each run, but a change in how much of it is drawn gives other data. One
-// study of owls in 20 is a fluke, so a scene has to look at its finding before it relies on one.
-const garden = `
-  {"variables":["rain","moss","snails","kale","owls"],"links":[
-    {"cause":"rain","outcome":"moss","strength":100},
-    {"cause":"moss","outcome":"snails","strength":100},
-    {"cause":"snails","outcome":"kale","strength":-100}]}
-  `
-
-const planned_order = `
-  {"cause":"rain","outcomes":["moss"],"group_size":40,
-    "prediction":{"outcome":"moss","expects":"raises"}}
-  `
-
-fn new_game(prof: TestClient, title: Str, world: Str, days: Int = 6) -> Reply {
-  prof.post(
-    "/games",
-    "\{\"title\":\"{title}\",\"days\":{days},\"daily_grant\":500,\"world\":{world}}",
-  )
-}
-
-// Each name begins with `prefix`, so that two classes can share a server.
-fn new_class(prefix: Str = "", days: Int = 6, world: Str = garden) -> Class {
-  prof = sign_up("{prefix}prof")
-  game = "/games/{new_game(prof, "{prefix}Methods", world, days).text_at("id")}"
-  (ann, bo) = (sign_up("{prefix}ann"), sign_up("{prefix}bo"))
-  expect enroll(prof, game, "{prefix}ann", "{prefix}Ann Lab").status() == 201
-  expect enroll(prof, game, "{prefix}bo", "{prefix}Bo Lab").status() == 201
-  Class { game, prof, ann, bo }
-}
-
-fn Class.go_to_day(self, number: Int) -> Reply { @prof.post("{@game}/days", "\{\"day\":{number}}") }
-
-fn Class.skip_to_day(self, number: Int) {
-  for today in @prof.get(@game).int_at("day")..number {
-    expect @go_to_day(today + 1).status() == 200
-  }
-}
-
-fn Class.order(self, lab: TestClient, cause: Str, outcomes: List<Text>, group_size: Int) -> Reply {
-  design = json.object().put("cause", cause).put("outcomes", outcomes).put("group_size", group_size)
-  lab.post("{@game}/studies", design.finish())
-}
-
-fn Class.predict(self, lab: TestClient, study: Int, outcome: Str, expects: Str) -> Reply {
-  prediction = json.object().put("outcome", outcome).put("expects", expects)
-  lab.post("{@game}/studies/{study}/prediction", prediction.finish())
-}
-
-fn Class.shelve(self, lab: TestClient, study: Int) -> Reply {
-  lab.post("{@game}/studies/{study}/shelve", "")
-}
-
-fn Class.note(self, lab: TestClient, study: Int, outcome: Str) -> Reply {
-  lab.post("{@game}/notes", json.object().put("study", study).put("outcome", outcome).finish())
-}
-
-fn Class.make_claim(
-  self,
-  lab: TestClient,
-  study: Int,
-  outcome: Str,
-  builds_on: List<Int> = [],
-) -> Reply {
-  body = json.object().put("study", study).put("outcome", outcome).put("builds_on", builds_on)
-  lab.post("{@game}/claims", body.finish())
-}
-
-fn Class.challenge(self, lab: TestClient, study: Int, target: Int) -> Reply {
-  lab.post("{@game}/claims/{target}/challenges", json.object().put("study", study).finish())
-}
-
-fn Class.defend(self, lab: TestClient, target: Int, group_size: Int) -> Reply {
-  lab.post("{@game}/claims/{target}/defense", json.object().put("group_size", group_size).finish())
-}
-
-fn Class.send_reveal(self, body: Str) -> Reply { @prof.post("{@game}/reveal", body) }
-
-fn Class.end(self) -> Reply { @send_reveal(`{"early":true}`) }
-
-fn Class.balance(self, lab: TestClient) -> Int { lab.get("{@game}/budget").int_at("balance") }
-
-fn Class.finding(self, lab: TestClient, study: Int, outcome: Str) -> Text {
-  lab.get("{@game}/studies/{study}").text_at("results.{outcome}.finding")
-}
-
-// Returns the JSON of each item in a list, from all of its pages.
-fn every_item(client: TestClient, path: Str, list: Str) -> List<Text> {
-  var items = List<Text>(), page = client.get(path)
-  loop {
-    for at in 0..page.int_at("{list}.size") { items.push(page.json_at("{list}.{at}")) }
-    if page.json_at("next") == "null" { return items }
-    page = client.get("{path}?from={page.text_at("next")}")
-  }
-}
-
-fn refusal(reply: Reply) -> (Int, Text) { (reply.status(), reply.text_at("error")) }
 
 // ## Games
 
@@ -211,8 +102,6 @@ test "the instructor enrolls each student once, under a name of their own" with 
 }
 
 // ## Who may create a game
-
-fn create_game(client: TestClient) -> Reply { client.post("/games", `{"title":"Methods 501"}`) }
 
 test "only a listed account creates a game" with scenarios {
   scenarios.run(main, settings: ["INSTRUCTORS= Prof ,,dean"], () => {
@@ -732,8 +621,7 @@ test "the first significant result makes a claim, which may build on related one
   })
 }
 
-// Each lab has found that rain raises moss. A long search of a race also redraws the data, so this
-// needs an effect that no study can miss.
+// Ann and Bo have each found that rain raises moss, in the swamp.
 fn class_with_one_discovery() -> Class {
   class = new_class(world: swamp)
   _ = class.go_to_day(1)
@@ -810,12 +698,6 @@ fn sign_up_players() -> Players {
   }
 }
 
-const meadow = `
-  {"variables":["rain","moss","snails"],"links":[
-    {"cause":"rain","outcome":"moss","strength":100},
-    {"cause":"moss","outcome":"snails","strength":100}]}
-  `
-
 fn Players.enroll_in_meadow(self, days: Int = 6) -> Class {
   Players { prof, ann, bo, .. } = self
   game = "/games/{new_game(prof, "Methods", meadow, days).text_at("id")}"
@@ -852,16 +734,6 @@ fn Players.play_opening(self) -> Class {
   _ = class.challenge(cy, class.small_study_that_found(cy, "no_effect"), 1)
   expect class.standings() == [0, 10]
   class
-}
-
-// The standing of each claim.
-fn Class.standings(self) -> List<Int> {
-  listed = @prof.get("{@game}/claims")
-  List.filled_by(listed.int_at("claims.size"), at => listed.int_at("claims.{at}.standing"))
-}
-
-fn Class.public_record(self, reader: TestClient) -> List<Text> {
-  ["claims", "papers", "evidence", "standings"].map(path => reader.get("{@game}/{path}").body)
 }
 
 test "a claim's author orders one defense, which is secret while it runs" with scenarios {
@@ -918,17 +790,6 @@ test "a defense has the limits of any study, after its own" with scenarios {
     expect class.balance(ann) == balance
     expect refusal(class.defend(class.bo, 2, 99)) == (409, "too_small")
   })
-}
-
-fn Class.reputation(self, lab: Str) -> Int {
-  listed = @prof.get("{@game}/standings")
-  for at in 0..listed.int_at("standings.size") {
-    if listed.text_at("standings.{at}.lab") == lab {
-      return listed.int_at("standings.{at}.reputation")
-    }
-  }
-
-  panic("every lab is listed")
 }
 
 test "a defense is published when the day ends, and its lab can't take it back" with scenarios {
@@ -1273,14 +1134,6 @@ test "a defense that's running at the reveal gets no data, paper or refund" with
   })
 }
 
-data Readings is json.Json { treated: List<Int> = [], control: List<Int> = [] }
-
-// How much more the treated subjects saw of an outcome than the controls did, in all.
-fn Class.gap(self, lab: TestClient, study: Int, outcome: Str) -> Int {
-  readings = json.decode<Readings>(lab.get("{@game}/studies/{study}/data").json_at(outcome))
-  readings.treated.sum() - readings.control.sum()
-}
-
 // From day 2, runs small studies of rain on owls until one is a fluke, and returns its claim. It
 // waits for one that the rest of the data leans against, so that the rest can't confirm it by luck.
 fn Class.claim_a_fluke(self, lab: TestClient, earlier_gap: Int) -> Int {
@@ -1449,8 +1302,6 @@ test "a late challenge is answered only if the last replication holds, and is tw
 }
 
 // ## A lab's own evidence
-
-fn Class.own_evidence(self, lab: TestClient) -> Reply { lab.get("{@game}/my-evidence") }
 
 // The count of samples and the group size, of one pool in a reply's first entry.
 fn sizes(reply: Reply, pool: Str) -> (Int, Int) {
@@ -1677,30 +1528,7 @@ test "a lab's 708 studies of one question are all pooled" with scenarios {
 
 // ## Secrets and failures
 
-// Four chains lead from rain to moss, so even the smallest study is sure to find that effect. The
-// next tests need small studies, since they try every reading that they see as an input.
-const swamp = `
-  {"variables":["rain","dew","fog","moss","snails"],"links":[
-    {"cause":"rain","outcome":"dew","strength":100},
-    {"cause":"rain","outcome":"fog","strength":100},
-    {"cause":"dew","outcome":"fog","strength":100},
-    {"cause":"rain","outcome":"moss","strength":100},
-    {"cause":"dew","outcome":"moss","strength":100},
-    {"cause":"fog","outcome":"moss","strength":100},
-    {"cause":"moss","outcome":"snails","strength":100}]}
-  `
-
-// Here snails come first, and nothing touches them. Rain does the same to moss.
-const other_swamp = `
-  {"variables":["snails","rain","fog","dew","moss"],"links":[
-    {"cause":"snails","outcome":"moss","strength":-60},
-    {"cause":"rain","outcome":"dew","strength":100},
-    {"cause":"rain","outcome":"fog","strength":100},
-    {"cause":"fog","outcome":"dew","strength":100},
-    {"cause":"rain","outcome":"moss","strength":100},
-    {"cause":"dew","outcome":"moss","strength":100},
-    {"cause":"fog","outcome":"moss","strength":100}]}
-  `
+// These tests need small studies, since they try every reading that they see as an input.
 
 // This plays twice, and Ann does her hidden work in only one of the worlds. Then the others try
 // every route, and the test fails if they're sent anything different.
@@ -1800,8 +1628,6 @@ fn class_with_one_claim() -> Class {
   class
 }
 
-fn Class.defense_papers(self) -> Int { @bo.get("{@game}/papers").body.count(`"kind":"defense"`) }
-
 test "defenses that race each other and the end of the day give one study and one paper"
     with scenarios {
   with_server(() => {
@@ -1891,10 +1717,6 @@ test "whatever fails as the drawers are opened, the report counts each sample on
 }
 
 // ## Idempotency keys
-
-fn keyed(client: TestClient, key: Str) -> TestClient { client.with_header("idempotency-key", key) }
-
-fn Class.spent(self, lab: TestClient) -> Int { lab.get("{@game}/budget").int_at("spent") }
 
 test "a key lasts 30 days from its first use, across restarts, and then counts as new"
     with scenarios {

@@ -1,0 +1,171 @@
+// What the scenes share: a class of players, the requests that they send, and ways to read replies.
+import json
+import server/scenarios { Reply, TestClient, anonymous, as_user }
+import ./worlds { garden }
+
+// ## Accounts and replies
+
+pub fn send_name(path: Str, name: Str) -> Reply {
+  anonymous().post(path, "name={name.percent_encode()}&password=a+long+password", :form)
+}
+
+pub fn sign_up(name: Str) -> TestClient { as_user(name).with_login(send_name("/join", name)) }
+
+pub fn log_in(name: Str) -> TestClient { as_user(name).with_login(send_name("/login", name)) }
+
+pub fn keyed(client: TestClient, key: Str) -> TestClient {
+  client.with_header("idempotency-key", key)
+}
+
+pub fn refusal(reply: Reply) -> (Int, Text) { (reply.status(), reply.text_at("error")) }
+
+// Returns the JSON of each item in a list, from all of its pages.
+pub fn every_item(client: TestClient, path: Str, list: Str) -> List<Text> {
+  var items = List<Text>(), page = client.get(path)
+  loop {
+    for at in 0..page.int_at("{list}.size") { items.push(page.json_at("{list}.{at}")) }
+    if page.json_at("next") == "null" { return items }
+    page = client.get("{path}?from={page.text_at("next")}")
+  }
+}
+
+// ## A class
+
+// `game` is the game's path.
+pub data Class { game: Text, prof: TestClient, ann: TestClient, bo: TestClient }
+
+pub fn create_game(client: TestClient) -> Reply { client.post("/games", `{"title":"Methods 501"}`) }
+
+pub fn new_game(prof: TestClient, title: Str, world: Str, days: Int = 6) -> Reply {
+  prof.post(
+    "/games",
+    "\{\"title\":\"{title}\",\"days\":{days},\"daily_grant\":500,\"world\":{world}}",
+  )
+}
+
+pub fn enroll(prof: TestClient, game: Str, student: Str, lab: Str) -> Reply {
+  prof.post("{game}/labs", json.object().put("student", student).put("name", lab).finish())
+}
+
+// Each name begins with `prefix`, so that two classes can share a server.
+pub fn new_class(prefix: Str = "", days: Int = 6, world: Str = garden) -> Class {
+  prof = sign_up("{prefix}prof")
+  game = "/games/{new_game(prof, "{prefix}Methods", world, days).text_at("id")}"
+  (ann, bo) = (sign_up("{prefix}ann"), sign_up("{prefix}bo"))
+  expect enroll(prof, game, "{prefix}ann", "{prefix}Ann Lab").status() == 201
+  expect enroll(prof, game, "{prefix}bo", "{prefix}Bo Lab").status() == 201
+  Class { game, prof, ann, bo }
+}
+
+// ## What the instructor does
+
+pub fn Class.go_to_day(self, number: Int) -> Reply {
+  @prof.post("{@game}/days", "\{\"day\":{number}}")
+}
+
+pub fn Class.skip_to_day(self, number: Int) {
+  for today in @prof.get(@game).int_at("day")..number {
+    expect @go_to_day(today + 1).status() == 200
+  }
+}
+
+pub fn Class.send_reveal(self, body: Str) -> Reply { @prof.post("{@game}/reveal", body) }
+
+pub fn Class.end(self) -> Reply { @send_reveal(`{"early":true}`) }
+
+// ## What a lab does
+
+pub const planned_order = `
+  {"cause":"rain","outcomes":["moss"],"group_size":40,
+    "prediction":{"outcome":"moss","expects":"raises"}}
+  `
+
+pub fn Class.order(
+  self,
+  lab: TestClient,
+  cause: Str,
+  outcomes: List<Text>,
+  group_size: Int,
+) -> Reply {
+  design = json.object().put("cause", cause).put("outcomes", outcomes).put("group_size", group_size)
+  lab.post("{@game}/studies", design.finish())
+}
+
+pub fn Class.predict(self, lab: TestClient, study: Int, outcome: Str, expects: Str) -> Reply {
+  prediction = json.object().put("outcome", outcome).put("expects", expects)
+  lab.post("{@game}/studies/{study}/prediction", prediction.finish())
+}
+
+pub fn Class.shelve(self, lab: TestClient, study: Int) -> Reply {
+  lab.post("{@game}/studies/{study}/shelve", "")
+}
+
+pub fn Class.note(self, lab: TestClient, study: Int, outcome: Str) -> Reply {
+  lab.post("{@game}/notes", json.object().put("study", study).put("outcome", outcome).finish())
+}
+
+pub fn Class.make_claim(
+  self,
+  lab: TestClient,
+  study: Int,
+  outcome: Str,
+  builds_on: List<Int> = [],
+) -> Reply {
+  body = json.object().put("study", study).put("outcome", outcome).put("builds_on", builds_on)
+  lab.post("{@game}/claims", body.finish())
+}
+
+pub fn Class.challenge(self, lab: TestClient, study: Int, target: Int) -> Reply {
+  lab.post("{@game}/claims/{target}/challenges", json.object().put("study", study).finish())
+}
+
+pub fn Class.defend(self, lab: TestClient, target: Int, group_size: Int) -> Reply {
+  lab.post("{@game}/claims/{target}/defense", json.object().put("group_size", group_size).finish())
+}
+
+// ## What a lab reads of its own
+
+pub fn Class.balance(self, lab: TestClient) -> Int { lab.get("{@game}/budget").int_at("balance") }
+
+pub fn Class.spent(self, lab: TestClient) -> Int { lab.get("{@game}/budget").int_at("spent") }
+
+pub fn Class.finding(self, lab: TestClient, study: Int, outcome: Str) -> Text {
+  lab.get("{@game}/studies/{study}").text_at("results.{outcome}.finding")
+}
+
+pub data Readings is json.Json { treated: List<Int> = [], control: List<Int> = [] }
+
+// How much more the treated subjects saw of an outcome than the controls did, in all.
+pub fn Class.gap(self, lab: TestClient, study: Int, outcome: Str) -> Int {
+  readings = json.decode<Readings>(lab.get("{@game}/studies/{study}/data").json_at(outcome))
+  readings.treated.sum() - readings.control.sum()
+}
+
+pub fn Class.own_evidence(self, lab: TestClient) -> Reply { lab.get("{@game}/my-evidence") }
+
+// ## What the class reads
+
+// The standing of each claim.
+pub fn Class.standings(self) -> List<Int> {
+  listed = @prof.get("{@game}/claims")
+  List.filled_by(listed.int_at("claims.size"), at => listed.int_at("claims.{at}.standing"))
+}
+
+pub fn Class.reputation(self, lab: Str) -> Int {
+  listed = @prof.get("{@game}/standings")
+  for at in 0..listed.int_at("standings.size") {
+    if listed.text_at("standings.{at}.lab") == lab {
+      return listed.int_at("standings.{at}.reputation")
+    }
+  }
+
+  panic("every lab is listed")
+}
+
+pub fn Class.defense_papers(self) -> Int {
+  @bo.get("{@game}/papers").body.count(`"kind":"defense"`)
+}
+
+pub fn Class.public_record(self, reader: TestClient) -> List<Text> {
+  ["claims", "papers", "evidence", "standings"].map(path => reader.get("{@game}/{path}").body)
+}
