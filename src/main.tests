@@ -11,8 +11,8 @@ import server/scenarios {
 import server/two_worlds
 import ./game { Days }
 import ./scenes/helpers {
-  Class, Readings, create_game, enroll, every_item, keyed, log_in, new_class, new_game,
-  planned_order, refusal, send_name, sign_up,
+  Class, Readings, create_game, create_game_in, enroll, every_item, keyed, log_in, new_class,
+  planned_order, refusal, send_name, sign_up, sign_up_class,
 }
 import ./scenes/worlds { garden, meadow, other_swamp, swamp }
 
@@ -86,8 +86,7 @@ test "an instructor has at most 200 games" with scenarios {
 
 test "the instructor enrolls each student once, under a name of their own" with scenarios {
   with_server(() => {
-    Class { game, prof, ann, .. } = new_class()
-    cy = sign_up("cy")
+    Class { game, prof, ann, cy, .. } = new_class()
     expect refusal(enroll(ann, game, "cy", "Cy Lab")) == (403, "not_instructor")
     expect refusal(enroll(prof, game, "ann", "Second Lab")) == (409, "already_in_game")
     expect refusal(enroll(prof, game, "prof", "Prof Lab")) == (409, "already_in_game")
@@ -120,12 +119,11 @@ test "only a listed account creates a game" with scenarios {
 
 test "the list decides nothing in a game that exists, however it changes" with scenarios {
   scenarios.run(main, settings: ["INSTRUCTORS= Prof ,,dean"], () => {
-    (prof, dean, ann, eve) = (sign_up("prof"), sign_up("dean"), sign_up("ann"), sign_up("eve"))
+    (people, dean, eve) = (sign_up_class(), sign_up("dean"), sign_up("eve"))
     _ = sign_up("pro")
-    game = "/games/{create_game(prof).text_at("id")}"
-    class = Class { game, prof, ann, bo: dean }
+    class = people.enroll_in(create_game(people.prof), labs: 1)
+    Class { game, prof, ann, .. } = class
     expect dean.get(game).status() == 404
-    expect enroll(prof, game, "ann", "Ann Lab").status() == 201
     expect enroll(prof, game, "dean", "Dean Lab").status() == 201
     expect refusal(dean.post("{game}/days", `{"day":1}`)) == (403, "not_instructor")
     expect class.go_to_day(1).status() == 200
@@ -360,7 +358,7 @@ test "a lab can spend its grants to the last credit, and no further" with scenar
 test "a study needs a sound design, and only its lab can see it" with scenarios {
   with_server(() => {
     class = new_class()
-    Class { game, prof, ann, bo } = class
+    Class { game, prof, ann, bo, .. } = class
     _ = class.go_to_day(1)
     expect refusal(class.order(ann, "rain", ["yeti"], 10)) == (400, "unknown_variable")
     expect refusal(class.order(ann, "yeti", ["rain"], 10)) == (400, "unknown_variable")
@@ -454,9 +452,7 @@ test "a prediction counts only before the data exists, whatever the clock says" 
 test "a lab can't preview its data by running the same study in another game" with scenarios {
   with_server(() => {
     class = new_class()
-    Class { prof, ann, .. } = class
-    rehearsal = Class { ..class, game: "/games/{new_game(prof, "Methods", garden).text_at("id")}" }
-    _ = enroll(prof, rehearsal.game, "ann", "Ann Lab")
+    (ann, rehearsal) = (class.ann, class.new_game())
     readings = [rehearsal, class].map(played => {
       _ = played.go_to_day(1)
       _ = played.order(ann, "rain", ["moss"], 10)
@@ -500,7 +496,7 @@ test "a lab that glimpses its data as the day ends can't then predict in advance
 test "published samples are pooled by question, and shelved ones aren't" with scenarios {
   with_server(() => {
     class = new_class()
-    Class { game, prof, ann, bo } = class
+    Class { game, prof, ann, bo, .. } = class
     _ = class.go_to_day(1)
     _ = class.order(ann, "rain", ["moss", "owls"], 30)
     _ = class.order(bo, "rain", ["moss"], 50)
@@ -558,8 +554,8 @@ test "a list that's longer than a page has each of its rows once" with scenarios
 
     var joined: List<Text> = [ann.get(game).body]
     for _ in 0..100 {
-      created = new_game(prof, "Methods", garden)
-      _ = enroll(prof, "/games/{created.text_at("id")}", "ann", "Ann Lab")
+      created = create_game_in(prof, garden)
+      _ = class.enroll_in(created, labs: 1)
       joined.push(created.body)
     }
 
@@ -601,7 +597,7 @@ test "a claim needs a significant result" with scenarios {
 test "the first significant result makes a claim, which may build on related ones" with scenarios {
   with_server(() => {
     class = class_with_results()
-    Class { game, prof, ann, bo } = class
+    Class { game, prof, ann, bo, .. } = class
     first = class.make_claim(ann, 1, "moss")
     expect first.text_at("direction") == "raises" and first.int_at("standing") == 20
     expect refusal(class.make_claim(bo, 1, "moss")) == (409, "scooped")
@@ -623,7 +619,7 @@ test "the first significant result makes a claim, which may build on related one
 
 // Ann and Bo have each found that rain raises moss, in the swamp.
 fn class_with_one_discovery() -> Class {
-  class = new_class(world: swamp)
+  class = new_class(swamp)
   _ = class.go_to_day(1)
   for lab in [class.ann, class.bo] { _ = class.order(lab, "rain", ["moss"], 60) }
   _ = class.go_to_day(2)
@@ -686,25 +682,6 @@ test "a sample that's sent as a note and a challenge at once is pooled once" wit
 
 // ## Defenses
 
-data Players { prof: TestClient, ann: TestClient, bo: TestClient, cy: TestClient, di: TestClient }
-
-fn sign_up_players() -> Players {
-  Players {
-    prof: sign_up("prof"),
-    ann: sign_up("ann"),
-    bo: sign_up("bo"),
-    cy: sign_up("cy"),
-    di: sign_up("di"),
-  }
-}
-
-fn Players.enroll_in_meadow(self, days: Int = 6) -> Class {
-  Players { prof, ann, bo, .. } = self
-  game = "/games/{new_game(prof, "Methods", meadow, days).text_at("id")}"
-  for name in ["Ann", "Bo", "Cy", "Di"] { _ = enroll(prof, game, name, "{name} Lab") }
-  Class { game, prof, ann, bo }
-}
-
 // About half of the smallest studies of rain on moss find the effect, and a grant buys this many.
 const small_studies = 12
 
@@ -718,9 +695,9 @@ fn Class.small_study_that_found(self, lab: TestClient, finding: Str) -> Int {
 
 // Plays a new game to day 2. Ann's claim 1, that rain raises moss, has groups of 10. Bo's claim 2
 // has groups of 100, and builds on it. Paper 3 is Cy's planned challenge to claim 1, which fails.
-fn Players.play_opening(self) -> Class {
-  Players { ann, bo, cy, di, .. } = self
-  class = @enroll_in_meadow()
+fn Class.play_opening(self) -> Class {
+  Class { ann, bo, cy, di, .. } = self
+  class = @new_game(meadow, labs: 4)
   _ = class.go_to_day(1)
   _ = class.order(bo, "moss", ["snails"], 100)
   for study in 1..=small_studies {
@@ -738,8 +715,8 @@ fn Players.play_opening(self) -> Class {
 
 test "a claim's author orders one defense, which is secret while it runs" with scenarios {
   with_server(() => {
-    class = sign_up_players().play_opening()
-    Class { game, prof, ann, bo } = class
+    class = sign_up_class().play_opening()
+    Class { game, prof, ann, bo, .. } = class
     (balance, record) = (class.balance(ann), class.public_record(bo))
     defense = class.defend(ann, 1, 100)
     expect defense.status() == 201 and defense.text_at("status") == "running"
@@ -762,7 +739,7 @@ test "a claim's author orders one defense, which is secret while it runs" with s
 
 test "a refused defense costs nothing, and can be ordered again" with scenarios {
   with_server(() => {
-    class = sign_up_players().play_opening()
+    class = sign_up_class().play_opening()
     bo = class.bo
     expect refusal(class.defend(bo, 2, 99)) == (409, "too_small")
     too_large = class.defend(bo, 2, 501)
@@ -778,7 +755,7 @@ test "a refused defense costs nothing, and can be ordered again" with scenarios 
 
 test "a defense has the limits of any study, after its own" with scenarios {
   with_server(() => {
-    class = sign_up_players().play_opening()
+    class = sign_up_class().play_opening()
     ann = class.ann
     for number in 3..=5 { _ = class.go_to_day(number) }
     for _ in 0..20 { _ = class.order(ann, "rain", ["snails"], 10) }
@@ -794,7 +771,7 @@ test "a defense has the limits of any study, after its own" with scenarios {
 
 test "a defense is published when the day ends, and its lab can't take it back" with scenarios {
   with_server(() => {
-    class = sign_up_players().play_opening()
+    class = sign_up_class().play_opening()
     Class { game, ann, bo, .. } = class
     study = class.defend(ann, 1, 100).int_at("number")
     kill()
@@ -844,7 +821,7 @@ test "a night's defenses are numbered in the order of their claims" with scenari
 }
 
 // Plays new games until Ann's defense of claim 1 has this finding.
-fn Players.play_until_defense_finds(self, finding: Str, group_size: Int) -> Class {
+fn Class.play_until_defense_finds(self, finding: Str, group_size: Int) -> Class {
   for _ in 0..100 {
     class = @play_opening()
     _ = class.defend(@ann, 1, group_size)
@@ -859,7 +836,7 @@ test "a defense that fails is published too, and weakens its claim and those abo
     with scenarios {
   set_time_limit(120s)
   with_server(() => {
-    class = sign_up_players().play_until_defense_finds("no_effect", group_size: 20)
+    class = sign_up_class().play_until_defense_finds("no_effect", group_size: 20)
     expect class.standings() == [-10, 6] and class.reputation("Ann Lab") == -10
     expect class.bo.get("{class.game}/claims/1").body.count(`"answered":false`) == 2
   })
@@ -878,8 +855,7 @@ fn replication_json(lab: Str, group_size: Int, held: Bool, defense: Bool, answer
 
 test "a defense that holds answers small challenges, before it and after" with scenarios {
   with_server(() => {
-    players = sign_up_players()
-    class = players.play_opening()
+    class = sign_up_class().play_opening()
     Class { game, ann, bo, .. } = class
     _ = class.defend(ann, 1, 100)
     wait(day + minute)
@@ -889,7 +865,7 @@ test "a defense that holds answers small challenges, before it and after" with s
     expect bo.get("{game}/claims/2").json_at("shaken_by") == "[1]"
     expect ["Ann", "Bo", "Cy", "Di"].map(name => class.reputation("{name} Lab")) == [18, 12, 2, 0]
 
-    later = class.challenge(players.di, class.small_study_that_found(players.di, "no_effect"), 1)
+    later = class.challenge(class.di, class.small_study_that_found(class.di, "no_effect"), 1)
     expect later.status() == 201 and later.text_at("replications.2.lab") == "Di Lab"
     expect later.json_at("replications.2.answered") == "true"
     expect class.standings() == [17, 11] and class.reputation("Di Lab") == 1
@@ -899,7 +875,7 @@ test "a defense that holds answers small challenges, before it and after" with s
 test "a defense answers a challenge of just half its size, and no larger" with scenarios {
   (group_size, is_answered, standings) = each((20, true, [18, 12]), (19, false, [10, 10]))
   with_server(() => {
-    class = sign_up_players().play_until_defense_finds("raises", group_size)
+    class = sign_up_class().play_until_defense_finds("raises", group_size)
     expect class.standings() == standings
     expect class.bo.get("{class.game}/claims/1").json_at("replications.0.answered")
       == "{is_answered}"
@@ -908,7 +884,7 @@ test "a defense answers a challenge of just half its size, and no larger" with s
 
 test "a claim and one that leans on it are defended in the same night" with scenarios {
   with_server(() => {
-    class = sign_up_players().play_opening()
+    class = sign_up_class().play_opening()
     _ = class.defend(class.bo, 2, 100)
     _ = class.defend(class.ann, 1, 100)
     _ = class.go_to_day(3)
@@ -924,8 +900,8 @@ test "a claim and one that leans on it are defended in the same night" with scen
 test "an early reveal that isn't confirmed changes nothing, and shows nothing of what's running"
     with scenarios {
   with_server(() => {
-    players = sign_up_players()
-    (class, idle) = (players.play_opening(), players.play_opening())
+    class = sign_up_class().play_opening()
+    idle = class.play_opening()
     Class { game, prof, ann, .. } = class
     expect class.defend(ann, 1, 100).status() == 201
     for body in ["", `{}`, `{"early":false}`] {
@@ -1023,10 +999,9 @@ test "a game of any length ends before its last day only if its instructor confi
 test "the instructor's reveal ends the game for good" with scenarios {
   with_server(() => {
     class = class_with_results()
-    Class { game, prof, ann, bo } = class
+    Class { game, prof, ann, bo, .. } = class
     _ = class.make_claim(ann, 1, "moss")
     _ = class.order(ann, "rain", ["kale"], 10)
-    _ = sign_up("cy")
     expect ann.post("{game}/reveal", "").status() == 403
     expect class.end().json_at("revealed") == "true"
     for reply in [
@@ -1053,7 +1028,7 @@ test "the instructor's reveal ends the game for good" with scenarios {
 test "the report sets the field's beliefs beside the truth and the shelved results" with scenarios {
   with_server(() => {
     class = class_with_results()
-    Class { game, prof, ann, bo } = class
+    Class { game, prof, ann, bo, .. } = class
     paper = class.make_claim(ann, 1, "moss")
     _ = class.shelve(bo, 1)
     for client in [prof, ann] {
@@ -1092,12 +1067,11 @@ test "the report sets the field's beliefs beside the truth and the shelved resul
 test "the report sets a defense beside its claim, and pools it in the last replication"
     with scenarios {
   with_server(() => {
-    players = sign_up_players()
-    class = players.play_opening()
+    class = sign_up_class().play_opening()
     Class { game, prof, ann, .. } = class
     _ = class.defend(ann, 1, 100)
     _ = class.go_to_day(3)
-    _ = class.challenge(players.di, class.small_study_that_found(players.di, "no_effect"), 1)
+    _ = class.challenge(class.di, class.small_study_that_found(class.di, "no_effect"), 1)
     _ = class.end()
 
     final = prof.get("{game}/report")
@@ -1115,8 +1089,8 @@ test "the report sets a defense beside its claim, and pools it in the last repli
 
 test "a defense that's running at the reveal gets no data, paper or refund" with scenarios {
   with_server(() => {
-    class = sign_up_players().play_opening()
-    Class { game, prof, ann, bo } = class
+    class = sign_up_class().play_opening()
+    Class { game, prof, ann, bo, .. } = class
     balance = class.balance(ann)
     defense = class.defend(ann, 1, 100)
     _ = class.end()
@@ -1158,7 +1132,7 @@ test "a fluke stands until the reveal, when the shelved studies weaken it and wh
     with scenarios {
   with_server(() => {
     class = new_class(days: 60)
-    Class { game, prof, ann, bo } = class
+    Class { game, prof, ann, bo, .. } = class
     _ = class.go_to_day(1)
     _ = class.order(bo, "rain", ["moss"], 60)
     _ = class.order(bo, "rain", ["owls"], 150)
@@ -1195,10 +1169,10 @@ test "a fluke stands until the reveal, when the shelved studies weaken it and wh
 // Plays new games to day 2, until Ann has claim 1, that rain raises moss, with groups of 10, and Cy
 // has a planned study that would fail as a challenge to it. Bo's claim 2 builds on claim 1. Di
 // shelves a study of claim 1's question, so its last replication pools Cy's and hers.
-fn Players.hold_back_a_challenge(self, cy_size: Int = 10, di_size: Int = 200) -> Class {
-  Players { ann, bo, cy, di, .. } = self
+fn Class.hold_back_a_challenge(self, cy_size: Int = 10, di_size: Int = 200) -> Class {
+  Class { ann, bo, cy, di, .. } = self
   for _ in 0..100 {
-    class = @enroll_in_meadow()
+    class = @new_game(meadow, labs: 4)
     _ = class.go_to_day(1)
     _ = class.order(bo, "moss", ["snails"], 100)
     for (lab, size) in [(ann, 10), (cy, cy_size), (di, di_size)] {
@@ -1233,10 +1207,9 @@ fn Class.reported(self, list: Str, field: Str) -> List<Int> {
 test "a late challenge is answered by the last replication, in the final standings alone"
     with scenarios {
   with_server(() => {
-    players = sign_up_players()
-    class = players.hold_back_a_challenge()
+    class = sign_up_class().hold_back_a_challenge()
     Class { game, bo, .. } = class
-    class.challenge_on_day(players.cy, 6)
+    class.challenge_on_day(class.cy, 6)
     record = class.public_record(bo)
     expect class.standings() == [0, 10]
     expect bo.get("{game}/claims/1").json_at("replications.0.answered") == "false"
@@ -1255,10 +1228,9 @@ test "a late challenge is answered by the last replication, in the final standin
 
 test "a late challenge that a defense has answered costs the same in the end" with scenarios {
   with_server(() => {
-    players = sign_up_players()
-    class = players.hold_back_a_challenge()
+    class = sign_up_class().hold_back_a_challenge()
     _ = class.defend(class.ann, 1, 100)
-    class.challenge_on_day(players.cy, 6)
+    class.challenge_on_day(class.cy, 6)
     _ = class.end()
     expect class.reported("claims", "final_standing") == [28, 12]
   })
@@ -1268,9 +1240,8 @@ test "a late challenge is one from the day of the reveal, or the day before" wit
   (challenge_day, reveal_day, standings) =
     each((5, 6, [18, 12]), (4, 6, [10, 10]), (2, 3, [18, 12]), (2, 4, [10, 10]))
   with_server(() => {
-    players = sign_up_players()
-    class = players.hold_back_a_challenge()
-    class.challenge_on_day(players.cy, challenge_day)
+    class = sign_up_class().hold_back_a_challenge()
+    class.challenge_on_day(class.cy, challenge_day)
     class.skip_to_day(reveal_day)
     _ = class.end()
     expect class.reported("claims", "final_standing") == standings
@@ -1278,7 +1249,7 @@ test "a late challenge is one from the day of the reveal, or the day before" wit
 }
 
 // Plays new games to their end, until a small last replication of claim 1 goes this way.
-fn Players.play_until_last_replication(self, has_held: Bool, cy_size: Int) -> Class {
+fn Class.play_until_last_replication(self, has_held: Bool, cy_size: Int) -> Class {
   for _ in 0..100 {
     class = @hold_back_a_challenge(cy_size, di_size: 10)
     class.challenge_on_day(@cy, 6)
@@ -1296,7 +1267,7 @@ test "a late challenge is answered only if the last replication holds, and is tw
   (has_held, cy_size, standings) =
     each((true, 10, [18, 12]), (false, 10, [-10, 6]), (true, 11, [10, 10]))
   with_server(() => {
-    class = sign_up_players().play_until_last_replication(has_held, cy_size)
+    class = sign_up_class().play_until_last_replication(has_held, cy_size)
     expect class.reported("claims", "final_standing") == standings
   })
 }
@@ -1308,11 +1279,11 @@ fn sizes(reply: Reply, pool: Str) -> (Int, Int) {
   (reply.int_at("evidence.0.{pool}.samples"), reply.int_at("evidence.0.{pool}.group_size"))
 }
 
-// Plays a new game to day 1, on which Ann and Bo each order two studies of rain.
-fn Players.order_rain_studies(self) -> Class {
-  Players { prof, ann, bo, .. } = self
-  class = Class { game: "/games/{new_game(prof, "Methods", meadow).text_at("id")}", prof, ann, bo }
-  for name in ["Ann", "Bo", "Cy"] { _ = enroll(prof, class.game, name, "{name} Lab") }
+// It's day 1, and Ann and Bo have each ordered two studies of rain. Cy has a lab too, and Di
+// doesn't.
+fn class_with_rain_studies() -> Class {
+  class = new_class(meadow, labs: 3)
+  Class { ann, bo, .. } = class
   _ = class.go_to_day(1)
   _ = class.order(ann, "rain", ["moss", "snails"], 20)
   _ = class.order(ann, "rain", ["moss"], 30)
@@ -1328,31 +1299,29 @@ fn Class.shelve_two_and_order_another(self) {
 }
 
 // Plays that game on to day 3. Ann has three results on moss, and Bo has published one of his two.
-fn Players.finish_rain_studies(self) -> Class {
-  class = @order_rain_studies()
+fn class_with_rain_results() -> Class {
+  class = class_with_rain_studies()
   _ = class.go_to_day(2)
   class.shelve_two_and_order_another()
-  _ = class.note(@bo, 1, "moss")
+  _ = class.note(class.bo, 1, "moss")
   _ = class.go_to_day(3)
   class
 }
 
 test "only a lab has evidence of its own, and a running study adds none" with scenarios {
   with_server(() => {
-    players = sign_up_players()
-    class = players.order_rain_studies()
+    class = class_with_rain_studies()
     expect class.own_evidence(class.ann).status() == 200
     expect class.own_evidence(class.ann).body == `{"evidence":[]}`
     expect refusal(class.own_evidence(class.prof)) == (403, "not_a_lab")
-    expect class.own_evidence(players.di).status() == 404
+    expect class.own_evidence(class.di).status() == 404
     expect class.own_evidence(anonymous()).status() == 401
   })
 }
 
 test "a lab's results are pooled by question, for free and for it alone" with scenarios {
   with_server(() => {
-    players = sign_up_players()
-    class = players.order_rain_studies()
+    class = class_with_rain_studies()
     Class { game, ann, .. } = class
     _ = class.go_to_day(2)
     shown = class.own_evidence(ann)
@@ -1372,7 +1341,7 @@ test "a lab's results are pooled by question, for free and for it alone" with sc
     expect shown.json_at("evidence.0.own.effect") == (F64(gap) / 50.0).to_fixed(1)
     expect shown.json_at("evidence.1.own") == ann.get("{game}/studies/1").json_at("results.snails")
 
-    expect class.own_evidence(players.cy).body == `{"evidence":[]}`
+    expect class.own_evidence(class.cy).body == `{"evidence":[]}`
     expect ann.get("{game}/evidence").body == `{"evidence":[]}`
     expect ann.get("{game}/budget").int_at("spent") == 180
   })
@@ -1381,9 +1350,8 @@ test "a lab's results are pooled by question, for free and for it alone" with sc
 test "a lab's evidence grows with its data and the field's papers, and with nothing else"
     with scenarios {
   with_server(() => {
-    players = sign_up_players()
-    class = players.order_rain_studies()
-    Class { game, prof, ann, bo } = class
+    class = class_with_rain_studies()
+    Class { game, prof, ann, bo, .. } = class
     _ = class.go_to_day(2)
     first = class.own_evidence(ann)
     class.shelve_two_and_order_another()
@@ -1398,7 +1366,7 @@ test "a lab's evidence grows with its data and the field's papers, and with noth
       == ann.get("{game}/evidence").json_at("evidence.0.pooled")
     expect sizes(second, "published") == (1, 50) and sizes(second, "combined") == (3, 100)
     expect second.json_at("evidence.1") == first.json_at("evidence.1")
-    expect class.own_evidence(players.cy).body == `{"evidence":[]}`
+    expect class.own_evidence(class.cy).body == `{"evidence":[]}`
 
     _ = class.go_to_day(3)
     third = class.own_evidence(ann)
@@ -1418,8 +1386,7 @@ test "a lab's evidence grows with its data and the field's papers, and with noth
 test "the combined pool is what the field sees once the lab publishes, and stays the same"
     with scenarios {
   with_server(() => {
-    players = sign_up_players()
-    class = players.finish_rain_studies()
+    class = class_with_rain_results()
     before = class.own_evidence(class.ann)
     for study in 1..=3 {
       expect class.note(class.ann, study, "moss").status() == 201
@@ -1430,7 +1397,7 @@ test "the combined pool is what the field sees once the lab publishes, and stays
       }
     }
 
-    expect players.cy.get("{class.game}/evidence").json_at("evidence.0.pooled")
+    expect class.cy.get("{class.game}/evidence").json_at("evidence.0.pooled")
       == before.json_at("evidence.0.combined")
   })
 }
@@ -1438,7 +1405,7 @@ test "the combined pool is what the field sees once the lab publishes, and stays
 test "a published study's unreported outcome is in the combined pool, until it's reported"
     with scenarios {
   with_server(() => {
-    class = sign_up_players().finish_rain_studies()
+    class = class_with_rain_results()
     _ = class.note(class.ann, 1, "snails")
     shown = class.own_evidence(class.ann)
     expect sizes(shown, "published") == (1, 50) and sizes(shown, "combined") == (4, 110)
@@ -1453,10 +1420,9 @@ test "a lab's questions are in the order of the field's, and are all from this g
   with_server(() => {
     names: List<Text> = ["b", "a_b", "a", "ab", "a1"]
     world = json.object().put("variables", names).put("links", List<Text>()).finish()
-    class = new_class(world: world)
-    Class { game, prof, ann, .. } = class
-    other = Class { ..class, game: "/games/{new_game(prof, "Methods", world).text_at("id")}" }
-    _ = enroll(prof, other.game, "ann", "Ann Lab")
+    class = new_class(world)
+    Class { game, ann, .. } = class
+    other = class.new_game(world)
     for played in [class, other] {
       _ = played.go_to_day(1)
       for cause in names {
@@ -1485,7 +1451,7 @@ test "a lab's questions are in the order of the field's, and are all from this g
 
 test "asking for its evidence changes nothing that a lab or its rival can read" with scenarios {
   with_server(() => {
-    class = sign_up_players().finish_rain_studies()
+    class = class_with_rain_results()
     paths = ["studies", "budget", "papers", "evidence", "claims", "standings", "my-evidence"]
     before = class.read_as_each_lab(paths)
     for lab in [class.ann, class.bo] { expect class.own_evidence(lab).status() == 200 }
@@ -1499,7 +1465,7 @@ fn Class.read_as_each_lab(self, paths: [Str]) -> List<Text> {
 
 test "a lab that asks as its result is published counts that result once" with scenarios {
   with_server(() => {
-    class = sign_up_players().finish_rain_studies()
+    class = class_with_rain_results()
     combined = class.own_evidence(class.ann).json_at("evidence.0.combined")
     _ = simulate(only: [], () => tasks.map_index(4, who => {
       if who > 0 { expect class.note(class.ann, who, "moss").status() == 201 }
@@ -1512,7 +1478,7 @@ test "a lab that asks as its result is published counts that result once" with s
 test "a lab's 708 studies of one question are all pooled" with scenarios {
   set_time_limit(120s)
   with_server(() => {
-    class = new_class(days: 60, world: meadow)
+    class = new_class(meadow, days: 60)
     for today in 1..=59 {
       _ = class.go_to_day(today)
       for _ in 0..12 { _ = class.order(class.ann, "rain", ["moss"], 10) }
@@ -1535,7 +1501,7 @@ test "a lab's 708 studies of one question are all pooled" with scenarios {
 test "until the reveal, nobody can tell that Ann has shelved a study" with scenarios {
   set_time_limit(5m)
   two_worlds.run(with_server, except: ["POST /games/:game/reveal"], worlds => {
-    class = new_class(world: swamp)
+    class = new_class(swamp)
     Class { prof, ann, bo, .. } = class
     _ = class.go_to_day(1)
     _ = class.order(ann, "rain", ["snails"], 10)
@@ -1558,7 +1524,7 @@ test "until the reveal, nobody can tell that Ann has shelved a study" with scena
 test "until the reveal, nobody can tell what else Ann's published study measured" with scenarios {
   set_time_limit(5m)
   two_worlds.run(with_server, except: ["POST /games/:game/reveal"], worlds => {
-    class = new_class(world: swamp)
+    class = new_class(swamp)
     Class { prof, ann, bo, .. } = class
     _ = class.go_to_day(1)
     _ = worlds.secretly_either(
@@ -1581,16 +1547,15 @@ test "until the reveal, nobody can tell what else Ann's published study measured
 test "until the reveal, nobody can tell a true effect that they haven't studied" with scenarios {
   set_time_limit(5m)
   two_worlds.run(with_server, except: ["POST /games/:game/reveal"], worlds => {
-    (prof, ann, bo) = (sign_up("prof"), sign_up("ann"), sign_up("bo"))
+    people = sign_up_class()
+    Class { prof, ann, bo, .. } = people
     created = worlds.secretly_either(
       owner: ann,
       outsiders: [bo, prof],
-      () => new_game(prof, "Methods", swamp),
-      () => new_game(prof, "Methods", other_swamp),
+      () => create_game_in(prof, swamp),
+      () => create_game_in(prof, other_swamp),
     )
-    class = Class { game: "/games/{created.text_at("id")}", prof, ann, bo }
-    expect enroll(prof, class.game, "ann", "Ann Lab").status() == 201
-    expect enroll(prof, class.game, "bo", "Bo Lab").status() == 201
+    class = people.enroll_in(created)
     _ = class.go_to_day(1)
     _ = class.order(ann, "rain", ["moss", "snails"], 10)
     _ = class.order(bo, "rain", ["moss"], 10)
@@ -1605,7 +1570,7 @@ test "until the reveal, nobody can tell a true effect that they haven't studied"
 test "until the day ends, nobody can tell that Ann is defending her claim" with scenarios {
   set_time_limit(5m)
   two_worlds.run(with_server, except: ["POST /games/:game/days"], worlds => {
-    class = new_class(world: swamp)
+    class = new_class(swamp)
     Class { prof, ann, bo, .. } = class
     _ = class.go_to_day(1)
     _ = class.order(ann, "rain", ["moss"], 10)
@@ -1721,7 +1686,7 @@ test "whatever fails as the drawers are opened, the report counts each sample on
 test "a key lasts 30 days from its first use, across restarts, and then counts as new"
     with scenarios {
   with_server(() => {
-    class = new_class(days: 60, world: meadow)
+    class = new_class(meadow, days: 60)
     _ = class.go_to_day(1)
     first = class.order(keyed(class.ann, "k"), "rain", ["moss"], 200)
 
@@ -1769,14 +1734,14 @@ test "any write that's retried within 30 days gets its first reply, even after a
 ) with scenarios {
   with_server(() => {
     for name in ["prof", "ann", "bo"] { _ = sign_up(name) }
-    created = new_game(keyed(log_in("prof"), "new"), "Methods", swamp)
+    created = create_game_in(keyed(log_in("prof"), "new"), swamp)
     first = send_every_write(created)
     expect first.all(((status, _)) => status is 200 | 201)
 
     if loses_power { power_loss() }
     wait(30 * day - hours_left * 1h)
     if loses_power { start([]) }
-    expect new_game(keyed(log_in("prof"), "new"), "Methods", swamp).body == created.body
+    expect create_game_in(keyed(log_in("prof"), "new"), swamp).body == created.body
     expect send_every_write(created) == first
   })
 }
@@ -1796,8 +1761,8 @@ fn Class.use_up_keys(self, lab: TestClient, count: Int) {
 test "an account has at most 5,000 keys, and all else still works past that" with scenarios {
   set_time_limit(5m)
   with_server(() => {
-    players = sign_up_players()
-    (class, di) = (players.hold_back_a_challenge(), players.di)
+    class = sign_up_class().hold_back_a_challenge()
+    di = class.di
     class.use_up_keys(di, 5_000)
     expect class.order(keyed(di, "one more"), "rain", ["moss"], 10).status() == 429
     expect class.spent(di) == 420
@@ -1812,9 +1777,8 @@ test "no other route, game, login, restart or race gets an account more keys, un
   set_time_limit(5m)
   with_server(() => {
     class = class_with_one_discovery()
-    Class { game, prof, ann, bo } = class
-    other = Class { ..class, game: "/games/{new_game(prof, "Methods", swamp, 60).text_at("id")}" }
-    _ = enroll(prof, other.game, "ann", "Ann Lab")
+    Class { game, ann, bo, .. } = class
+    other = class.new_game(swamp, days: 60)
     _ = other.go_to_day(1)
     _ = class.make_claim(bo, 1, "moss")
     expect other.order(keyed(ann, "oldest"), "rain", ["moss"], 10).status() == 201
@@ -2190,7 +2154,7 @@ test "a season of random play agrees with the model" (seed: u64) with scenarios 
   set_time_limit(120s)
   with_server(() => {
     var model = Model {}, rng = random.new(seed)
-    class = new_class(world: garden.replace("100", ["100", "70", "45"][rng.below(3)]))
+    class = new_class(garden.replace("100", ["100", "70", "45"][rng.below(3)]))
     (labs, chain) = ([class.ann, class.bo], ["rain", "moss", "snails", "kale", "owls"])
     _ = class.go_to_day(1)
     for tomorrow in 2..=4 {
@@ -2238,7 +2202,7 @@ test "a season of random play agrees with the model" (seed: u64) with scenarios 
 
 // A customer is one class. The next tests find each route by themselves.
 fn set_up_class(name: Str) -> Customer {
-  class = new_class(name)
+  class = sign_up_class(name).new_game()
   Class { prof, ann, bo, .. } = class
   _ = class.go_to_day(1)
   for lab in [ann, bo] {
@@ -2258,8 +2222,7 @@ fn set_up_class(name: Str) -> Customer {
 
   // A second game is played to its end, so that there's a report to read.
   created = prof.post("/games", `{"title":"Last term","variable_count":3,"day_minutes":60}`)
-  past = Class { ..class, game: "/games/{created.text_at("id")}" }
-  _ = enroll(prof, past.game, "{name}ann", "{name}Old Lab")
+  past = class.enroll_in(created, labs: 1)
   _ = past.go_to_day(1)
   _ = past.order(ann, created.text_at("variables.0"), [created.text_at("variables.1")], 10)
   _ = past.go_to_day(2)

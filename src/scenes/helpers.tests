@@ -31,12 +31,63 @@ pub fn every_item(client: TestClient, path: Str, list: Str) -> List<Text> {
 
 // ## A class
 
-// `game` is the game's path.
-pub data Class { game: Text, prof: TestClient, ann: TestClient, bo: TestClient }
+// An instructor and four students. `game` is the path of the game that they're playing, and is
+// empty until they have one. Each name begins with `prefix`, so that two classes can share a
+// server.
+pub data Class {
+  prefix: Text,
+  game: Text = "",
+  prof: TestClient,
+  ann: TestClient,
+  bo: TestClient,
+  cy: TestClient,
+  di: TestClient,
+}
 
+pub fn sign_up_class(prefix: Str = "") -> Class {
+  Class {
+    prefix,
+    prof: sign_up("{prefix}prof"),
+    ann: sign_up("{prefix}ann"),
+    bo: sign_up("{prefix}bo"),
+    cy: sign_up("{prefix}cy"),
+    di: sign_up("{prefix}di"),
+  }
+}
+
+// Returns the same people in the game that `created` made. The first `labs` of the students are
+// enrolled, as Ann Lab, Bo Lab and so on, and the rest are outsiders.
+pub fn Class.enroll_in(self, created: Reply, labs: Size = 2) -> Class {
+  game = "/games/{created.text_at("id")}"
+  for name in ["Ann", "Bo", "Cy", "Di"][..labs] {
+    expect enroll(@prof, game, "{@prefix}{name.lower_ascii()}", "{@prefix}{name} Lab").status()
+      == 201
+  }
+
+  Class { ..self, game }
+}
+
+// Returns the same people in a new game, on day 0.
+pub fn Class.new_game(self, world: Str = garden, days: Int = 6, labs: Size = 2) -> Class {
+  @enroll_in(create_game_in(@prof, world, days, title: "{@prefix}Methods"), labs)
+}
+
+// Most scenes start with this.
+pub fn new_class(world: Str = garden, days: Int = 6, labs: Size = 2) -> Class {
+  sign_up_class().new_game(world, days, labs)
+}
+
+// ## What the instructor does
+
+// Its world is invented.
 pub fn create_game(client: TestClient) -> Reply { client.post("/games", `{"title":"Methods 501"}`) }
 
-pub fn new_game(prof: TestClient, title: Str, world: Str, days: Int = 6) -> Reply {
+pub fn create_game_in(
+  prof: TestClient,
+  world: Str,
+  days: Int = 6,
+  title: Str = "Methods",
+) -> Reply {
   prof.post(
     "/games",
     "\{\"title\":\"{title}\",\"days\":{days},\"daily_grant\":500,\"world\":{world}}",
@@ -46,18 +97,6 @@ pub fn new_game(prof: TestClient, title: Str, world: Str, days: Int = 6) -> Repl
 pub fn enroll(prof: TestClient, game: Str, student: Str, lab: Str) -> Reply {
   prof.post("{game}/labs", json.object().put("student", student).put("name", lab).finish())
 }
-
-// Each name begins with `prefix`, so that two classes can share a server.
-pub fn new_class(prefix: Str = "", days: Int = 6, world: Str = garden) -> Class {
-  prof = sign_up("{prefix}prof")
-  game = "/games/{new_game(prof, "{prefix}Methods", world, days).text_at("id")}"
-  (ann, bo) = (sign_up("{prefix}ann"), sign_up("{prefix}bo"))
-  expect enroll(prof, game, "{prefix}ann", "{prefix}Ann Lab").status() == 201
-  expect enroll(prof, game, "{prefix}bo", "{prefix}Bo Lab").status() == 201
-  Class { game, prof, ann, bo }
-}
-
-// ## What the instructor does
 
 pub fn Class.go_to_day(self, number: Int) -> Reply {
   @prof.post("{@game}/days", "\{\"day\":{number}}")
