@@ -14,6 +14,10 @@ import ./scenes/helpers {
   Class, Readings, create_game, create_game_in, enroll, every_item, keyed, log_in, new_class,
   planned_order, refusal, send_name, sign_up, sign_up_class,
 }
+import ./scenes/openings {
+  class_after_opening, class_with_failed_challenge, class_with_one_claim, class_with_one_discovery,
+  class_with_results, cy_challenges_on_day, replay_until, try_challenged_opening, try_opening,
+}
 import ./scenes/worlds { garden, meadow, other_swamp, swamp }
 
 fn with_server(scene: fn()) {
@@ -565,21 +569,6 @@ test "a list that's longer than a page has each of its rows once" with scenarios
 
 // ## Claims
 
-// Ann has run rain on moss and owls, and snails on kale. Bo has run rain on moss, and moss on
-// snails.
-fn class_with_results() -> Class {
-  class = new_class()
-  for number in 1..=2 { _ = class.go_to_day(number) }
-  _ = class.order(class.ann, "rain", ["moss", "owls"], 60)
-  _ = class.order(class.ann, "snails", ["kale"], 60)
-  _ = class.order(class.bo, "rain", ["moss"], 60)
-  _ = class.order(class.bo, "moss", ["snails"], 60)
-  _ = class.predict(class.ann, 1, "moss", "raises")
-  _ = class.predict(class.ann, 2, "kale", "raises")
-  _ = class.go_to_day(3)
-  class
-}
-
 test "a claim needs a significant result" with scenarios {
   with_server(() => {
     class = new_class()
@@ -615,15 +604,6 @@ test "the first significant result makes a claim, which may build on related one
     expect bo.get("{game}/standings").json_at("standings")
       == `[{"lab":"Ann Lab","reputation":34},{"lab":"Bo Lab","reputation":14}]`
   })
-}
-
-// Ann and Bo have each found that rain raises moss, in the swamp.
-fn class_with_one_discovery() -> Class {
-  class = new_class(swamp)
-  _ = class.go_to_day(1)
-  for lab in [class.ann, class.bo] { _ = class.order(lab, "rain", ["moss"], 60) }
-  _ = class.go_to_day(2)
-  class
 }
 
 test "when two labs race to the same claim, one is scooped" with scenarios {
@@ -682,40 +662,9 @@ test "a sample that's sent as a note and a challenge at once is pooled once" wit
 
 // ## Defenses
 
-// About half of the smallest studies of rain on moss find the effect, and a grant buys this many.
-const small_studies = 12
-
-fn Class.small_study_that_found(self, lab: TestClient, finding: Str) -> Int {
-  for study in 1..=small_studies {
-    if @finding(lab, study, "moss") == finding { return study }
-  }
-
-  panic("none of the small studies had that finding")
-}
-
-// Plays a new game to day 2. Ann's claim 1, that rain raises moss, has groups of 10. Bo's claim 2
-// has groups of 100, and builds on it. Paper 3 is Cy's planned challenge to claim 1, which fails.
-fn Class.play_opening(self) -> Class {
-  Class { ann, bo, cy, di, .. } = self
-  class = @new_game(meadow, labs: 4)
-  _ = class.go_to_day(1)
-  _ = class.order(bo, "moss", ["snails"], 100)
-  for study in 1..=small_studies {
-    for lab in [ann, cy, di] { _ = class.order(lab, "rain", ["moss"], 10) }
-    _ = class.predict(cy, study, "moss", "raises")
-  }
-
-  _ = class.go_to_day(2)
-  _ = class.make_claim(ann, class.small_study_that_found(ann, "raises"), "moss")
-  _ = class.make_claim(bo, 1, "snails", [1])
-  _ = class.challenge(cy, class.small_study_that_found(cy, "no_effect"), 1)
-  expect class.standings() == [0, 10]
-  class
-}
-
 test "a claim's author orders one defense, which is secret while it runs" with scenarios {
   with_server(() => {
-    class = sign_up_class().play_opening()
+    class = class_with_failed_challenge()
     Class { game, prof, ann, bo, .. } = class
     (balance, record) = (class.balance(ann), class.public_record(bo))
     defense = class.defend(ann, 1, 100)
@@ -739,7 +688,7 @@ test "a claim's author orders one defense, which is secret while it runs" with s
 
 test "a refused defense costs nothing, and can be ordered again" with scenarios {
   with_server(() => {
-    class = sign_up_class().play_opening()
+    class = class_with_failed_challenge()
     bo = class.bo
     expect refusal(class.defend(bo, 2, 99)) == (409, "too_small")
     too_large = class.defend(bo, 2, 501)
@@ -755,7 +704,7 @@ test "a refused defense costs nothing, and can be ordered again" with scenarios 
 
 test "a defense has the limits of any study, after its own" with scenarios {
   with_server(() => {
-    class = sign_up_class().play_opening()
+    class = class_with_failed_challenge()
     ann = class.ann
     for number in 3..=5 { _ = class.go_to_day(number) }
     for _ in 0..20 { _ = class.order(ann, "rain", ["snails"], 10) }
@@ -771,7 +720,7 @@ test "a defense has the limits of any study, after its own" with scenarios {
 
 test "a defense is published when the day ends, and its lab can't take it back" with scenarios {
   with_server(() => {
-    class = sign_up_class().play_opening()
+    class = class_with_failed_challenge()
     Class { game, ann, bo, .. } = class
     study = class.defend(ann, 1, 100).int_at("number")
     kill()
@@ -820,23 +769,21 @@ test "a night's defenses are numbered in the order of their claims" with scenari
   })
 }
 
-// Plays new games until Ann's defense of claim 1 has this finding.
-fn Class.play_until_defense_finds(self, finding: Str, group_size: Int) -> Class {
-  for _ in 0..100 {
-    class = @play_opening()
-    _ = class.defend(@ann, 1, group_size)
-    _ = class.go_to_day(3)
-    if @bo.get("{class.game}/papers").text_at("papers.3.result.finding") == finding { return class }
-  }
-
-  panic("100 defenses had no such finding")
+// It's day 3, and Ann's defense of claim 1 has this finding.
+fn class_whose_defense_finds(finding: Str, group_size: Int) -> Class {
+  replay_until(sign_up_class(), class => {
+    if not try_challenged_opening(class) { return false }
+    _ = class.defend(class.ann, 1, group_size)
+    class.skip_to_day(3)
+    class.bo.get("{class.game}/papers").text_at("papers.3.result.finding") == finding
+  })
 }
 
 test "a defense that fails is published too, and weakens its claim and those above it"
     with scenarios {
   set_time_limit(120s)
   with_server(() => {
-    class = sign_up_class().play_until_defense_finds("no_effect", group_size: 20)
+    class = class_whose_defense_finds("no_effect", group_size: 20)
     expect class.standings() == [-10, 6] and class.reputation("Ann Lab") == -10
     expect class.bo.get("{class.game}/claims/1").body.count(`"answered":false`) == 2
   })
@@ -855,7 +802,7 @@ fn replication_json(lab: Str, group_size: Int, held: Bool, defense: Bool, answer
 
 test "a defense that holds answers small challenges, before it and after" with scenarios {
   with_server(() => {
-    class = sign_up_class().play_opening()
+    class = class_with_failed_challenge()
     Class { game, ann, bo, .. } = class
     _ = class.defend(ann, 1, 100)
     wait(day + minute)
@@ -865,7 +812,7 @@ test "a defense that holds answers small challenges, before it and after" with s
     expect bo.get("{game}/claims/2").json_at("shaken_by") == "[1]"
     expect ["Ann", "Bo", "Cy", "Di"].map(name => class.reputation("{name} Lab")) == [18, 12, 2, 0]
 
-    later = class.challenge(class.di, class.small_study_that_found(class.di, "no_effect"), 1)
+    later = class.challenge(class.di, 1, 1)
     expect later.status() == 201 and later.text_at("replications.2.lab") == "Di Lab"
     expect later.json_at("replications.2.answered") == "true"
     expect class.standings() == [17, 11] and class.reputation("Di Lab") == 1
@@ -875,7 +822,7 @@ test "a defense that holds answers small challenges, before it and after" with s
 test "a defense answers a challenge of just half its size, and no larger" with scenarios {
   (group_size, is_answered, standings) = each((20, true, [18, 12]), (19, false, [10, 10]))
   with_server(() => {
-    class = sign_up_class().play_until_defense_finds("raises", group_size)
+    class = class_whose_defense_finds("raises", group_size)
     expect class.standings() == standings
     expect class.bo.get("{class.game}/claims/1").json_at("replications.0.answered")
       == "{is_answered}"
@@ -884,7 +831,7 @@ test "a defense answers a challenge of just half its size, and no larger" with s
 
 test "a claim and one that leans on it are defended in the same night" with scenarios {
   with_server(() => {
-    class = sign_up_class().play_opening()
+    class = class_with_failed_challenge()
     _ = class.defend(class.bo, 2, 100)
     _ = class.defend(class.ann, 1, 100)
     _ = class.go_to_day(3)
@@ -900,8 +847,8 @@ test "a claim and one that leans on it are defended in the same night" with scen
 test "an early reveal that isn't confirmed changes nothing, and shows nothing of what's running"
     with scenarios {
   with_server(() => {
-    class = sign_up_class().play_opening()
-    idle = class.play_opening()
+    class = class_with_failed_challenge()
+    idle = replay_until(class, other => try_challenged_opening(other))
     Class { game, prof, ann, .. } = class
     expect class.defend(ann, 1, 100).status() == 201
     for body in ["", `{}`, `{"early":false}`] {
@@ -1067,11 +1014,11 @@ test "the report sets the field's beliefs beside the truth and the shelved resul
 test "the report sets a defense beside its claim, and pools it in the last replication"
     with scenarios {
   with_server(() => {
-    class = sign_up_class().play_opening()
+    class = class_with_failed_challenge()
     Class { game, prof, ann, .. } = class
     _ = class.defend(ann, 1, 100)
     _ = class.go_to_day(3)
-    _ = class.challenge(class.di, class.small_study_that_found(class.di, "no_effect"), 1)
+    _ = class.challenge(class.di, 1, 1)
     _ = class.end()
 
     final = prof.get("{game}/report")
@@ -1089,7 +1036,7 @@ test "the report sets a defense beside its claim, and pools it in the last repli
 
 test "a defense that's running at the reveal gets no data, paper or refund" with scenarios {
   with_server(() => {
-    class = sign_up_class().play_opening()
+    class = class_with_failed_challenge()
     Class { game, prof, ann, bo, .. } = class
     balance = class.balance(ann)
     defense = class.defend(ann, 1, 100)
@@ -1166,38 +1113,6 @@ test "a fluke stands until the reveal, when the shelved studies weaken it and wh
 
 // ## Late challenges
 
-// Plays new games to day 2, until Ann has claim 1, that rain raises moss, with groups of 10, and Cy
-// has a planned study that would fail as a challenge to it. Bo's claim 2 builds on claim 1. Di
-// shelves a study of claim 1's question, so its last replication pools Cy's and hers.
-fn Class.hold_back_a_challenge(self, cy_size: Int = 10, di_size: Int = 200) -> Class {
-  Class { ann, bo, cy, di, .. } = self
-  for _ in 0..100 {
-    class = @new_game(meadow, labs: 4)
-    _ = class.go_to_day(1)
-    _ = class.order(bo, "moss", ["snails"], 100)
-    for (lab, size) in [(ann, 10), (cy, cy_size), (di, di_size)] {
-      _ = class.order(lab, "rain", ["moss"], size)
-    }
-
-    _ = class.predict(cy, 1, "moss", "raises")
-    _ = class.go_to_day(2)
-    if class.finding(ann, 1, "moss") != "raises" { continue }
-    if class.finding(cy, 1, "moss") != "no_effect" { continue }
-    _ = class.make_claim(ann, 1, "moss")
-    _ = class.make_claim(bo, 1, "snails", [1])
-    _ = class.shelve(di, 1)
-    expect class.standings() == [10, 14]
-    return class
-  }
-
-  panic("100 games had no such findings")
-}
-
-fn Class.challenge_on_day(self, lab: TestClient, number: Int) {
-  @skip_to_day(number)
-  expect @challenge(lab, 1, 1).status() == 201
-}
-
 // One field of each item in one of the report's lists.
 fn Class.reported(self, list: Str, field: Str) -> List<Int> {
   final = @prof.get("{@game}/report")
@@ -1207,9 +1122,9 @@ fn Class.reported(self, list: Str, field: Str) -> List<Int> {
 test "a late challenge is answered by the last replication, in the final standings alone"
     with scenarios {
   with_server(() => {
-    class = sign_up_class().hold_back_a_challenge()
+    class = class_after_opening()
     Class { game, bo, .. } = class
-    class.challenge_on_day(class.cy, 6)
+    cy_challenges_on_day(class, 6)
     record = class.public_record(bo)
     expect class.standings() == [0, 10]
     expect bo.get("{game}/claims/1").json_at("replications.0.answered") == "false"
@@ -1228,9 +1143,9 @@ test "a late challenge is answered by the last replication, in the final standin
 
 test "a late challenge that a defense has answered costs the same in the end" with scenarios {
   with_server(() => {
-    class = sign_up_class().hold_back_a_challenge()
+    class = class_after_opening()
     _ = class.defend(class.ann, 1, 100)
-    class.challenge_on_day(class.cy, 6)
+    cy_challenges_on_day(class, 6)
     _ = class.end()
     expect class.reported("claims", "final_standing") == [28, 12]
   })
@@ -1240,25 +1155,22 @@ test "a late challenge is one from the day of the reveal, or the day before" wit
   (challenge_day, reveal_day, standings) =
     each((5, 6, [18, 12]), (4, 6, [10, 10]), (2, 3, [18, 12]), (2, 4, [10, 10]))
   with_server(() => {
-    class = sign_up_class().hold_back_a_challenge()
-    class.challenge_on_day(class.cy, challenge_day)
+    class = class_after_opening()
+    cy_challenges_on_day(class, challenge_day)
     class.skip_to_day(reveal_day)
     _ = class.end()
     expect class.reported("claims", "final_standing") == standings
   })
 }
 
-// Plays new games to their end, until a small last replication of claim 1 goes this way.
-fn Class.play_until_last_replication(self, has_held: Bool, cy_size: Int) -> Class {
-  for _ in 0..100 {
-    class = @hold_back_a_challenge(cy_size, di_size: 10)
-    class.challenge_on_day(@cy, 6)
+// The game is over. Cy challenged on its last day, and a small last replication went this way.
+fn class_with_last_replication(has_held: Bool, cy_size: Int) -> Class {
+  replay_until(sign_up_class(), class => {
+    if not try_opening(class, cy_size, di_size: 10) { return false }
+    cy_challenges_on_day(class, 6)
     _ = class.end()
-    final = @prof.get("{class.game}/report")
-    if final.json_at("claims.0.last_replication_held") == "{has_held}" { return class }
-  }
-
-  panic("100 last replications went the other way")
+    class.prof.get("{class.game}/report").json_at("claims.0.last_replication_held") == "{has_held}"
+  })
 }
 
 test "a late challenge is answered only if the last replication holds, and is twice as large"
@@ -1267,7 +1179,7 @@ test "a late challenge is answered only if the last replication holds, and is tw
   (has_held, cy_size, standings) =
     each((true, 10, [18, 12]), (false, 10, [-10, 6]), (true, 11, [10, 10]))
   with_server(() => {
-    class = sign_up_class().play_until_last_replication(has_held, cy_size)
+    class = class_with_last_replication(has_held, cy_size)
     expect class.reported("claims", "final_standing") == standings
   })
 }
@@ -1587,12 +1499,6 @@ test "until the day ends, nobody can tell that Ann is defending her claim" with 
   })
 }
 
-fn class_with_one_claim() -> Class {
-  class = class_with_one_discovery()
-  expect class.make_claim(class.ann, 1, "moss").status() == 201
-  class
-}
-
 test "defenses that race each other and the end of the day give one study and one paper"
     with scenarios {
   with_server(() => {
@@ -1761,7 +1667,7 @@ fn Class.use_up_keys(self, lab: TestClient, count: Int) {
 test "an account has at most 5,000 keys, and all else still works past that" with scenarios {
   set_time_limit(5m)
   with_server(() => {
-    class = sign_up_class().hold_back_a_challenge()
+    class = class_after_opening()
     di = class.di
     class.use_up_keys(di, 5_000)
     expect class.order(keyed(di, "one more"), "rain", ["moss"], 10).status() == 429

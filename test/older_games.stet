@@ -1,6 +1,7 @@
 // Opens the data that the server saved at commit 93798a4, before it had rules for early reveals and
-// late challenges. That has two games of 6 days, each played as `hold_back_a_challenge` does in
-// src/main.tests. In one, Cy challenged on day 6 and prof revealed. The other was left on day 2.
+// late challenges. That has two games of 6 days, each played as `try_opening` does in
+// src/scenes/openings.tests. In one, Cy challenged on day 6 and prof revealed. The other was left
+// on day 2.
 import exec
 import io
 import json { Json }
