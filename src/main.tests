@@ -52,11 +52,11 @@ test "a game lists its variables, but not their links or their causal order" wit
 // Otherwise a student could invent the class's world for themselves, and reveal it.
 test "no two invented worlds are the same" with scenarios {
   with_server(() => {
-    prof = sign_up("prof")
+    people = sign_up_class()
     links = List.filled_by(3, _ => {
-      game = "/games/{prof.post("/games", `{"title":"Methods"}`).text_at("id")}"
-      _ = prof.post("{game}/reveal", `{"early":true}`)
-      prof.get("{game}/report").json_at("links")
+      class = people.enroll_in(create_game(people.prof), labs: 0)
+      _ = class.end()
+      class.prof.get("{class.game}/report").json_at("links")
     })
 
     expect Set.of(links).size == 3
@@ -159,7 +159,7 @@ test "the list decides nothing in a game that exists, however it changes" with s
 test "a retry gets its game back after its instructor has left the list" with scenarios {
   with_server(() => {
     prof = sign_up("prof")
-    retrier = prof.with_header("idempotency-key", "create")
+    retrier = keyed(prof, "create")
     created = create_game(retrier)
     start(["INSTRUCTORS=dean"])
     expect create_game(retrier).body == created.body
@@ -353,7 +353,7 @@ test "a lab can spend its grants to the last credit, and no further" with scenar
     expect refusal(class.order(ann, "rain", ["moss"], 131)) == (409, "over_budget")
     expect class.order(ann, "rain", ["moss"], 130).int_at("number") == 2
     expect class.balance(ann) == 0
-    for number in 2..=6 { _ = class.go_to_day(number) }
+    class.skip_to_day(6)
     expect class.balance(ann) == 2_500 and class.balance(class.bo) == 3_000
     expect refusal(class.order(ann, "rain", ["moss"], 10)) == (409, "last_day")
   })
@@ -382,7 +382,7 @@ test "a study needs a sound design, and only its lab can see it" with scenarios 
 test "a lab has at most 20 studies running" with scenarios {
   with_server(() => {
     class = new_class()
-    for number in 1..=2 { _ = class.go_to_day(number) }
+    class.skip_to_day(2)
     for _ in 0..20 {
       expect class.order(class.ann, "rain", ["moss"], 10).status() == 201
     }
@@ -706,7 +706,7 @@ test "a defense has the limits of any study, after its own" with scenarios {
   with_server(() => {
     class = class_with_failed_challenge()
     ann = class.ann
-    for number in 3..=5 { _ = class.go_to_day(number) }
+    class.skip_to_day(5)
     for _ in 0..20 { _ = class.order(ann, "rain", ["snails"], 10) }
     expect refusal(class.defend(ann, 1, 100)) == (409, "too_many_running")
 
@@ -1255,7 +1255,7 @@ test "a lab's results are pooled by question, for free and for it alone" with sc
 
     expect class.own_evidence(class.cy).body == `{"evidence":[]}`
     expect ann.get("{game}/evidence").body == `{"evidence":[]}`
-    expect ann.get("{game}/budget").int_at("spent") == 180
+    expect class.spent(ann) == 180
   })
 }
 
@@ -1525,7 +1525,7 @@ test "whatever fails, a study is paid for once and its sample is pooled once" wi
     class = class_with_results()
     ann = class.ann
     balance = class.balance(ann)
-    orderer = ann.with_header("idempotency-key", "order")
+    orderer = keyed(ann, "order")
     replies = simulate(() => [
       class.order(orderer, "rain", ["kale"], 10),
       class.go_to_day(4),

@@ -6,7 +6,7 @@ import ./worlds { meadow, swamp }
 // snails.
 pub fn class_with_results() -> Class {
   class = new_class()
-  for number in 1..=2 { _ = class.go_to_day(number) }
+  class.skip_to_day(2)
   _ = class.order(class.ann, "rain", ["moss", "owls"], 60)
   _ = class.order(class.ann, "snails", ["kale"], 60)
   _ = class.order(class.bo, "rain", ["moss"], 60)
