@@ -1,6 +1,5 @@
 // These tests run the real server on a simulated network, disk and clock.
 import json
-import random { Rng }
 import tasks
 import server/access_test { Customer }
 import server/request_search
@@ -11,8 +10,8 @@ import server/scenarios {
 import server/two_worlds
 import ./game { Days }
 import ./scenes/helpers {
-  Class, Readings, create_game, create_game_in, enroll, every_item, keyed, log_in, new_class,
-  planned_order, refusal, send_name, sign_up, sign_up_class,
+  Class, create_game, create_game_in, enroll, every_item, keyed, log_in, new_class, planned_order,
+  refusal, send_name, sign_up, sign_up_class,
 }
 import ./scenes/openings {
   class_after_opening, class_with_failed_challenge, class_with_one_claim, class_with_one_discovery,
@@ -20,7 +19,7 @@ import ./scenes/openings {
 }
 import ./scenes/worlds { garden, meadow, other_swamp, swamp }
 
-fn with_server(scene: fn()) {
+pub fn with_server(scene: fn()) {
   customers = access_test.names.map(name => "{name}prof").join(",")
   scenarios.run(main, settings: ["INSTRUCTORS=prof,{customers}"], scene)
 }
@@ -1710,397 +1709,6 @@ test "no other route, game, login, restart or race gets an account more keys, un
     wait(day + 5m)  // Just the oldest key has now lapsed.
     expect class.shelve(flooder, 1).status() == 200
     expect class.shelve(keyed(log_in("ann"), "two more"), 1).status() == 429
-  })
-}
-
-// ## A whole season, against a plain model
-
-// The model is written from README.md. It takes each study's readings and finding from the server,
-// and a pool's finding too if that's so close that the shuffles could go either way.
-data ModelStudy {
-  lab: Int,
-  number: Int,
-  cause: Text,
-  outcome: Text,
-  size: Int,
-  planned: Text,  // what was predicted in time, or ""
-  finding: Text = "",
-  readings: Readings = Readings {},
-  is_published: Bool = false,
-  defends: Int? = none,
-}
-
-const no_lab = -1
-
-data ModelClaim { number: Int, study: ModelStudy, builds_on: List<Int> }
-data ModelChallenge { target: Int, study: ModelStudy, day: Int }
-
-data Model {
-  day: Int = 1,
-  studies: List<ModelStudy> = [],
-  claims: List<ModelClaim> = [],
-  challenges: List<ModelChallenge> = [],
-}
-
-fn ModelStudy.is_about(self, other: ModelStudy) -> Bool {
-  @cause == other.cause and @outcome == other.outcome
-}
-
-fn Model.leans_on(self, made: ModelClaim, target: Int) -> Bool {
-  @claims.any(earlier => {
-    made.builds_on.has(earlier.number) and (earlier.number == target or @leans_on(earlier, target))
-  })
-}
-
-fn Model.defense_of(self, made: ModelClaim) -> ModelStudy? {
-  @studies.first_where(it => it.defends == made.number)
-}
-
-// The claim's defense, and for a late challenge its last replication, once there is one.
-fn Model.possible_answers(self, made: ModelClaim, challenge: ModelChallenge) -> List<ModelStudy> {
-  if challenge.study.lab == no_lab { return [] }
-  defense = @studies.filter(it => it.defends == made.number)
-  last = @challenges.filter(it => it.target == made.number and it.study.lab == no_lab)
-  is_late = challenge.day == @day or challenge.day == @day - 1
-  if is_late { defense + last.map(it => it.study) } else { defense }
-}
-
-fn Model.standing(self, made: ModelClaim) -> Int {
-  var points = 4 * made.builds_on.size
-    + if made.study.planned == made.study.finding { 20 } else { 10 }
-  for original in @claims {
-    defense = @defense_of(original)
-    if defense is some(study) {
-      has_held = study.finding == original.study.finding
-      if original.number == made.number {
-        points += if has_held { 10 } else { -10 }
-      }
-
-      if @leans_on(made, original.number) and not has_held { points -= 4 }
-    }
-
-    for challenge in @challenges.filter(it => it.target == original.number) {
-      has_held = challenge.study.finding == original.study.finding
-      times = if challenge.study.planned == "" { 1 } else { 2 }
-      is_answered = @possible_answers(original, challenge).any(study => {
-        study.finding == original.study.finding and challenge.study.size <= study.size / 2
-      })
-
-      if original.number == made.number {
-        points += times * if has_held { 5 } else if is_answered { -1 } else { -5 }
-      }
-
-      if @leans_on(made, original.number) and not has_held {
-        points -= times * if is_answered { 1 } else { 2 }
-      }
-    }
-  }
-
-  points
-}
-
-fn Model.reputation(self, lab: Int) -> Int {
-  challenges = @challenges.filter(it => it.study.lab == lab)
-  @claims.filter(it => it.study.lab == lab).sum(it => @standing(it))
-    + challenges.sum(it => if it.study.planned == "" { 1 } else { 2 })
-}
-
-// Tries one thing with a finished study, and expects it to work just when the rules allow it.
-fn Model.act(edit self, class: Class, at: Int, edit rng: Rng) {
-  study = copy @studies[at]
-  lab = [class.ann, class.bo][study.lab]
-  rival = rng.choice(@claims.filter(it => it.study.is_about(study)))
-  (reply, is_allowed) = match (rng.below(5), rival) {
-    (0, _) => (class.shelve(lab, study.number), not study.is_published)
-    (1, _) => (class.note(lab, study.number, study.outcome), not study.is_published)
-    (2 | 3, some(original)) => {
-      is_fair = original.study.lab != study.lab
-        and study.size >= original.study.size
-        and not @challenges.any(it => it.target == original.number and it.study.lab == study.lab)
-      if is_fair {
-        @challenges.push(ModelChallenge { target: original.number, study, day: @day })
-      }
-
-      (class.challenge(lab, study.number, original.number), is_fair)
-    }
-    _ => {
-      related = @claims.filter(it => it.study.outcome == study.cause)
-      builds_on = rng.sample(related.map(it => it.number), 2)
-      is_new = study.finding != "no_effect"
-        and not @claims.any(it => it.study.is_about(study) and it.study.finding == study.finding)
-      made = class.make_claim(lab, study.number, study.outcome, builds_on)
-      if is_new {
-        @claims.push(ModelClaim { number: made.int_at("number"), study, builds_on })
-      }
-
-      (made, is_new)
-    }
-  }
-
-  expect if is_allowed { reply.status() is 200 | 201 } else { reply.status() == 409 }
-  if reply.status() == 201 { @studies[at].is_published = true }
-}
-
-// Either lab tries to defend the claim. Other studies have groups of 12 or 15, so these sizes are
-// on each side of being large enough, and of answering a challenge.
-fn Model.try_defense(edit self, class: Class, made: ModelClaim, edit rng: Rng) {
-  (lab, size) = (rng.below(2), [12, 23, 24, 29, 30, 30][rng.below(6)])
-  reply = class.defend([class.ann, class.bo][lab], made.number, size)
-  if lab != made.study.lab {
-    expect refusal(reply) == (403, "not_author")
-  } else if @defense_of(made) is not none {
-    expect refusal(reply) == (409, "already_defended")
-  } else if size < made.study.size {
-    expect refusal(reply) == (409, "too_small")
-  } else {
-    @studies.push(ModelStudy {
-      lab,
-      number: reply.int_at("number"),
-      cause: made.study.cause,
-      outcome: made.study.outcome,
-      size,
-      planned: made.study.finding,
-      is_published: true,  // by the time that the model next looks
-      defends: made.number,
-    })
-  }
-}
-
-fn Model.has_failed(self, made: ModelClaim) -> Bool {
-  @challenges.any(it => it.target == made.number and it.study.finding != made.study.finding)
-    or (@defense_of(made) is some(defense) and defense.finding != made.study.finding)
-}
-
-fn Model.check_public_record(self, class: Class) {
-  listed = class.prof.get("{class.game}/claims")
-  for at, made in @claims {
-    shaken_by = @claims.filter(it => @leans_on(made, it.number) and @has_failed(it))
-    expect listed.json_at("claims.{at}.shaken_by") == json.encode(shaken_by.map(it => it.number))
-    expect listed.int_at("claims.{at}.standing") == @standing(made)
-  }
-
-  for lab, name in ["Ann Lab", "Bo Lab"] {
-    row = json.object().put("lab", name).put("reputation", @reputation(lab)).finish()
-    expect class.prof.get("{class.game}/standings").body.contains(row)
-  }
-
-  pools = class.prof.get("{class.game}/evidence")
-  published = @studies.filter(it => it.is_published)
-  expect pools.int_at("evidence.size") == Set.of(published.map(it => (it.cause, it.outcome))).size
-  for at in 0..pools.int_at("evidence.size") {
-    question = (pools.text_at("evidence.{at}.cause"), pools.text_at("evidence.{at}.outcome"))
-    check_pool(
-      pools,
-      "evidence.{at}.pooled",
-      published.filter(it => (it.cause, it.outcome) == question),
-    )
-  }
-}
-
-fn Model.check_own_evidence(self, class: Class) {
-  for lab, client in [class.ann, class.bo] {
-    shown = class.own_evidence(client)
-    run = @studies.filter(it => it.lab == lab)
-    questions = Set.of(run.map(it => (it.cause, it.outcome))).keys().sorted()
-    expect shown.int_at("evidence.size") == questions.size
-    for at, question in questions {
-      path = "evidence.{at}"
-      pool = @studies.filter(it => (it.cause, it.outcome) == question)
-      own = pool.filter(it => it.lab == lab)
-      expect (shown.text_at("{path}.cause"), shown.text_at("{path}.outcome")) == question
-      expect shown.json_at("{path}.studies") == json.encode(own.map(it => it.number))
-      check_pool(shown, "{path}.own", own)
-      check_pool(shown, "{path}.published", pool.filter(it => it.is_published))
-      check_pool(shown, "{path}.combined", pool.filter(it => it.lab == lab or it.is_published))
-    }
-  }
-}
-
-fn ModelStudy.gap(self) -> Int { @readings.treated.sum() - @readings.control.sum() }
-
-// The variance of the gap, over every way to split the subjects.
-fn ModelStudy.variance(self) -> F64 {
-  all = @readings.treated + @readings.control
-  F64(all.size * all.sum(it => it * it) - all.sum() * all.sum()) / F64(all.size - 1)
-}
-
-// What a shuffle test of these studies could find, going by the normal curve. The line is at 1.96
-// standard deviations, and 999 shuffles won't move it to either of these limits.
-fn possible_findings(pool: [ModelStudy]) -> List<Text> {
-  z = F64(pool.sum(it => it.gap())) / pool.map(it => it.variance()).sum().sqrt()
-  var findings = List<Text>()
-  if z.abs() < 2.4 { findings.push("no_effect") }
-  if z.abs() > 1.6 {
-    findings.push(if z > 0.0 { "raises" } else { "lowers" })
-  }
-
-  findings
-}
-
-fn check_pool(reply: Reply, path: Str, pool: [ModelStudy]) {
-  if pool.is_empty() {
-    expect reply.json_at(path) == "null"
-    return
-  }
-
-  size = pool.sum(it => it.size)
-  effect = reply.json_at("{path}.effect").to_float() else panic("an effect is a number")
-  expect reply.int_at("{path}.samples") == pool.size and reply.int_at("{path}.group_size") == size
-  expect (effect - F64(pool.sum(it => it.gap())) / F64(size)).abs() < 0.051
-  expect possible_findings(pool).has(reply.text_at("{path}.finding"))
-}
-
-fn Model.check_questions(self, final: Reply) {
-  var listed = 0
-  for at in 0..final.int_at("questions.size") {
-    path = "questions.{at}"
-    question = (final.text_at("{path}.cause"), final.text_at("{path}.outcome"))
-    pool = @studies.filter(it => (it.cause, it.outcome) == question)
-    check_pool(final, "{path}.published", pool.filter(it => it.is_published))
-    check_pool(final, "{path}.shelved", pool.filter(it => not it.is_published))
-    check_pool(final, "{path}.combined", pool)
-    listed += pool.size
-  }
-
-  expect listed == @studies.size
-  expect final.int_at("summary.published_samples") == @studies.count(it => it.is_published)
-  expect final.int_at("summary.shelved_samples") == @studies.count(it => not it.is_published)
-}
-
-// A study that wasn't planned was given a late prediction that its outcome would rise.
-fn Model.check_drawers(self, class: Class) {
-  listed = every_item(class.prof, "{class.game}/report/shelved", "shelved")
-  shelved = @studies.filter(it => not it.is_published)
-  expected = shelved.map(study => {
-    own = [class.ann, class.bo][study.lab].get("{class.game}/studies/{study.number}")
-    prediction = json.object()
-      .put("outcome", study.outcome)
-      .put("expects", if study.planned == "" { "raises" } else { study.planned })
-      .put("in_advance", study.planned != "")
-    json.object()
-      .put("lab", ["Ann Lab", "Bo Lab"][study.lab])
-      .put("number", study.number)
-      .put("cause", study.cause)
-      .object("prediction", prediction)
-      .put("results", json.decode<json.RawJson>(own.json_at("results")))
-      .finish()
-  })
-
-  expect listed.sorted() == expected.sorted()
-}
-
-// Returns the model with each claim's last replication added, as a planned challenge by no lab.
-fn Model.with_last_replications(self, final: Reply) -> Model {
-  var ended = copy self
-  for at, made in @claims {
-    own = made.study
-    others =
-      @studies.filter(it => it.is_about(own) and (it.lab, it.number) != (own.lab, own.number))
-    has_held = final.json_at("claims.{at}.last_replication_held")
-    size = others.sum(it => it.size)
-    if size < own.size {
-      expect has_held == "null"
-      continue
-    }
-
-    finding = possible_findings(others).first_where(it => "{it == own.finding}" == has_held)
-    expect finding is not none
-    study = ModelStudy { ..own, lab: no_lab, size, planned: own.finding, finding: finding else "" }
-    ended.challenges.push(ModelChallenge { target: made.number, study, day: @day })
-  }
-
-  ended
-}
-
-// Each link raises its outcome, except that snails lower kale and nothing touches owls.
-fn ModelClaim.is_true(self) -> Bool {
-  @study.outcome != "owls" and (@study.finding == "lowers") == (@study.outcome == "kale")
-}
-
-fn Model.check_final_standings(self, final: Reply) {
-  ended = @with_last_replications(final)
-  expect final.int_at("claims.size") == @claims.size
-  for at, made in @claims {
-    expect final.int_at("claims.{at}.standing") == @standing(made)
-    expect final.int_at("claims.{at}.final_standing") == ended.standing(made)
-    expect final.json_at("claims.{at}.is_true") == "{made.is_true()}"
-    (held, effect) =
-      (final.json_at("claims.{at}.defense_held"), final.json_at("claims.{at}.defense_effect"))
-    if @defense_of(made) is some(defense) {
-      expect held == "{defense.finding == made.study.finding}"
-      expect effect.to_float() is some(shown)
-        and (shown - F64(defense.gap()) / F64(defense.size)).abs() < 0.051
-    } else {
-      expect held == "null" and effect == "null"
-    }
-  }
-
-  // Ann Lab comes first in a tie, by its name.
-  ranking = if ended.reputation(1) > ended.reputation(0) { [1, 0] } else { [0, 1] }
-  for place, lab in ranking {
-    made = @claims.filter(it => it.study.lab == lab)
-    run = @studies.filter(it => it.lab == lab)
-    expect final.json_at("labs.{place}")
-      == json.object()
-        .put("lab", ["Ann Lab", "Bo Lab"][lab])
-        .put("true_claims", made.count(it => it.is_true()))
-        .put("false_claims", made.count(it => not it.is_true()))
-        .put("published_samples", run.count(it => it.is_published))
-        .put("shelved_samples", run.count(it => not it.is_published))
-        .put("reputation", @reputation(lab))
-        .put("final_reputation", ended.reputation(lab))
-        .finish()
-  }
-}
-
-// Small studies of one chain give plenty of claims, scoops and failed replications. Weaker links
-// make last replications fail too, and a question that skips a link often has too little data for
-// one.
-test "a season of random play agrees with the model" (seed: u64) with scenarios {
-  set_time_limit(120s)
-  with_server(() => {
-    var model = Model {}, rng = random.new(seed)
-    class = new_class(garden.replace("100", ["100", "70", "45"][rng.below(3)]))
-    (labs, chain) = ([class.ann, class.bo], ["rain", "moss", "snails", "kale", "owls"])
-    _ = class.go_to_day(1)
-    for tomorrow in 2..=4 {
-      for lab in [0, 0, 0, 0, 1, 1, 1, 1] {
-        (link, size) = (rng.below(3), 12 + 3 * rng.below(2))
-        (cause, outcome) = (chain[link], chain[link + if rng.below(4) == 0 { 2 } else { 1 }])
-        number = class.order(labs[lab], cause, [outcome], size).int_at("number")
-        planned = ["", "raises", "lowers"][rng.below(3)]
-        if planned != "" { _ = class.predict(labs[lab], number, outcome, planned) }
-        model.studies.push(ModelStudy { lab, number, cause, outcome, size, planned })
-      }
-
-      for made in copy model.claims { model.try_defense(class, made, edit rng) }
-      _ = class.go_to_day(tomorrow)
-      model.day = tomorrow
-      for edit study in model.studies {
-        if study.finding != "" { continue }
-        late = class.predict(labs[study.lab], study.number, study.outcome, "raises")
-        expect late.status() == if study.planned == "" { 201 } else { 409 }
-        shown = labs[study.lab].get("{class.game}/studies/{study.number}")
-        study.finding = shown.text_at("results.{study.outcome}.finding")
-        raw = labs[study.lab].get("{class.game}/studies/{study.number}/data")
-        study.readings = json.decode<Readings>(raw.json_at(study.outcome))
-        check_pool(shown, "results.{study.outcome}", [study])
-      }
-
-      for _ in 0..16 { model.act(class, rng.below(model.studies.size), edit rng) }
-      model.check_public_record(class)
-      model.check_own_evidence(class)
-    }
-
-    model.day += rng.below(2)  // A quiet day makes fewer of the challenges late.
-    class.skip_to_day(model.day)
-    _ = class.end()
-    final = class.prof.get("{class.game}/report")
-    model.check_questions(final)
-    model.check_drawers(class)
-    model.check_final_standings(final)
-    model.check_public_record(class)
-    model.check_own_evidence(class)
   })
 }
 
