@@ -4,7 +4,9 @@ import random { Rng }
 import server/scenarios { Reply }
 import ../main { with_server }
 import ./helpers { Class, Readings, every_item, new_class, refusal }
-import ./season_model { Model, ModelChallenge, ModelClaim, ModelStudy, no_lab, possible_findings }
+import ./season_model {
+  Model, ModelChallenge, ModelClaim, ModelLastReplication, ModelStudy, possible_findings,
+}
 import ./worlds { garden }
 
 with scenarios
@@ -171,7 +173,7 @@ fn Model.check_drawers(self, class: Class) {
   expect listed.sorted() == expected.sorted()
 }
 
-// Returns the model with each claim's last replication added, as a planned challenge by no lab.
+// Returns the model with each claim's last replication added.
 fn Model.with_last_replications(self, final: Reply) -> Model {
   var ended = copy self
   for at, made in @claims {
@@ -185,10 +187,9 @@ fn Model.with_last_replications(self, final: Reply) -> Model {
       continue
     }
 
-    finding = possible_findings(others).first_where(it => "{it == own.finding}" == has_held)
-    expect finding is not none
-    study = ModelStudy { ..own, lab: no_lab, size, planned: own.finding, finding: finding else "" }
-    ended.challenges.push(ModelChallenge { target: made.number, study, day: @day })
+    expect possible_findings(others).any(it => "{it == own.finding}" == has_held)
+    last = ModelLastReplication { target: made.number, size, has_held: has_held == "true" }
+    ended.last_replications.push(last)
   }
 
   ended

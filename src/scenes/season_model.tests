@@ -16,17 +16,18 @@ pub data ModelStudy {
   defends: Int? = none,
 }
 
-pub const no_lab = -1
-
 pub data ModelClaim { number: Int, study: ModelStudy, builds_on: List<Int> }
 
 pub data ModelChallenge { target: Int, study: ModelStudy, day: Int }
+
+pub data ModelLastReplication { target: Int, size: Int, has_held: Bool }
 
 pub data Model {
   day: Int = 1,
   studies: List<ModelStudy> = [],
   claims: List<ModelClaim> = [],
   challenges: List<ModelChallenge> = [],
+  last_replications: List<ModelLastReplication> = [],  // empty until the reveal
 }
 
 pub fn ModelStudy.is_about(self, other: ModelStudy) -> Bool {
@@ -50,22 +51,30 @@ pub fn Model.has_failed(self, made: ModelClaim) -> Bool {
     or (@defense_of(made) is some(defense) and defense.finding != made.study.finding)
 }
 
-// The claim's defense, and for a late challenge its last replication, once there is one.
-fn Model.possible_answers(self, made: ModelClaim, challenge: ModelChallenge) -> List<ModelStudy> {
-  if challenge.study.lab == no_lab { return [] }
-  defense = @studies.filter(it => it.defends == made.number)
-  last = @challenges.filter(it => it.target == made.number and it.study.lab == no_lab)
+fn Model.last_replication_of(self, made: ModelClaim) -> ModelLastReplication? {
+  @last_replications.first_where(it => it.target == made.number)
+}
+
+// Whether the claim's defense answers the challenge, or for a late one its last replication.
+fn Model.is_answered(self, made: ModelClaim, challenge: ModelChallenge) -> Bool {
+  by_defense = @defense_of(made) is some(defense)
+    and defense.finding == made.study.finding
+    and challenge.study.size <= defense.size / 2
   is_late = challenge.day == @day or challenge.day == @day - 1
-  if is_late { defense + last.map(it => it.study) } else { defense }
+  by_last = @last_replication_of(made) is some(last)
+    and last.has_held
+    and challenge.study.size <= last.size / 2
+  by_defense or (is_late and by_last)
 }
 
 pub fn Model.standing(self, made: ModelClaim) -> Int {
   var points = 4 * made.builds_on.size
     + if made.study.planned == made.study.finding { 20 } else { 10 }
   for original in @claims {
-    defense = @defense_of(original)
-    if defense is some(study) {
-      has_held = study.finding == original.study.finding
+    // A defense and a last replication are both planned, and are never answered.
+    defense_held = @defense_of(original).map(it => it.finding == original.study.finding)
+    for verdict in [defense_held, @last_replication_of(original)?.has_held] {
+      has_held = verdict else continue
       if original.number == made.number {
         points += if has_held { 10 } else { -10 }
       }
@@ -76,10 +85,7 @@ pub fn Model.standing(self, made: ModelClaim) -> Int {
     for challenge in @challenges.filter(it => it.target == original.number) {
       has_held = challenge.study.finding == original.study.finding
       times = if challenge.study.planned == "" { 1 } else { 2 }
-      is_answered = @possible_answers(original, challenge).any(study => {
-        study.finding == original.study.finding and challenge.study.size <= study.size / 2
-      })
-
+      is_answered = @is_answered(original, challenge)
       if original.number == made.number {
         points += times * if has_held { 5 } else if is_answered { -1 } else { -5 }
       }
