@@ -5,13 +5,13 @@ import server/access_test { Customer }
 import server/request_search
 import server/rules
 import server/scenarios {
-  Reply, TestClient, anonymous, as_user, day, kill, minute, move_clock, power_loss, start, wait,
+  Reply, TestClient, anonymous, day, kill, minute, move_clock, power_loss, start, wait,
 }
 import server/two_worlds
 import ./game { Days }
 import ./scenes/helpers {
   Class, create_game, create_game_in, enroll, every_item, keyed, log_in, new_class, planned_order,
-  refusal, send_name, sign_up, sign_up_class,
+  refusal, sign_up, sign_up_class,
 }
 import ./scenes/openings {
   class_after_opening, class_with_failed_challenge, class_with_one_claim, class_with_one_discovery,
@@ -19,240 +19,17 @@ import ./scenes/openings {
 }
 import ./scenes/worlds { garden, meadow, other_swamp, swamp }
 
+// ## Starting the server
+
+// `list` is the value of INSTRUCTORS.
+pub fn with_instructors(list: Str, scene: fn()) {
+  scenarios.run(main, settings: ["INSTRUCTORS={list}"], scene)
+}
+
+// Most scenes run in this. It lists prof, and the instructor of each of the access test's classes.
 pub fn with_server(scene: fn()) {
   customers = access_test.names.map(name => "{name}prof").join(",")
-  scenarios.run(main, settings: ["INSTRUCTORS=prof,{customers}"], scene)
-}
-
-// ## Games
-
-test "a game outlasts a crash, and an outsider can't see it" with scenarios {
-  with_server(() => {
-    prof = sign_up("prof")
-    game = "/games/{prof.post("/games", `{"title":"Methods"}`).text_at("id")}"
-    kill()
-    start([])
-    expect prof.get(game).text_at("title") == "Methods"
-    expect prof.get(game).int_at("daily_grant") == 300
-    expect prof.get(game).int_at("variables.size") == 8
-    expect sign_up("eve").get(game).status() == 404
-    expect anonymous().get(game).status() == 401
-  })
-}
-
-test "a game lists its variables, but not their links or their causal order" with scenarios {
-  with_server(() => {
-    Class { game, ann, .. } = new_class()
-    expect ann.get(game).json_at("variables") == `["kale","moss","owls","rain","snails"]`
-    expect not ann.get(game).contains("strength")
-  })
-}
-
-// Otherwise a student could invent the class's world for themselves, and reveal it.
-test "no two invented worlds are the same" with scenarios {
-  with_server(() => {
-    people = sign_up_class()
-    links = List.filled_by(3, _ => {
-      class = people.enroll_in(create_game(people.prof), labs: 0)
-      _ = class.end()
-      class.prof.get("{class.game}/report").json_at("links")
-    })
-
-    expect Set.of(links).size == 3
-  })
-}
-
-test "a game's settings have to be in range" with scenarios {
-  with_server(() => {
-    prof = sign_up("prof")
-    for body in [
-      `{"title":" "}`,
-      `{"title":"a","days":1}`,
-      `{"title":"a","day_minutes":0}`,
-      `{"title":"a","daily_grant":501}`,
-      `{"title":"a","variable_count":13}`,
-      `{"title":"a","world":{"variables":["a","a"],"links":[]}}`,
-      `{"title":"a","variable_count":2,"world":{"variables":["a","b"],"links":[]}}`,
-    ] {
-      expect prof.post("/games", body).status() == 400
-    }
-  })
-}
-
-test "an instructor has at most 200 games" with scenarios {
-  with_server(() => {
-    prof = sign_up("prof")
-    for _ in 0..200 { expect prof.post("/games", `{"title":"a"}`).status() == 201 }
-    expect prof.post("/games", `{"title":"a"}`).status() == 409
-  })
-}
-
-test "the instructor enrolls each student once, under a name of their own" with scenarios {
-  with_server(() => {
-    Class { game, prof, ann, cy, .. } = new_class()
-    expect refusal(enroll(ann, game, "cy", "Cy Lab")) == (403, "not_instructor")
-    expect refusal(enroll(prof, game, "ann", "Second Lab")) == (409, "already_in_game")
-    expect refusal(enroll(prof, game, "prof", "Prof Lab")) == (409, "already_in_game")
-    expect refusal(enroll(prof, game, "cy", "ann lab")) == (409, "name_taken")
-    expect enroll(prof, game, "nobody", "Cy Lab").status() == 400
-    expect cy.get("{game}/labs").status() == 404
-    expect ann.get("{game}/labs").text_at("labs.1.name") == "Bo Lab"
-    expect ann.get("/games").text_at("playing.0.title") == "Methods"
-    expect prof.get("/games").int_at("teaching.size") == 1
-    expect cy.get("/games").int_at("playing.size") == 0
-  })
-}
-
-// ## Who may create a game
-
-test "only a listed account creates a game" with scenarios {
-  scenarios.run(main, settings: ["INSTRUCTORS= Prof ,,dean"], () => {
-    for name in ["prof", "dean"] { expect create_game(sign_up(name)).status() == 201 }
-    for name in ["eve", "pro", "professor"] {
-      stranger = sign_up(name)
-      refused = create_game(stranger)
-      expect stranger.get("/games").json_at("teaching") == "[]"
-      expect refusal(refused) == (403, "not_instructor")
-      expect refused.text_at("message").contains("ask whoever runs the server")
-    }
-
-    expect create_game(anonymous()).status() == 401
-  })
-}
-
-test "the list decides nothing in a game that exists, however it changes" with scenarios {
-  scenarios.run(main, settings: ["INSTRUCTORS= Prof ,,dean"], () => {
-    (people, dean, eve) = (sign_up_class(), sign_up("dean"), sign_up("eve"))
-    _ = sign_up("pro")
-    class = people.enroll_in(create_game(people.prof), labs: 1)
-    Class { game, prof, ann, .. } = class
-    expect dean.get(game).status() == 404
-    expect enroll(prof, game, "dean", "Dean Lab").status() == 201
-    expect refusal(dean.post("{game}/days", `{"day":1}`)) == (403, "not_instructor")
-    expect class.go_to_day(1).status() == 200
-    variables = json.decode<List<Text>>(dean.get(game).json_at("variables"))
-    expect class.order(dean, variables[0], [variables[1]], 10).status() == 201
-    budget = dean.get("{game}/budget")
-    expect (budget.int_at("granted"), budget.int_at("spent"), class.balance(dean)) == (300, 40, 260)
-
-    start(["INSTRUCTORS=eve"])
-    expect create_game(eve).status() == 201
-    expect refusal(create_game(prof)) == (403, "not_instructor")
-    expect enroll(prof, game, "pro", "Pro Lab").status() == 201
-    expect class.go_to_day(2).status() == 200
-    expect dean.get("{game}/studies/1").int_at("results.{variables[1]}.group_size") == 10
-
-    // The first of these unsets it.
-    for setting in ["INSTRUCTORS=", "INSTRUCTORS= , "] {
-      start([setting])
-      for client in [prof, dean, eve] {
-        expect refusal(create_game(client)) == (403, "not_instructor")
-      }
-    }
-
-    expect class.end().status() == 200
-    expect ann.get("{game}/report").status() == 200
-  })
-}
-
-test "a retry gets its game back after its instructor has left the list" with scenarios {
-  with_server(() => {
-    prof = sign_up("prof")
-    retrier = keyed(prof, "create")
-    created = create_game(retrier)
-    start(["INSTRUCTORS=dean"])
-    expect create_game(retrier).body == created.body
-    expect prof.get("/games").int_at("teaching.size") == 1
-  })
-}
-
-// In each row, logging in takes some of the names to be the same, and not others.
-const lookalikes: List<List<Text>> = [
-  ["kay", "KAY", "\u{212a}ay", "ka", "kay lee"],
-  ["zoé", "ZOÉ", "zoe\u{301}", "zoe"],
-  ["straße", "STRASSE", "strasse"],
-  ["İpek", "ipek", "IPEK", "ıpek"],
-  ["ΟΔΟΣ", "οδος", "οδοσ", "οδός"],
-  ["\u{fb01}n", "fin", "FIN"],
-]
-
-test "a listed name means just the account that logs in by it" with scenarios {
-  names = lookalikes[each(0..lookalikes.size)]
-  with_server(() => {
-    joined = names.map(name => send_name("/join", name)).filter(reply => reply.status() == 200)
-    expect 1 < joined.size < names.size
-    for listed in names {
-      start(["INSTRUCTORS={listed}"])
-      owner = send_name("/login", listed).text_at("id")
-      for account in joined {
-        created = create_game(as_user(account.text_at("name")).with_login(account))
-        expect created.status() == if account.text_at("id") == owner { 201 } else { 403 }
-      }
-    }
-  })
-}
-
-// ## Names
-
-fn expect_advice_on_name(refused: Reply) {
-  expect refusal(refused) == (400, "bad_request") and refused.text_at("field") == "student"
-  expect refused.text_at("message") == "student: needs to sign up under a name without an @"
-}
-
-test "a name with an @ is refused, and each refusal says what to do" with scenarios {
-  with_server(() => {
-    Class { game, prof, .. } = new_class()
-    for name in ["ann@uni.example", "ann@uni", "ann@", "@ann"] {
-      refused = send_name("/join", name)
-      expect refused.status() == 400 and refused.text_at("error") == "bad_name"
-      expect refused.text_at("message") == "choose a name without an @"
-      expect send_name("/login", name).status() == 401
-      expect_advice_on_name(enroll(prof, game, name, "New Lab"))
-    }
-
-    expect enroll(prof, game, "nobody", "New Lab").text_at("message") == "student: has no account"
-    expect refusal(anonymous().post("/join", `{"password":"a long password"}`)) == (400, "bad_name")
-  })
-}
-
-test "a name with a space, a comma or an accent is enrolled in any case" with scenarios {
-  with_server(() => {
-    Class { game, prof, .. } = new_class()
-    for (name, typed) in [("Bo Lee", "bo lee"), ("Lee, Cy", "LEE, CY"), ("zoé", "Zoé")] {
-      student = sign_up(name)
-      expect enroll(prof, game, typed, "Lab of {name}").status() == 201
-      expect student.get("{game}/budget").status() == 200
-    }
-  })
-}
-
-// Returns whether signing up accepts the name. If it does, that name has to enroll that account.
-fn Class.join_and_enroll(self, name: Str, lab: Str) -> Bool {
-  joined = send_name("/join", name)
-  if joined.status() != 200 {
-    expect refusal(joined) is (400, "bad_name") | (409, "taken")
-    return false
-  }
-
-  expect (name, enroll(@prof, @game, name, lab).status()) == (name, 201)
-  expect as_user(lab).with_login(joined).get("{@game}/budget").status() == 200
-  true
-}
-
-test "an accepted name can be enrolled, with any ASCII character in any place" with scenarios {
-  (before, after) = each(("", "x"), ("x", "x"), ("x", ""))
-  with_server(() => {
-    class = new_class()
-    for code in 32..127 {
-      byte = u8(code)
-      is_accepted = class.join_and_enroll("{before}{Char(byte)}{after}", "Lab {code}")
-      expect is_accepted or byte is ' ' | '/' | '\\' | '@' | 'a'..='z'  // The capital came first.
-    }
-  })
-}
-
-test "an accepted name can be enrolled, whatever it is" (name: Text) with scenarios {
-  with_server(() => { _ = new_class().join_and_enroll(name, "New Lab") })
+  with_instructors("prof,{customers}", scene)
 }
 
 // Stored data may have accounts whose names signing up would now refuse.
@@ -272,72 +49,8 @@ fn main_with_older_accounts() -> u8 {
   main()
 }
 
-test "an older account with an @ still logs in, and can be listed" with scenarios {
-  scenarios.run(main_with_older_accounts, settings: ["INSTRUCTORS=Prof@uni.example"], () => {
-    (prof, ann, bo) = (log_in("prof@uni.example"), log_in("ann@uni.example"), log_in("@bo"))
-    game = "/games/{create_game(prof).text_at("id")}"
-    expect refusal(create_game(ann)) == (403, "not_instructor")
-    expect_advice_on_name(enroll(prof, game, "ann@uni.example", "Ann Lab"))
-    expect enroll(prof, game, "@bo", "Bo Lab").status() == 201
-    expect bo.get("{game}/budget").status() == 200
-  })
-}
-
-// ## Days
-
-test "days pass by themselves, from the instructor's start to the last day" with scenarios {
-  with_server(() => {
-    class = new_class()
-    Class { game, ann, .. } = class
-    wait(2 * day)
-    expect ann.get(game).int_at("day") == 0
-    expect class.go_to_day(1).is_time_near("day_ends_at", day)
-    wait(day - minute)
-    expect ann.get(game).int_at("day") == 1
-    wait(2 * minute)
-    expect ann.get(game).int_at("day") == 2
-    wait(9 * day)
-    expect ann.get(game).int_at("day") == 6
-    expect ann.get(game).json_at("day_ends_at") == "null"
-    expect refusal(class.go_to_day(7)) == (409, "not_next_day")
-  })
-}
-
-test "only the instructor ends a day early, and never two at once" with scenarios {
-  with_server(() => {
-    class = new_class()
-    expect class.ann.post("{class.game}/days", `{"day":1}`).status() == 403
-    expect refusal(class.go_to_day(2)) == (409, "not_next_day")
-    expect class.go_to_day(1).int_at("day") == 1
-    expect refusal(class.go_to_day(1)) == (409, "not_next_day")
-    expect refusal(class.go_to_day(0)) == (409, "not_next_day")
-  })
-}
-
-test "a long outage costs the class one day" with scenarios {
-  with_server(() => {
-    class = new_class()
-    _ = class.go_to_day(1)
-    kill()
-    wait(4 * day)
-    start([])
-    wait(minute)
-    expect class.ann.get(class.game).int_at("day") == 2
-  })
-}
-
-test "an outage that ends just short of a second deadline doesn't cost a second day"
-    with scenarios {
-  with_server(() => {
-    class = new_class()
-    _ = class.go_to_day(1)
-    kill()
-    wait(2 * day - minute)
-    start([])
-    wait(5 * minute)
-    expect class.ann.get(class.game).int_at("day") == 2
-    expect class.ann.get(class.game).is_time_near("day_ends_at", day - 5 * minute)
-  })
+pub fn with_older_accounts(list: Str, scene: fn()) {
+  scenarios.run(main_with_older_accounts, settings: ["INSTRUCTORS={list}"], scene)
 }
 
 // ## Studies
