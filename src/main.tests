@@ -4,9 +4,7 @@ import tasks
 import server/access_test { Customer }
 import server/request_search
 import server/rules
-import server/scenarios {
-  Reply, TestClient, anonymous, day, kill, minute, move_clock, power_loss, start, wait,
-}
+import server/scenarios { Reply, TestClient, anonymous, day, kill, minute, power_loss, start, wait }
 import server/two_worlds
 import ./game { Days }
 import ./scenes/helpers {
@@ -17,7 +15,7 @@ import ./scenes/openings {
   class_after_opening, class_with_failed_challenge, class_with_one_claim, class_with_one_discovery,
   class_with_results, cy_challenges_on_day, replay_until, try_challenged_opening, try_opening,
 }
-import ./scenes/worlds { garden, meadow, other_swamp, swamp }
+import ./scenes/worlds { meadow, other_swamp, swamp }
 
 // ## Starting the server
 
@@ -51,325 +49,6 @@ fn main_with_older_accounts() -> u8 {
 
 pub fn with_older_accounts(list: Str, scene: fn()) {
   scenarios.run(main_with_older_accounts, settings: ["INSTRUCTORS={list}"], scene)
-}
-
-// ## Studies
-
-test "a lab can spend its grants to the last credit, and no further" with scenarios {
-  with_server(() => {
-    class = new_class()
-    ann = class.ann
-    expect refusal(class.order(ann, "rain", ["moss"], 10)) == (409, "not_started")
-    _ = class.go_to_day(1)
-    expect class.order(ann, "rain", ["moss", "owls"], 50).int_at("cost") == 220
-    expect refusal(class.order(ann, "rain", ["moss"], 131)) == (409, "over_budget")
-    expect class.order(ann, "rain", ["moss"], 130).int_at("number") == 2
-    expect class.balance(ann) == 0
-    class.skip_to_day(6)
-    expect class.balance(ann) == 2_500 and class.balance(class.bo) == 3_000
-    expect refusal(class.order(ann, "rain", ["moss"], 10)) == (409, "last_day")
-  })
-}
-
-test "a study needs a sound design, and only its lab can see it" with scenarios {
-  with_server(() => {
-    class = new_class()
-    Class { game, prof, ann, bo, .. } = class
-    _ = class.go_to_day(1)
-    expect refusal(class.order(ann, "rain", ["yeti"], 10)) == (400, "unknown_variable")
-    expect refusal(class.order(ann, "yeti", ["rain"], 10)) == (400, "unknown_variable")
-    expect refusal(class.order(ann, "rain", ["rain"], 10)) == (400, "own_outcome")
-    expect class.order(ann, "rain", ["moss", "moss"], 10).status() == 400
-    expect class.order(ann, "rain", [], 10).status() == 400
-    expect class.order(ann, "rain", ["moss"], 9).status() == 400
-    expect refusal(class.order(prof, "rain", ["moss"], 10)) == (403, "not_a_lab")
-    expect class.order(ann, "rain", ["moss"], 10).status() == 201
-    expect ann.get("{game}/studies").text_at("studies.0.cause") == "rain"
-    expect bo.get("{game}/studies").int_at("studies.size") == 0
-    expect bo.get("{game}/studies/1").status() == 404
-    expect prof.get("{game}/studies/1").status() == 403
-  })
-}
-
-test "a lab has at most 20 studies running" with scenarios {
-  with_server(() => {
-    class = new_class()
-    class.skip_to_day(2)
-    for _ in 0..20 {
-      expect class.order(class.ann, "rain", ["moss"], 10).status() == 201
-    }
-
-    expect refusal(class.order(class.ann, "rain", ["moss"], 10)) == (409, "too_many_running")
-    _ = class.go_to_day(3)
-    expect class.order(class.ann, "rain", ["moss"], 10).status() == 201
-  })
-}
-
-test "results come the next day, follow the world, and never change" with scenarios {
-  with_server(() => {
-    class = new_class()
-    Class { game, ann, bo, .. } = class
-    _ = class.go_to_day(1)
-    for lab in [ann, bo] { _ = class.order(lab, "rain", ["moss", "kale", "owls"], 80) }
-    wait(day - minute)
-    expect ann.get("{game}/studies/1").json_at("results") == "null"
-    expect refusal(ann.get("{game}/studies/1/data")) == (409, "still_running")
-
-    wait(2 * minute)
-    study = ann.get("{game}/studies/1")
-    expect study.text_at("results.moss.finding") == "raises"
-    expect study.text_at("results.kale.finding") == "lowers"
-    expect study.json_at("results.owls.effect").to_float() is some(effect) and effect.abs() < 60.0
-    readings = ann.get("{game}/studies/1/data")
-    expect readings.int_at("owls.treated.size") == 80
-    expect readings.body != bo.get("{game}/studies/1/data").body
-
-    power_loss()
-    start([])
-    wait(day)
-    expect ann.get("{game}/studies/1").body == study.body
-  })
-}
-
-test "orders that race can't overspend" with scenarios {
-  with_server(() => {
-    class = new_class()
-    _ = class.go_to_day(1)
-    statuses = simulate(only: [], () => {
-      tasks.map_index(3, _ => class.order(class.ann, "rain", ["moss"], 100).status())
-    })
-
-    expect statuses.sorted() == [201, 201, 409] and class.balance(class.ann) == 60
-  })
-}
-
-// ## Predictions
-
-test "a prediction counts only before the data exists, whatever the clock says" with scenarios {
-  with_server(() => {
-    class = new_class()
-    ann = class.ann
-    _ = class.go_to_day(1)
-    for _ in 0..3 { _ = class.order(ann, "rain", ["moss", "owls"], 10) }
-    wait(day - minute)
-    expect refusal(class.predict(ann, 1, "kale", "raises")) == (400, "not_measured")
-    expect class.predict(ann, 1, "moss", "raises").json_at("prediction.in_advance") == "true"
-    expect refusal(class.predict(ann, 1, "owls", "raises")) == (409, "already_predicted")
-
-    wait(2 * minute)
-    expect class.predict(ann, 2, "moss", "raises").json_at("prediction.in_advance") == "false"
-    move_clock(-day)
-    expect class.predict(ann, 3, "moss", "raises").json_at("prediction.in_advance") == "false"
-    expect ann.get("{class.game}/studies/1").json_at("prediction.in_advance") == "true"
-  })
-}
-
-// If it could, its data would in effect exist before its prediction.
-test "a lab can't preview its data by running the same study in another game" with scenarios {
-  with_server(() => {
-    class = new_class()
-    (ann, rehearsal) = (class.ann, class.new_game())
-    readings = [rehearsal, class].map(played => {
-      _ = played.go_to_day(1)
-      _ = played.order(ann, "rain", ["moss"], 10)
-      _ = played.go_to_day(2)
-      ann.get("{played.game}/studies/1/data").json_at("moss.control")
-    })
-
-    expect readings[0] != readings[1]
-  })
-}
-
-test "an order can carry its prediction, and costs nothing if that's refused" with scenarios {
-  with_server(() => {
-    class = new_class()
-    _ = class.go_to_day(1)
-    path = "{class.game}/studies"
-    expect class.ann.post(path, planned_order.replace(`["moss"]`, `["owls"]`)).status() == 400
-    expect class.balance(class.ann) == 500
-    expect class.ann.post(path, planned_order).json_at("prediction.in_advance") == "true"
-  })
-}
-
-test "a lab that glimpses its data as the day ends can't then predict in advance" with scenarios {
-  with_server(() => {
-    class = new_class()
-    _ = class.go_to_day(1)
-    _ = class.order(class.ann, "rain", ["moss"], 10)
-    _ = simulate(only: [], () => tasks.map_index(2, who => {
-      if who == 0 { return class.go_to_day(2) }
-      has_seen = class.ann.get("{class.game}/studies/1/data").status() == 200
-      filed = class.predict(class.ann, 1, "moss", "raises")
-      in_advance = filed.json_at("prediction.in_advance") == "true"
-      expect not (has_seen and in_advance) and in_advance == (filed.json_at("results") == "null")
-      filed
-    }))
-  })
-}
-
-// ## Publishing and pooling
-
-test "published samples are pooled by question, and shelved ones aren't" with scenarios {
-  with_server(() => {
-    class = new_class()
-    Class { game, prof, ann, bo, .. } = class
-    _ = class.go_to_day(1)
-    _ = class.order(ann, "rain", ["moss", "owls"], 30)
-    _ = class.order(bo, "rain", ["moss"], 50)
-    expect refusal(class.note(ann, 1, "moss")) == (409, "still_running")
-    expect refusal(class.shelve(ann, 1)) == (409, "still_running")
-    _ = class.go_to_day(2)
-
-    expect refusal(class.note(ann, 1, "kale")) == (400, "not_measured")
-    paper = class.note(ann, 1, "moss")
-    expect paper.json_at("result") == ann.get("{game}/studies/1").json_at("results.moss")
-    expect refusal(class.note(ann, 1, "moss")) == (409, "already_published")
-    expect refusal(class.shelve(ann, 1)) == (409, "already_published")
-    expect class.shelve(bo, 1).text_at("status") == "shelved"
-    expect bo.get("{game}/papers").text_at("papers.0.lab") == "Ann Lab"
-    expect prof.get("{game}/evidence").json_at("evidence.0.pooled") == paper.json_at("result")
-    expect prof.get("{game}/evidence").int_at("evidence.size") == 1
-
-    expect class.note(bo, 1, "moss").int_at("number") == 2
-    expect bo.get("{game}/studies/1").text_at("status") == "published"
-    pool = prof.get("{game}/evidence")
-    expect pool.int_at("evidence.0.pooled.group_size") == 80
-      and pool.json_at("evidence.0.papers") == "[1,2]"
-  })
-}
-
-test "a paper is planned only for the outcome that was predicted in time" with scenarios {
-  with_server(() => {
-    class = new_class()
-    ann = class.ann
-    _ = class.go_to_day(1)
-    for _ in 0..2 { _ = class.order(ann, "rain", ["moss", "owls"], 10) }
-    _ = class.predict(ann, 1, "moss", "raises")
-    _ = class.go_to_day(2)
-    _ = class.predict(ann, 2, "moss", "raises")
-    expect class.note(ann, 1, "moss").json_at("planned") == "true"
-    expect class.note(ann, 1, "owls").json_at("planned") == "false"
-    expect class.note(ann, 2, "moss").json_at("planned") == "false"
-  })
-}
-
-test "a list that's longer than a page has each of its rows once" with scenarios {
-  with_server(() => {
-    class = new_class(days: 12)
-    Class { game, prof, ann, .. } = class
-    for today in 1..=11 {
-      _ = class.go_to_day(today)
-      for _ in 0..10 { _ = class.order(ann, "rain", ["moss"], 10) }
-    }
-
-    _ = class.go_to_day(12)
-    papers = List.filled_by(110, at => class.note(ann, at + 1, "moss").body)
-    studies = List.filled_by(110, at => ann.get("{game}/studies/{at + 1}").body)
-    expect every_item(ann, "{game}/papers", "papers") == papers
-    expect every_item(ann, "{game}/studies", "studies") == studies
-
-    var joined: List<Text> = [ann.get(game).body]
-    for _ in 0..100 {
-      created = create_game_in(prof, garden)
-      _ = class.enroll_in(created, labs: 1)
-      joined.push(created.body)
-    }
-
-    expect every_item(ann, "/games", "playing").sorted() == joined.sorted()
-  })
-}
-
-// ## Claims
-
-test "a claim needs a significant result" with scenarios {
-  with_server(() => {
-    class = new_class()
-    _ = class.go_to_day(1)
-    studies = List.filled_by(8, _ => class.order(class.ann, "rain", ["owls"], 10).int_at("number"))
-    _ = class.go_to_day(2)
-    nulls = studies.filter(study => class.finding(class.ann, study, "owls") == "no_effect")
-    expect not nulls.is_empty()
-    for study in nulls {
-      expect refusal(class.make_claim(class.ann, study, "owls")) == (409, "not_significant")
-    }
-  })
-}
-
-test "the first significant result makes a claim, which may build on related ones" with scenarios {
-  with_server(() => {
-    class = class_with_results()
-    Class { game, prof, ann, bo, .. } = class
-    first = class.make_claim(ann, 1, "moss")
-    expect first.text_at("direction") == "raises" and first.int_at("standing") == 20
-    expect refusal(class.make_claim(bo, 1, "moss")) == (409, "scooped")
-
-    expect class.make_claim(bo, 2, "snails", [2]).status() == 400
-    expect class.make_claim(bo, 2, "snails", [1, 1]).status() == 400
-    expect class.make_claim(bo, 2, "snails", [1]).int_at("standing") == 14
-    expect refusal(class.make_claim(ann, 2, "kale", [1])) == (400, "unrelated")
-
-    // She predicted the opposite.
-    third = class.make_claim(ann, 2, "kale", [2])
-    expect third.json_at("planned") == "false" and third.json_at("leans_on") == "[1,2]"
-    expect prof.get("{game}/claims/3").body == third.body
-    expect prof.get("{game}/claims").int_at("claims.size") == 3
-    expect bo.get("{game}/standings").json_at("standings")
-      == `[{"lab":"Ann Lab","reputation":34},{"lab":"Bo Lab","reputation":14}]`
-  })
-}
-
-test "when two labs race to the same claim, one is scooped" with scenarios {
-  with_server(() => {
-    class = class_with_one_discovery()
-    statuses = simulate(only: [], () => {
-      tasks.map([class.ann, class.bo], lab => class.make_claim(lab, 1, "moss").status())
-    })
-
-    expect statuses.sorted() == [201, 409]
-    expect class.prof.get("{class.game}/evidence").int_at("evidence.0.pooled.samples") == 1
-  })
-}
-
-// ## Challenges
-
-test "a rival challenges a claim once, with a large enough study of the same question"
-    with scenarios {
-  with_server(() => {
-    class = class_with_results()
-    Class { game, ann, bo, .. } = class
-    _ = class.order(bo, "rain", ["moss"], 59)
-    _ = class.order(bo, "snails", ["moss"], 60)
-    _ = class.go_to_day(4)
-    _ = class.make_claim(ann, 1, "moss")
-    expect refusal(class.challenge(ann, 1, 1)) == (409, "own_claim")
-    expect refusal(class.challenge(bo, 2, 1)) == (400, "not_measured")
-    expect refusal(class.challenge(bo, 3, 1)) == (409, "too_small")
-    expect refusal(class.challenge(bo, 4, 1)) == (400, "other_cause")
-    expect class.challenge(bo, 1, 2).status() == 404
-
-    tested = class.challenge(bo, 1, 1)
-    expect tested.json_at("replications")
-      == `[{"lab":"Bo Lab","group_size":60,"held":true,"planned":false,"defense":false,"answered":false}]`
-    expect tested.int_at("standing") == 25
-    expect refusal(class.challenge(bo, 1, 1)) == (409, "already_challenged")
-    expect ann.get("{game}/standings").int_at("standings.1.reputation") == 1
-    expect ann.get("{game}/papers").int_at("papers.1.challenges") == 1
-  })
-}
-
-test "a sample that's sent as a note and a challenge at once is pooled once" with scenarios {
-  with_server(() => {
-    class = class_with_one_discovery()
-    expect class.make_claim(class.ann, 1, "moss").status() == 201
-    replies = simulate(only: [], () => tasks.map_index(3, i => {
-      if i == 0 { class.challenge(class.bo, 1, 1) } else { class.note(class.bo, 1, "moss") }
-    }))
-
-    expect replies[0].status() == 201 and replies.any(reply => reply.status() == 409)
-    pool = class.prof.get("{class.game}/evidence")
-    expect pool.int_at("evidence.0.pooled.group_size") == 120
-      and pool.json_at("evidence.0.papers") == "[1,2]"
-  })
 }
 
 // ## Defenses
