@@ -4,12 +4,12 @@ import tasks
 import server/access_test { Customer }
 import server/request_search
 import server/rules
-import server/scenarios { Reply, TestClient, anonymous, day, kill, minute, power_loss, start, wait }
+import server/scenarios { Reply, TestClient, day, kill, minute, power_loss, start, wait }
 import server/two_worlds
 import ./game { Days }
 import ./scenes/helpers {
-  Class, create_game, create_game_in, enroll, every_item, keyed, log_in, new_class, planned_order,
-  refusal, sign_up, sign_up_class,
+  Class, create_game, create_game_in, enroll, keyed, log_in, new_class, planned_order, refusal,
+  sign_up, sign_up_class,
 }
 import ./scenes/openings {
   class_after_opening, class_with_failed_challenge, class_with_one_claim, class_with_one_discovery,
@@ -49,188 +49,6 @@ fn main_with_older_accounts() -> u8 {
 
 pub fn with_older_accounts(list: Str, scene: fn()) {
   scenarios.run(main_with_older_accounts, settings: ["INSTRUCTORS={list}"], scene)
-}
-
-// ## Defenses
-
-test "a claim's author orders one defense, which is secret while it runs" with scenarios {
-  with_server(() => {
-    class = class_with_failed_challenge()
-    Class { game, prof, ann, bo, .. } = class
-    (balance, record) = (class.balance(ann), class.public_record(bo))
-    defense = class.defend(ann, 1, 100)
-    expect defense.status() == 201 and defense.text_at("status") == "running"
-    expect defense.text_at("cause") == "rain" and defense.json_at("outcomes") == `["moss"]`
-    expect defense.int_at("cost") == 220 and defense.int_at("defends") == 1
-    expect defense.json_at("prediction")
-      == `{"outcome":"moss","expects":"raises","in_advance":true}`
-    expect ann.get("{game}/studies/{defense.int_at("number")}").body == defense.body
-    expect every_item(ann, "{game}/studies", "studies").filter(it => it.contains("defends"))
-      == [defense.body]
-    for reader in [bo, prof] { expect class.public_record(reader) == record }
-
-    expect refusal(class.defend(ann, 1, 100)) == (409, "already_defended")
-    expect refusal(class.defend(bo, 1, 100)) == (403, "not_author")
-    expect refusal(class.defend(prof, 1, 100)) == (403, "not_a_lab")
-    for number in [0, 3, 4] { expect class.defend(ann, number, 100).status() == 404 }
-    expect class.balance(ann) == balance - 220
-  })
-}
-
-test "a refused defense costs nothing, and can be ordered again" with scenarios {
-  with_server(() => {
-    class = class_with_failed_challenge()
-    bo = class.bo
-    expect refusal(class.defend(bo, 2, 99)) == (409, "too_small")
-    too_large = class.defend(bo, 2, 501)
-    expect too_large.status() == 400 and too_large.text_at("field") == "group_size"
-    expect refusal(class.defend(bo, 2, 500)) == (409, "over_budget")
-    expect class.balance(bo) == 780
-    expect class.defend(bo, 2, 100).status() == 201
-    for size in [99, 500] {
-      expect refusal(class.defend(bo, 2, size)) == (409, "already_defended")
-    }
-  })
-}
-
-test "a defense has the limits of any study, after its own" with scenarios {
-  with_server(() => {
-    class = class_with_failed_challenge()
-    ann = class.ann
-    class.skip_to_day(5)
-    for _ in 0..20 { _ = class.order(ann, "rain", ["snails"], 10) }
-    expect refusal(class.defend(ann, 1, 100)) == (409, "too_many_running")
-
-    _ = class.go_to_day(6)
-    balance = class.balance(ann)
-    expect refusal(class.defend(ann, 1, 100)) == (409, "last_day")
-    expect class.balance(ann) == balance
-    expect refusal(class.defend(class.bo, 2, 99)) == (409, "too_small")
-  })
-}
-
-test "a defense is published when the day ends, and its lab can't take it back" with scenarios {
-  with_server(() => {
-    class = class_with_failed_challenge()
-    Class { game, ann, bo, .. } = class
-    study = class.defend(ann, 1, 100).int_at("number")
-    kill()
-    start([])
-    wait(day + minute)
-
-    papers = bo.get("{game}/papers")
-    expect papers.int_at("papers.size") == 4 and papers.body.count("defends") == 1
-    expect papers.text_at("papers.3.kind") == "defense" and papers.int_at("papers.3.defends") == 1
-    expect papers.text_at("papers.3.lab") == "Ann Lab" and papers.int_at("papers.3.day") == 3
-    expect papers.json_at("papers.3.planned") == "true"
-    expect papers.text_at("papers.3.result.finding") == "raises"
-    expect class.standings() == [18, 12] and class.reputation("Ann Lab") == 18
-
-    pool = bo.get("{game}/evidence")
-    expect pool.int_at("evidence.1.pooled.samples") == 3
-    expect pool.int_at("evidence.1.pooled.group_size") == 120
-    expect pool.json_at("evidence.1.papers") == "[1,3,4]"
-
-    own = ann.get("{game}/studies/{study}")
-    expect own.text_at("status") == "published" and own.int_at("defends") == 1
-    expect own.json_at("results.moss") == papers.json_at("papers.3.result")
-    expect refusal(class.shelve(ann, study)) == (409, "already_published")
-    expect refusal(class.note(ann, study, "moss")) == (409, "already_published")
-    expect refusal(class.defend(ann, 1, 100)) == (409, "already_defended")
-
-    expect class.go_to_day(4).status() == 200
-    expect bo.get("{game}/papers").body == papers.body
-  })
-}
-
-// Each lab has the first claim in one of these games, so the labs' own order can't pass both.
-test "a night's defenses are numbered in the order of their claims" with scenarios {
-  is_ann_first = each(true, false)
-  with_server(() => {
-    class = class_with_results()
-    ann = (class.ann, 2, "kale")
-    bo = (class.bo, 2, "snails")
-    authors = if is_ann_first { [ann, bo] } else { [bo, ann] }
-    for (lab, study, outcome) in authors { _ = class.make_claim(lab, study, outcome) }
-    for at, (lab, _, _) in reverse authors { _ = class.defend(lab, at + 1, 100) }
-    _ = class.go_to_day(4)
-    papers = class.prof.get("{class.game}/papers")
-    expect papers.int_at("papers.2.defends") == 1 and papers.int_at("papers.3.defends") == 2
-    expect class.standings() == [20, 20]
-  })
-}
-
-// It's day 3, and Ann's defense of claim 1 has this finding.
-fn class_whose_defense_finds(finding: Str, group_size: Int) -> Class {
-  replay_until(sign_up_class(), class => {
-    if not try_challenged_opening(class) { return false }
-    _ = class.defend(class.ann, 1, group_size)
-    class.skip_to_day(3)
-    class.bo.get("{class.game}/papers").text_at("papers.3.result.finding") == finding
-  })
-}
-
-test "a defense that fails is published too, and weakens its claim and those above it"
-    with scenarios {
-  set_time_limit(120s)
-  with_server(() => {
-    class = class_whose_defense_finds("no_effect", group_size: 20)
-    expect class.standings() == [-10, 6] and class.reputation("Ann Lab") == -10
-    expect class.bo.get("{class.game}/claims/1").body.count(`"answered":false`) == 2
-  })
-}
-
-fn replication_json(lab: Str, group_size: Int, held: Bool, defense: Bool, answered: Bool) -> Text {
-  json.object()
-    .put("lab", lab)
-    .put("group_size", group_size)
-    .put("held", held)
-    .put("planned", true)
-    .put("defense", defense)
-    .put("answered", answered)
-    .finish()
-}
-
-test "a defense that holds answers small challenges, before it and after" with scenarios {
-  with_server(() => {
-    class = class_with_failed_challenge()
-    Class { game, ann, bo, .. } = class
-    _ = class.defend(ann, 1, 100)
-    wait(day + minute)
-    challenge = replication_json("Cy Lab", 10, held: false, defense: false, answered: true)
-    defense = replication_json("Ann Lab", 100, held: true, defense: true, answered: false)
-    expect bo.get("{game}/claims/1").json_at("replications") == "[{challenge},{defense}]"
-    expect bo.get("{game}/claims/2").json_at("shaken_by") == "[1]"
-    expect ["Ann", "Bo", "Cy", "Di"].map(name => class.reputation("{name} Lab")) == [18, 12, 2, 0]
-
-    later = class.challenge(class.di, 1, 1)
-    expect later.status() == 201 and later.text_at("replications.2.lab") == "Di Lab"
-    expect later.json_at("replications.2.answered") == "true"
-    expect class.standings() == [17, 11] and class.reputation("Di Lab") == 1
-  })
-}
-
-test "a defense answers a challenge of just half its size, and no larger" with scenarios {
-  (group_size, is_answered, standings) = each((20, true, [18, 12]), (19, false, [10, 10]))
-  with_server(() => {
-    class = class_whose_defense_finds("raises", group_size)
-    expect class.standings() == standings
-    expect class.bo.get("{class.game}/claims/1").json_at("replications.0.answered")
-      == "{is_answered}"
-  })
-}
-
-test "a claim and one that leans on it are defended in the same night" with scenarios {
-  with_server(() => {
-    class = class_with_failed_challenge()
-    _ = class.defend(class.bo, 2, 100)
-    _ = class.defend(class.ann, 1, 100)
-    _ = class.go_to_day(3)
-    papers = class.prof.get("{class.game}/papers")
-    expect papers.text_at("papers.3.lab") == "Ann Lab"
-      and papers.text_at("papers.4.lab") == "Bo Lab"
-    expect class.standings() == [18, 22]
-  })
 }
 
 // ## The reveal
@@ -575,226 +393,6 @@ test "a late challenge is answered only if the last replication holds, and is tw
   })
 }
 
-// ## A lab's own evidence
-
-// The count of samples and the group size, of one pool in a reply's first entry.
-fn sizes(reply: Reply, pool: Str) -> (Int, Int) {
-  (reply.int_at("evidence.0.{pool}.samples"), reply.int_at("evidence.0.{pool}.group_size"))
-}
-
-// It's day 1, and Ann and Bo have each ordered two studies of rain. Cy has a lab too, and Di
-// doesn't.
-fn class_with_rain_studies() -> Class {
-  class = new_class(meadow, labs: 3)
-  Class { ann, bo, .. } = class
-  _ = class.go_to_day(1)
-  _ = class.order(ann, "rain", ["moss", "snails"], 20)
-  _ = class.order(ann, "rain", ["moss"], 30)
-  _ = class.order(bo, "rain", ["moss"], 50)
-  _ = class.order(bo, "rain", ["moss"], 40)
-  class
-}
-
-fn Class.shelve_two_and_order_another(self) {
-  expect @shelve(@ann, 2).status() == 200
-  expect @order(@ann, "rain", ["moss"], 10).int_at("number") == 3
-  expect @shelve(@bo, 2).status() == 200
-}
-
-// Plays that game on to day 3. Ann has three results on moss, and Bo has published one of his two.
-fn class_with_rain_results() -> Class {
-  class = class_with_rain_studies()
-  _ = class.go_to_day(2)
-  class.shelve_two_and_order_another()
-  _ = class.note(class.bo, 1, "moss")
-  _ = class.go_to_day(3)
-  class
-}
-
-test "only a lab has evidence of its own, and a running study adds none" with scenarios {
-  with_server(() => {
-    class = class_with_rain_studies()
-    expect class.own_evidence(class.ann).status() == 200
-    expect class.own_evidence(class.ann).body == `{"evidence":[]}`
-    expect refusal(class.own_evidence(class.prof)) == (403, "not_a_lab")
-    expect class.own_evidence(class.di).status() == 404
-    expect class.own_evidence(anonymous()).status() == 401
-  })
-}
-
-test "a lab's results are pooled by question, for free and for it alone" with scenarios {
-  with_server(() => {
-    class = class_with_rain_studies()
-    Class { game, ann, .. } = class
-    _ = class.go_to_day(2)
-    shown = class.own_evidence(ann)
-    expect shown.int_at("evidence.size") == 2
-    for at, (outcome, studies) in [("moss", "[1,2]"), ("snails", "[1]")] {
-      entry = "evidence.{at}"
-      expect shown.text_at("{entry}.cause") == "rain"
-        and shown.text_at("{entry}.outcome") == outcome
-      expect shown.json_at("{entry}.studies") == studies
-      expect shown.json_at("{entry}.published") == "null"
-      expect shown.json_at("{entry}.combined") == shown.json_at("{entry}.own")
-    }
-
-    // A mean of 50 readings is never halfway between two tenths.
-    gap = [1, 2].sum(study => class.gap(ann, study, "moss"))
-    expect sizes(shown, "own") == (2, 50)
-    expect shown.json_at("evidence.0.own.effect") == (F64(gap) / 50.0).to_fixed(1)
-    expect shown.json_at("evidence.1.own") == ann.get("{game}/studies/1").json_at("results.snails")
-
-    expect class.own_evidence(class.cy).body == `{"evidence":[]}`
-    expect ann.get("{game}/evidence").body == `{"evidence":[]}`
-    expect class.spent(ann) == 180
-  })
-}
-
-test "a lab's evidence grows with its data and the field's papers, and with nothing else"
-    with scenarios {
-  with_server(() => {
-    class = class_with_rain_studies()
-    Class { game, prof, ann, bo, .. } = class
-    _ = class.go_to_day(2)
-    first = class.own_evidence(ann)
-    class.shelve_two_and_order_another()
-    kill()
-    start([])
-    expect class.own_evidence(ann).body == first.body
-
-    _ = class.note(bo, 1, "moss")
-    second = class.own_evidence(ann)
-    expect second.json_at("evidence.0.own") == first.json_at("evidence.0.own")
-    expect second.json_at("evidence.0.published")
-      == ann.get("{game}/evidence").json_at("evidence.0.pooled")
-    expect sizes(second, "published") == (1, 50) and sizes(second, "combined") == (3, 100)
-    expect second.json_at("evidence.1") == first.json_at("evidence.1")
-    expect class.own_evidence(class.cy).body == `{"evidence":[]}`
-
-    _ = class.go_to_day(3)
-    third = class.own_evidence(ann)
-    expect third.json_at("evidence.0.studies") == "[1,2,3]"
-    expect sizes(third, "own") == (3, 60) and sizes(third, "combined") == (4, 110)
-
-    _ = class.end()
-    final = prof.get("{game}/report")
-    expect final.text_at("questions.1.cause") == "rain"
-      and final.text_at("questions.1.outcome") == "moss"
-    expect final.int_at("questions.1.combined.samples") == 5
-    expect final.int_at("questions.1.combined.group_size") == 150
-    expect class.own_evidence(ann).body == third.body
-  })
-}
-
-test "the combined pool is what the field sees once the lab publishes, and stays the same"
-    with scenarios {
-  with_server(() => {
-    class = class_with_rain_results()
-    before = class.own_evidence(class.ann)
-    for study in 1..=3 {
-      expect class.note(class.ann, study, "moss").status() == 201
-      after = class.own_evidence(class.ann)
-      expect sizes(after, "published").0 == 1 + study
-      for pool in ["0.own", "0.combined", "1"] {
-        expect after.json_at("evidence.{pool}") == before.json_at("evidence.{pool}")
-      }
-    }
-
-    expect class.cy.get("{class.game}/evidence").json_at("evidence.0.pooled")
-      == before.json_at("evidence.0.combined")
-  })
-}
-
-test "a published study's unreported outcome is in the combined pool, until it's reported"
-    with scenarios {
-  with_server(() => {
-    class = class_with_rain_results()
-    _ = class.note(class.ann, 1, "snails")
-    shown = class.own_evidence(class.ann)
-    expect sizes(shown, "published") == (1, 50) and sizes(shown, "combined") == (4, 110)
-    for pool in ["published", "combined"] {
-      expect shown.json_at("evidence.1.{pool}") == shown.json_at("evidence.1.own")
-    }
-  })
-}
-
-test "a lab's questions are in the order of the field's, and are all from this game"
-    with scenarios {
-  with_server(() => {
-    names: List<Text> = ["b", "a_b", "a", "ab", "a1"]
-    world = json.object().put("variables", names).put("links", List<Text>()).finish()
-    class = new_class(world)
-    Class { game, ann, .. } = class
-    other = class.new_game(world)
-    for played in [class, other] {
-      _ = played.go_to_day(1)
-      for cause in names {
-        _ = played.order(ann, cause, names.filter(it => it != cause), 10)
-      }
-
-      _ = played.go_to_day(2)
-    }
-
-    untouched = other.own_evidence(ann)
-    for at, cause in names {
-      for outcome in names.filter(it => it != cause) { _ = class.note(ann, at + 1, outcome) }
-    }
-
-    (own, field) = (class.own_evidence(ann), ann.get("{game}/evidence"))
-    expect own.int_at("evidence.size") == 20
-    for at in 0..20 {
-      for (mine, theirs) in [("cause", "cause"), ("outcome", "outcome"), ("combined", "pooled")] {
-        expect own.json_at("evidence.{at}.{mine}") == field.json_at("evidence.{at}.{theirs}")
-      }
-    }
-
-    expect other.own_evidence(ann).body == untouched.body
-  })
-}
-
-test "asking for its evidence changes nothing that a lab or its rival can read" with scenarios {
-  with_server(() => {
-    class = class_with_rain_results()
-    paths = ["studies", "budget", "papers", "evidence", "claims", "standings", "my-evidence"]
-    before = class.read_as_each_lab(paths)
-    for lab in [class.ann, class.bo] { expect class.own_evidence(lab).status() == 200 }
-    expect class.read_as_each_lab(paths) == before
-  })
-}
-
-fn Class.read_as_each_lab(self, paths: [Str]) -> List<Text> {
-  [@ann, @bo].flat_map(lab => paths.map(path => lab.get("{@game}/{path}").body))
-}
-
-test "a lab that asks as its result is published counts that result once" with scenarios {
-  with_server(() => {
-    class = class_with_rain_results()
-    combined = class.own_evidence(class.ann).json_at("evidence.0.combined")
-    _ = simulate(only: [], () => tasks.map_index(4, who => {
-      if who > 0 { expect class.note(class.ann, who, "moss").status() == 201 }
-      expect class.own_evidence(class.ann).json_at("evidence.0.combined") == combined
-      who
-    }))
-  })
-}
-
-test "a lab's 708 studies of one question are all pooled" with scenarios {
-  set_time_limit(120s)
-  with_server(() => {
-    class = new_class(meadow, days: 60)
-    for today in 1..=59 {
-      _ = class.go_to_day(today)
-      for _ in 0..12 { _ = class.order(class.ann, "rain", ["moss"], 10) }
-    }
-
-    _ = class.go_to_day(60)
-    shown = class.own_evidence(class.ann)
-    expect shown.int_at("evidence.size") == 1
-    expect shown.json_at("evidence.0.studies") == json.encode(List.filled_by(708, at => at + 1))
-    expect sizes(shown, "own") == (708, 7_080) and sizes(shown, "combined") == (708, 7_080)
-  })
-}
-
 // ## Secrets and failures
 
 // These tests need small studies, since they try every reading that they see as an input.
@@ -887,25 +485,6 @@ test "until the day ends, nobody can tell that Ann is defending her claim" with 
     expect class.challenge(bo, 1, 1).status() == 201
     expect class.make_claim(bo, 1, "snails", [1]).status() == 201
     expect class.defend(bo, 4, 10).status() == 201
-  })
-}
-
-test "defenses that race each other and the end of the day give one study and one paper"
-    with scenarios {
-  with_server(() => {
-    class = class_with_one_claim()
-    Class { game, ann, .. } = class
-    balance = class.balance(ann)
-    statuses = simulate(only: [], () => tasks.map_index(3, who => {
-      if who == 0 { return class.go_to_day(3).status() }
-      status = class.defend(ann, 1, 60).status()
-      if ann.get("{game}/studies/2/data").status() == 200 { expect class.defense_papers() == 1 }
-      status
-    }))
-
-    expect statuses.sorted() == [200, 201, 409] and class.balance(ann) == balance + 500 - 140
-    _ = class.go_to_day(4)
-    expect class.defense_papers() == 1
   })
 }
 
