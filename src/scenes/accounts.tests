@@ -25,6 +25,16 @@ test "only a listed account creates a game" {
   })
 }
 
+test "a malformed request gets its 400 before its sender is turned away" {
+  with_server(() => {
+    (game, eve) = (new_class().game, sign_up("eve"))
+    expect eve.post("/games", `{"title":"a","days":1}`).status() == 400
+    expect refusal(eve.post("/games", `{"title":"a"}`)) == (403, "not_instructor")
+    expect eve.post("{game}/reveal", `{"early":"yes"}`).status() == 400
+    expect eve.post("{game}/reveal", `{"early":true}`).status() == 404
+  })
+}
+
 test "the list decides nothing in a game that exists, however it changes" {
   with_instructors(" Prof ,,dean", () => {
     (people, dean, eve) = (sign_up_class(), sign_up("dean"), sign_up("eve"))

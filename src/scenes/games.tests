@@ -84,6 +84,21 @@ test "the instructor enrolls each student once, under a name of their own" {
   })
 }
 
+test "a game has at most 100 labs, and a name that's taken is refused first" {
+  with_server(() => {
+    Class { game, prof, ann, .. } = new_class(labs: 0)
+    for at in 0..100 {
+      _ = sign_up("student{at}")
+      expect enroll(prof, game, "student{at}", "s{at}").status() == 201
+    }
+
+    expect refusal(enroll(prof, game, "ann", "Ann Lab")) == (409, "too_many_labs")
+    expect refusal(enroll(prof, game, "ann", "S0")) == (409, "name_taken")
+    expect prof.get("{game}/labs").int_at("labs.size") == 100
+    expect ann.get(game).status() == 404
+  })
+}
+
 // ## Days
 
 test "days pass by themselves, from the instructor's start to the last day" {

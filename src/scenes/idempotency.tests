@@ -4,7 +4,7 @@ import server/scenarios { Reply, TestClient, day, kill, power_loss, start, wait 
 import ../main { with_server }
 import ./helpers { Class, create_game, create_game_in, keyed, log_in, new_class, refusal, sign_up }
 import ./openings { class_after_opening, class_with_one_discovery }
-import ./worlds { meadow, swamp }
+import ./worlds { lawn, meadow, swamp }
 
 with scenarios
 
@@ -30,6 +30,21 @@ test "a key lasts 30 days from its first use, across restarts, and then counts a
     ann = log_in("ann")
     expect class.order(keyed(ann, "k"), "rain", ["moss"], 200).int_at("number") == 2
     expect class.spent(ann) == 840
+  })
+}
+
+test "a refused write doesn't use up its key, and another request can't reuse one" {
+  with_server(() => {
+    class = new_class(lawn)
+    ann = keyed(class.ann, "k")
+    expect refusal(class.order(ann, "rain", ["moss"], 10)) == (409, "not_started")
+    class.skip_to_day(1)
+    first = class.order(ann, "rain", ["moss"], 10)
+    expect first.status() == 201 and first.int_at("number") == 1
+    expect refusal(class.order(ann, "rain", ["moss"], 20)) == (409, "key_reused")
+    again = class.order(ann, "rain", ["moss"], 10)
+    expect again.status() == 201 and again.body == first.body
+    expect class.spent(class.ann) == 40
   })
 }
 

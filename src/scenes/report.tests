@@ -2,7 +2,7 @@
 import json
 import server/scenarios { TestClient, day, kill, start, wait }
 import ../main { with_server }
-import ./helpers { Class, new_class, refusal, sign_up_class }
+import ./helpers { Class, enroll, new_class, refusal, sign_up_class }
 import ./openings {
   class_after_opening, class_with_failed_challenge, class_with_results, cy_challenges_on_day,
   replay_until, try_opening,
@@ -48,6 +48,50 @@ test "the report sets the field's beliefs beside the truth and the shelved resul
     expect drawers.body.contains("\"results\":\{\"owls\":{owls}}")
     expect drawers.body.count(`"moss":{`) == 1
     expect prof.get("{game}/evidence").int_at("evidence.0.pooled.samples") == 1
+  })
+}
+
+const weak_chain = `
+  {"variables":["a","b","c","d"],"links":[
+    {"cause":"a","outcome":"b","strength":-25},
+    {"cause":"b","outcome":"c","strength":25},
+    {"cause":"c","outcome":"d","strength":10}]}
+  `
+
+test "the report of an empty game has just the effects that don't round to 0" {
+  with_server(() => {
+    class = new_class(weak_chain, labs: 0)
+    _ = class.end()
+    final = class.prof.get("{class.game}/report")
+    expect final.json_at("claims") == "[]" and final.json_at("labs") == "[]"
+    expected = [("a", "b", -25), ("a", "c", -6), ("b", "c", 25), ("b", "d", 2), ("c", "d", 10)]
+    expect final.int_at("questions.size") == expected.size
+    for at, (cause, outcome, true_effect) in expected {
+      expect final.text_at("questions.{at}.cause") == cause
+      expect final.text_at("questions.{at}.outcome") == outcome
+      expect final.int_at("questions.{at}.true_effect") == true_effect
+      expect final.text_at("questions.{at}.verdict") == "no_data"
+    }
+  })
+}
+
+test "labs that tie are listed by name, in the standings and in the report" {
+  with_server(() => {
+    class = new_class(labs: 0)
+    Class { game, prof, .. } = class
+    for (student, lab) in [("ann", "Zinc Lab"), ("bo", "Moss Lab"), ("cy", "Amber Lab")] {
+      expect enroll(prof, game, student, lab).status() == 201
+    }
+
+    _ = class.end()
+    (public, final) = (prof.get("{game}/standings"), prof.get("{game}/report"))
+    expect public.int_at("standings.size") == 3 and final.int_at("labs.size") == 3
+    for at, lab in ["Amber Lab", "Moss Lab", "Zinc Lab"] {
+      expect public.text_at("standings.{at}.lab") == lab and final.text_at("labs.{at}.lab") == lab
+      expect public.int_at("standings.{at}.reputation") == 0
+      expect final.int_at("labs.{at}.reputation") == 0
+      expect final.int_at("labs.{at}.final_reputation") == 0
+    }
   })
 }
 

@@ -2,7 +2,8 @@
 import tasks
 import server/scenarios { day, minute, move_clock, power_loss, start, wait }
 import ../main { with_server }
-import ./helpers { Class, new_class, planned_order, refusal }
+import ./helpers { Class, enroll, new_class, planned_order, refusal }
+import ./worlds { lawn }
 
 with scenarios
 
@@ -21,6 +22,18 @@ test "a lab can spend its grants to the last credit, and no further" {
     class.skip_to_day(6)
     expect class.balance(ann) == 2_500 and class.balance(class.bo) == 3_000
     expect refusal(class.order(ann, "rain", ["moss"], 10)) == (409, "last_day")
+  })
+}
+
+test "a lab that's enrolled late gets the grants that it missed" {
+  with_server(() => {
+    class = new_class(lawn, labs: 0)
+    Class { game, prof, ann, .. } = class
+    class.skip_to_day(3)
+    expect enroll(prof, game, "ann", "Ann Lab").status() == 201
+    expect ann.get("{game}/budget").body == `{"granted":1500,"spent":0,"balance":1500}`
+    expect class.order(ann, "rain", ["moss"], 500).int_at("cost") == 1_020
+    expect class.balance(ann) == 480
   })
 }
 

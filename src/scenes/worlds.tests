@@ -19,6 +19,11 @@ pub const meadow = `
     {"cause":"moss","outcome":"snails","strength":100}]}
   `
 
+// Just its first link.
+pub const lawn = `
+  {"variables":["rain","moss"],"links":[{"cause":"rain","outcome":"moss","strength":100}]}
+  `
+
 // Four chains lead from rain to moss, so even the smallest study is sure to find that effect. A
 // scene needs that if it races, since a long search of a race also redraws the data.
 pub const swamp = `
