@@ -1,9 +1,9 @@
-// The one way from a lab's private work to the public record.
+// The one way from a lab's private work to the public record. A shelved study can still take it.
+//
+// Some of these are inline, so that the proofs of `State.rules` can see what they edit.
 part of state
 
-// Each of these returns the new paper's number. A shelved study can still be published. Those that
-// have claims are inline, so that the proofs of `State.rules` can still see what they edit.
-
+// Returns the new paper's number.
 pub fn State.publish_note(edit self, seat: Seat, number: Int, outcome: Variable) -> Int {
   paper = @draft(seat, number, outcome)
   if @published.entries.has(sample_key(seat.lab.0, paper)) {
@@ -13,6 +13,7 @@ pub fn State.publish_note(edit self, seat: Seat, number: Int, outcome: Variable)
   @publish(seat, paper)
 }
 
+// Returns the new paper's number.
 pub inline fn State.publish_claim(
   edit self,
   seat: Seat,
@@ -46,6 +47,7 @@ fn State.review_claim(self, game_id: Str, draft: Paper, builds_on: [Int]) -> Foo
   @literature(game_id).review_claim(draft, builds_on)
 }
 
+// Returns the new paper's number.
 pub inline fn State.publish_challenge(edit self, seat: Seat, number: Int, target: Int) -> Int {
   claim if succeeds {
     @papers.row((seat.lab.0, result)) is some(saved)
@@ -113,6 +115,7 @@ fn write_up(key: StudyKey, study: Study, outcome: Variable, day: Size) -> Paper 
   }
 }
 
+// Adds the paper, marks its study as published, and returns the paper's number.
 inline fn State.publish(edit self, seat: Seat, paper: Paper) -> Int {
   proved require paper.author == seat.lab.1
   claim if succeeds {
@@ -134,6 +137,7 @@ inline fn State.publish(edit self, seat: Seat, paper: Paper) -> Int {
   number
 }
 
+// Saves the paper, pools its sample unless that's been done, and returns the paper's number.
 inline fn State.add_paper(edit self, game_id: Str, paper: Paper, sample: Sample) -> Int {
   number = @papers.count_under(game_id) + 1
   @papers.insert((game_id, number), paper)
@@ -143,72 +147,4 @@ inline fn State.add_paper(edit self, game_id: Str, paper: Paper, sample: Sample)
 
 fn sample_key(game_id: Str, paper: Paper) -> SampleKey {
   (game_id, paper.cause, paper.outcome, paper.author, paper.study)
-}
-
-pub fn State.literature(self, game_id: Str) -> Literature {
-  // Each claim and replication says what its paper does.
-  claim every made in result.claims { @has_claim(game_id, made) }
-  claim every tried in result.replications { @has_replication(game_id, tried) }
-
-  // No claim, challenge or defense is left out, or counted twice.
-  claim every number: Int {
-    result.uses_of(number) == one_if(@is_in_debate(game_id, number))
-  }
-
-  // A failed challenge is answered just if a defense of its claim has held, and is twice as large.
-  claim every tried in result.replications {
-    tried.is_answered
-      == (not tried.has_held and not tried.is_defense and result.replications.any(it => {
-        it.is_defense
-          and it.has_held
-          and it.target == tried.target
-          and it.group_size >= 2 * tried.group_size
-      }))
-  }
-
-  var field = Literature {}
-  for row in @papers.all_with_key(it => it.debate, game_id) {
-    invariant every made in field.claims { @has_claim(game_id, made) }
-    invariant every tried in field.replications { @has_replication(game_id, tried) }
-    invariant every number: Int {
-      field.uses_of(number)
-        == one_if(@is_in_debate(game_id, number) and not _rest.rows_left().has((game_id, number)))
-    }
-
-    field.add(row.key().1, row.value())
-  }
-
-  field.replications = literature.with_answers(field.replications)
-  field
-}
-
-spec fn one_if(is_true: Bool) -> Int {
-  if is_true { 1 } else { 0 }
-}
-
-spec fn State.is_in_debate(self, game_id: Str, number: Int) -> Bool {
-  @papers.row((game_id, number)) is some(paper) and paper.kind is not :note
-}
-
-spec fn State.has_claim(self, game_id: Str, made: Claim) -> Bool {
-  @papers.row((game_id, made.number)) is some(paper)
-    and identical(paper, made.paper)
-    and paper.kind is :discovery(footing)
-    and identical(footing, made.footing)
-}
-
-spec fn State.has_replication(self, game_id: Str, tried: Replication) -> Bool {
-  tried.paper is some(number)
-    and @papers.row((game_id, number)) is some(paper)
-    and paper.kind is :challenge(target) | :defense(target)
-    and @papers.row((game_id, target)) is some(original)
-    and original.kind is :discovery(_)
-    and tried.target == target
-    and tried.lab == paper.author
-    and tried.day == paper.day
-    and tried.group_size == paper.result.group_size
-    and tried.effect == paper.result.effect
-    and tried.is_planned == paper.is_planned
-    and tried.is_defense == (paper.kind is :defense(_))
-    and tried.has_held == (paper.result.finding == original.result.finding)
 }

@@ -1,5 +1,5 @@
 // The stored data, and the rules that every change to it has to follow.
-part access, bookkeeping, fair_play, notebooks, publishing, secrecy, unsealing
+part access, bookkeeping, fair_play, notebooks, publishing, read_literature, secrecy, unsealing
 
 import error
 import random
