@@ -38,9 +38,9 @@ pub data ClaimReply is Json {
   standing: Int,
 }
 
-pub fn claim_reply(state: State, game_id: Str, field: Literature, made: Claim) -> ClaimReply {
+pub fn claim_reply(state: State, game_id: Str, literature: Literature, made: Claim) -> ClaimReply {
   var replications = List<ReplicationReply>(), shaken_by = Set<Int>()
-  for tried in field.replications {
+  for tried in literature.replications {
     if tried.target == made.number {
       replications.push(ReplicationReply {
         lab: lab_name(state, game_id, tried.lab),
@@ -67,7 +67,7 @@ pub fn claim_reply(state: State, game_id: Str, field: Literature, made: Claim) -
     leans_on: made.footing.leans_on.keys().sorted(),
     replications,
     shaken_by: shaken_by.keys().sorted(),
-    standing: made.standing(field.replications),
+    standing: made.standing(literature.replications),
   }
 }
 
@@ -79,8 +79,8 @@ fn list(caller: SignedIn<Text>, request: Request, game: Str) -> ClaimList {
 }
 
 pub fn claims_for(state: State, member_id: Str, game: Str) -> ClaimList {
-  field = state.literature(state.viewer(game, member_id).game_id)
-  ClaimList { claims: field.claims.map(made => claim_reply(state, game, field, made)) }
+  literature = state.literature(state.viewer(game, member_id).game_id)
+  ClaimList { claims: literature.claims.map(made => claim_reply(state, game, literature, made)) }
 }
 
 fn show(caller: SignedIn<Text>, request: Request, game: Str, number: Int) -> ClaimReply {
@@ -88,8 +88,8 @@ fn show(caller: SignedIn<Text>, request: Request, game: Str, number: Int) -> Cla
 }
 
 pub fn claim_for(state: State, member_id: Str, game: Str, number: Int) -> ClaimReply {
-  field = state.literature(state.viewer(game, member_id).game_id)
-  claim_reply(state, game, field, error.found(field.find(number)))
+  literature = state.literature(state.viewer(game, member_id).game_id)
+  claim_reply(state, game, literature, error.found(literature.find(number)))
 }
 
 data LabStanding is Json { lab: Text, reputation: Int }
@@ -100,9 +100,9 @@ fn standings(caller: SignedIn<Text>, request: Request, game: Str) -> Standings {
 }
 
 pub fn standings_for(state: State, member_id: Str, game: Str) -> Standings {
-  field = state.literature(state.viewer(game, member_id).game_id)
+  literature = state.literature(state.viewer(game, member_id).game_id)
   labs = state.labs.all().under(game).to_list().map((((_, player), lab)) => {
-    LabStanding { lab: lab.name, reputation: field.reputation(player) }
+    LabStanding { lab: lab.name, reputation: literature.reputation(player) }
   })
 
   Standings { standings: labs.sorted_by(it => (-it.reputation, it.lab[..])) }

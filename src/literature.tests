@@ -43,47 +43,47 @@ fn Literature.standings(self) -> List<Int> {
 
 // 2 and 3 build on 1, 4 builds on both of those, and 5 stands alone.
 fn diamond() -> Literature {
-  var field = Literature {}
-  field.discover("a", "b", [])
-  field.discover("b", "c", [1])
-  field.discover("b", "d", [1])
-  field.discover("c", "d", [2, 3])
-  field.discover("d", "e", [])
-  field
+  var literature = Literature {}
+  literature.discover("a", "b", [])
+  literature.discover("b", "c", [1])
+  literature.discover("b", "d", [1])
+  literature.discover("c", "d", [2, 3])
+  literature.discover("d", "e", [])
+  literature
 }
 
 test "a failed replication weakens each claim above the original, once" {
-  var field = diamond()
-  expect field.standings() == [10, 14, 14, 18, 10]
-  field.retest(1, :no_effect)
-  expect field.standings() == [5, 12, 12, 16, 10]
-  field.retest(1, :lowers, is_planned: true)
-  expect field.standings() == [-5, 8, 8, 12, 10]
-  field.retest(2, :no_effect)
-  expect field.standings() == [-5, 3, 8, 10, 10]
-  expect field.reputation("ann") == 26 and field.reputation("bo") == 4
+  var literature = diamond()
+  expect literature.standings() == [10, 14, 14, 18, 10]
+  literature.retest(1, :no_effect)
+  expect literature.standings() == [5, 12, 12, 16, 10]
+  literature.retest(1, :lowers, is_planned: true)
+  expect literature.standings() == [-5, 8, 8, 12, 10]
+  literature.retest(2, :no_effect)
+  expect literature.standings() == [-5, 3, 8, 10, 10]
+  expect literature.reputation("ann") == 26 and literature.reputation("bo") == 4
 }
 
 test "a replication that holds strengthens only the original" {
-  var field = diamond()
-  field.retest(1, :raises, is_planned: true)
-  expect field.standings() == [20, 14, 14, 18, 10] and field.reputation("bo") == 2
+  var literature = diamond()
+  literature.retest(1, :raises, is_planned: true)
+  expect literature.standings() == [20, 14, 14, 18, 10] and literature.reputation("bo") == 2
 }
 
 test "a defense answers earlier and later failures of its own claim, and of no other" {
-  var field = diamond()
-  field.retest(1, :no_effect)
-  field.retest(2, :no_effect)
-  expect field.standings() == [5, 7, 12, 14, 10]
-  field.defend(1, :raises, 100)
-  expect field.standings() == [19, 8, 13, 15, 10]
-  field.retest(1, :lowers, is_planned: true)
-  expect field.standings() == [17, 6, 11, 13, 10]
-  field.retest(1, :raises)
-  expect field.standings() == [22, 6, 11, 13, 10]
-  expect with_answers(field.replications).map(it => it.is_answered)
+  var literature = diamond()
+  literature.retest(1, :no_effect)
+  literature.retest(2, :no_effect)
+  expect literature.standings() == [5, 7, 12, 14, 10]
+  literature.defend(1, :raises, 100)
+  expect literature.standings() == [19, 8, 13, 15, 10]
+  literature.retest(1, :lowers, is_planned: true)
+  expect literature.standings() == [17, 6, 11, 13, 10]
+  literature.retest(1, :raises)
+  expect literature.standings() == [22, 6, 11, 13, 10]
+  expect with_answers(literature.replications).map(it => it.is_answered)
     == [true, false, false, true, false]
-  expect field.challenge_points("ann") == 0 and field.challenge_points("bo") == 5
+  expect literature.challenge_points("ann") == 0 and literature.challenge_points("bo") == 5
 }
 
 test "a defense answers nothing unless it holds, and is twice as large" {
@@ -92,10 +92,10 @@ test "a defense answers nothing unless it holds, and is twice as large" {
     (Direction.no_effect, 500, [-5, 8, 8, 12, 10]),
     (Direction.lowers, 500, [-5, 8, 8, 12, 10]),
   )
-  var field = diamond()
-  field.retest(1, :no_effect)
-  field.defend(1, finding, group_size)
-  expect field.standings() == expected
+  var literature = diamond()
+  literature.retest(1, :no_effect)
+  literature.defend(1, finding, group_size)
+  expect literature.standings() == expected
 }
 
 test "the opposite claim isn't scooped, but can't build on the one that it contradicts" {

@@ -58,12 +58,12 @@ pub inline fn State.publish_challenge(edit self, seat: Seat, number: Int, target
       and @papers.count_by(it => it.challenger, (seat.lab.0, target, seat.lab.1)) == 1
   }
 
-  field = @literature(seat.lab.0)
-  original = error.found(field.find(target))
+  literature = @literature(seat.lab.0)
+  original = error.found(literature.find(target))
   var paper = @draft(seat, number, original.paper.outcome)
-  field.review_challenge(paper, original)
+  literature.review_challenge(paper, original)
   prove every other: Int { not @is_challenge_by(seat.lab, other, target) } by {
-    unfold field.uses_of(other)
+    unfold literature.uses_of(other)
   }
 
   proof @counts_no_challenge(seat.lab, target)

@@ -22,20 +22,20 @@ pub fn State.literature(self, game_id: Str) -> Literature {
       }))
   }
 
-  var field = Literature {}
+  var found = Literature {}
   for row in @papers.all_with_key(it => it.debate, game_id) {
-    invariant every made in field.claims { @has_claim(game_id, made) }
-    invariant every tried in field.replications { @has_replication(game_id, tried) }
+    invariant every made in found.claims { @has_claim(game_id, made) }
+    invariant every tried in found.replications { @has_replication(game_id, tried) }
     invariant every number: Int {
-      field.uses_of(number)
+      found.uses_of(number)
         == one_if(@is_in_debate(game_id, number) and not _rest.rows_left().has((game_id, number)))
     }
 
-    field.add(row.key().1, row.value())
+    found.add(row.key().1, row.value())
   }
 
-  field.replications = literature.with_answers(field.replications)
-  field
+  found.replications = literature.with_answers(found.replications)
+  found
 }
 
 spec fn one_if(is_true: Bool) -> Int {

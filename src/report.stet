@@ -11,7 +11,7 @@ import ./games { Cursor }
 import ./game { LabKey }
 import ./hindsight { Comparison, Verdict }
 import ./journal { lab_name }
-import ./literature
+import ./literature { at_reveal }
 import ./state { database, State, Unsealed }
 import ./studies { PredictionReply, analyses, prediction_reply }
 import ./world { Link }
@@ -106,13 +106,13 @@ fn write_report(state: State, unsealed: Unsealed) -> Report {
 }
 
 fn judge_claims(state: State, unsealed: Unsealed) -> List<ClaimOutcome> {
-  (truth, field) = (state.truth(unsealed), state.literature(unsealed.game_id))
+  (truth, literature) = (state.truth(unsealed), state.literature(unsealed.game_id))
   last_replications =
-    field.claims.filter_map(made => hindsight.last_replication(state, unsealed, made))
-  all_replications = literature.at_reveal(unsealed.game, field.replications, last_replications)
-  field.claims.map(made => {
+    literature.claims.filter_map(made => hindsight.last_replication(state, unsealed, made))
+  all_replications = at_reveal(unsealed.game, literature.replications, last_replications)
+  literature.claims.map(made => {
     true_effect = truth.effect(made.paper.cause, made.paper.outcome)
-    defense = field.replications.first_where(it => it.is_defense and it.target == made.number)
+    defense = literature.replications.first_where(it => it.is_defense and it.target == made.number)
     ClaimOutcome {
       number: made.number,
       lab: lab_name(state, unsealed.game_id, made.paper.author),
@@ -128,7 +128,7 @@ fn judge_claims(state: State, unsealed: Unsealed) -> List<ClaimOutcome> {
       last_replication_held: last_replications.first_where(
         it => it.target == made.number
       )?.has_held,
-      standing: made.standing(field.replications),
+      standing: made.standing(literature.replications),
       final_standing: made.standing(all_replications),
     }
   })
@@ -136,7 +136,7 @@ fn judge_claims(state: State, unsealed: Unsealed) -> List<ClaimOutcome> {
 
 // The winner comes first.
 fn judge_labs(state: State, unsealed: Unsealed, claims: [ClaimOutcome]) -> List<LabOutcome> {
-  field = state.literature(unsealed.game_id)
+  literature = state.literature(unsealed.game_id)
   labs = state.labs.all().under(unsealed.game_id).to_list().map((((_, member_id), lab)) => {
     own = claims.filter(it => it.lab == lab.name)
     var sample_count = 0, shelved_samples = 0
@@ -152,8 +152,8 @@ fn judge_labs(state: State, unsealed: Unsealed, claims: [ClaimOutcome]) -> List<
       false_claims: own.count(it => not it.is_true),
       published_samples: sample_count - shelved_samples,
       shelved_samples,
-      reputation: field.reputation(member_id),
-      final_reputation: own.sum(it => it.final_standing) + field.challenge_points(member_id),
+      reputation: literature.reputation(member_id),
+      final_reputation: own.sum(it => it.final_standing) + literature.challenge_points(member_id),
     }
   })
 

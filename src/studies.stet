@@ -6,7 +6,7 @@ import server/verbs { Verbs }
 import ./evidence { Analysis, Direction, Sample }
 import ./games { Cursor }
 import ./state { database, State }
-import ./stocktaking { Summary }
+import ./own_evidence { Summary }
 import ./study { Design, GroupSize, Outcomes, Study }
 import ./world { Variable }
 
@@ -193,6 +193,6 @@ pub fn own_evidence_for(state: State, member_id: Str, game: Str) -> OwnEvidence 
   seat = state.seat(game, member_id)
   notebook = state.notebook(seat)
   OwnEvidence {
-    evidence: stocktaking.summaries(seat.game.variables, seat.lab, notebook, state.published),
+    evidence: own_evidence.summaries(seat.game.variables, seat.lab, notebook, state.published),
   }
 }

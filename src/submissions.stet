@@ -53,6 +53,11 @@ fn publish_challenge(
 }
 
 fn latest_on_claim(state: State, game_id: Str, number: Int) -> ClaimReply {
-  field = state.literature(game_id)
-  claim_reply(state, game_id, field, field.find(number) else panic("a paper has just named it"))
+  literature = state.literature(game_id)
+  claim_reply(
+    state,
+    game_id,
+    literature,
+    literature.find(number) else panic("a paper has just named it"),
+  )
 }

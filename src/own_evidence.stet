@@ -10,8 +10,8 @@ import ./world { Variable }
 // pools.
 data Stock { studies: List<Int>, own: Evidence, published: Evidence, combined: Evidence }
 
-fn stock_on(cause: Str, outcome: Str, lab: LabKey, notebook: [Study], field: Pools) -> Stock {
-  claim result.published == field.total((lab.0, cause, outcome))
+fn stock_on(cause: Str, outcome: Str, lab: LabKey, notebook: [Study], published: Pools) -> Stock {
+  claim result.published == published.total((lab.0, cause, outcome))
   claim every number: Int {
     result.studies.has(number) == has_result(notebook, number, cause, outcome)
   }
@@ -28,13 +28,13 @@ fn stock_on(cause: Str, outcome: Str, lab: LabKey, notebook: [Study], field: Poo
   claim every measure: Measure {
     amount(result.combined, measure)
       == amount(result.published, measure) + result.studies.sum(number => {
-        is_pooled = field.entries.row((lab.0, cause, outcome, lab.1, number)) is not none
+        is_pooled = published.entries.row((lab.0, cause, outcome, lab.1, number)) is not none
         if is_pooled { 0 } else { share(notebook, number, outcome, measure) }
       })
   }
 
-  published = field.total((lab.0, cause, outcome))
-  var studies = List<Int>(), own = Evidence.empty(), combined = copy published
+  published_pool = published.total((lab.0, cause, outcome))
+  var studies = List<Int>(), own = Evidence.empty(), combined = copy published_pool
   for at, study in notebook {
     invariant every number: Int {
       studies.has(number) == (number <= at and has_result(notebook, number, cause, outcome))
@@ -47,10 +47,10 @@ fn stock_on(cause: Str, outcome: Str, lab: LabKey, notebook: [Study], field: Poo
     own.add(found)
 
     // The study's fate won't do, since a published one may have left this outcome out.
-    if not field.entries.has((lab.0, cause, outcome, lab.1, number)) { combined.add(found) }
+    if not published.entries.has((lab.0, cause, outcome, lab.1, number)) { combined.add(found) }
   }
 
-  Stock { studies, own, published, combined }
+  Stock { studies, own, published: published_pool, combined }
 }
 
 pub data Summary {
@@ -88,24 +88,24 @@ fn summary_of(cause: Str, outcome: Str, stock: Stock) -> Summary? {
 }
 
 // Returns a summary of each question on which the lab has a result, in the order of `variables`.
-// `notebook` is all of the lab's studies from number 1 on, and `field` is the published pools.
+// `notebook` is all of the lab's studies from number 1 on.
 pub fn summaries(
   variables: [Variable],
   lab: LabKey,
   notebook: [Study],
-  field: Pools,
+  published: Pools,
 ) -> List<Summary> {
   claim every shown in result {
     summary_of(
       shown.cause,
       shown.outcome,
-      stock_on(shown.cause, shown.outcome, lab, notebook, field),
+      stock_on(shown.cause, shown.outcome, lab, notebook, published),
     ) == shown
   }
 
   claim every cause in variables {
     every outcome in variables {
-      stock_on(cause, outcome, lab, notebook, field).studies.is_empty()
+      stock_on(cause, outcome, lab, notebook, published).studies.is_empty()
         or result.any(shown => shown.cause == cause and shown.outcome == outcome)
     }
   }
@@ -113,7 +113,7 @@ pub fn summaries(
   var found = List<Summary>()
   for cause in variables {
     for outcome in variables {
-      stock = stock_on(cause, outcome, lab, notebook, field)
+      stock = stock_on(cause, outcome, lab, notebook, published)
       if summary_of(cause, outcome, stock) is some(summary) { found.push(summary) }
     }
   }
