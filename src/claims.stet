@@ -5,7 +5,8 @@ import server/http { Request, SignedIn }
 import server/verbs { Verbs }
 import ./evidence { Analysis, Direction }
 import ./journal { lab_name }
-import ./literature { Claim, Literature }
+import ./literature { Claim, Literature, Replication }
+import ./scoring { Ruling, Scoreboard, is_answered_by_defense, public_rulings, standing }
 import ./state { database, State }
 
 pub fn add_routes(edit router: http.Router<Text>) {
@@ -39,21 +40,34 @@ pub data ClaimReply is Json {
 }
 
 pub fn claim_reply(state: State, game_id: Str, literature: Literature, made: Claim) -> ClaimReply {
-  var replications = List<ReplicationReply>(), shaken_by = Set<Int>()
+  reply_under(public_rulings(literature.replications), state, game_id, literature, made)
+}
+
+// A list of claims works the rulings out once.
+fn reply_under(
+  rulings: [Ruling],
+  state: State,
+  game_id: Str,
+  literature: Literature,
+  made: Claim,
+) -> ClaimReply {
+  var own = List<Replication>(), shaken_by = Set<Int>()
   for tried in literature.replications {
     if tried.target == made.number {
-      replications.push(ReplicationReply {
-        lab: lab_name(state, game_id, tried.lab),
-        group_size: tried.group_size,
-        held: tried.has_held,
-        planned: tried.is_planned,
-        defense: tried.is_defense,
-        answered: tried.is_answered,
-      })
+      own.push(tried)
     } else if not tried.has_held and made.footing.leans_on.has(tried.target) {
       shaken_by.add(tried.target)
     }
   }
+
+  replications = own.map(tried => ReplicationReply {
+    lab: lab_name(state, game_id, tried.lab),
+    group_size: tried.group_size,
+    held: tried.has_held,
+    planned: tried.is_planned,
+    defense: tried.is_defense,
+    answered: is_answered_by_defense(tried, own),
+  })
 
   ClaimReply {
     number: made.number,
@@ -67,7 +81,7 @@ pub fn claim_reply(state: State, game_id: Str, literature: Literature, made: Cla
     leans_on: made.footing.leans_on.keys().sorted(),
     replications,
     shaken_by: shaken_by.keys().sorted(),
-    standing: made.standing(literature.replications),
+    standing: standing(made, rulings),
   }
 }
 
@@ -80,7 +94,10 @@ fn list(caller: SignedIn<Text>, request: Request, game: Str) -> ClaimList {
 
 pub fn claims_for(state: State, member_id: Str, game: Str) -> ClaimList {
   literature = state.literature(state.viewer(game, member_id).game_id)
-  ClaimList { claims: literature.claims.map(made => claim_reply(state, game, literature, made)) }
+  rulings = public_rulings(literature.replications)
+  ClaimList {
+    claims: literature.claims.map(made => reply_under(rulings, state, game, literature, made)),
+  }
 }
 
 fn show(caller: SignedIn<Text>, request: Request, game: Str, number: Int) -> ClaimReply {
@@ -101,8 +118,9 @@ fn standings(caller: SignedIn<Text>, request: Request, game: Str) -> Standings {
 
 pub fn standings_for(state: State, member_id: Str, game: Str) -> Standings {
   literature = state.literature(state.viewer(game, member_id).game_id)
+  scores = Scoreboard(literature, public_rulings(literature.replications))
   labs = state.labs.all().under(game).to_list().map((((_, player), lab)) => {
-    LabStanding { lab: lab.name, reputation: literature.reputation(player) }
+    LabStanding { lab: lab.name, reputation: scores.reputation(player) }
   })
 
   Standings { standings: labs.sorted_by(it => (-it.reputation, it.lab[..])) }

@@ -1,8 +1,9 @@
 // Sets what the field believed beside the truth, and beside what it kept in its file drawers.
 import json { Json }
 import ./evidence { Analysis, Direction, Evidence, describes, direction_of, is_sum }
-import ./literature { Claim, Replication }
+import ./literature { Claim }
 import ./pools { QuestionKey }
+import ./scoring { LastReplication }
 import ./state { State, Unsealed }
 
 pub type Verdict = right | missed | false_positive | wrong_direction | no_data
@@ -103,15 +104,13 @@ fn other_samples(state: State, unsealed: Unsealed, made: Claim) -> Evidence {
 }
 
 // This is how the shelved studies come to bear on standing. Each claim faces one last replication,
-// by every sample on its question but its own. Nobody chose those, so it counts as planned.
-pub fn last_replication(state: State, unsealed: Unsealed, made: Claim) -> Replication? {
+// by every sample on its question but its own.
+pub fn last_replication(state: State, unsealed: Unsealed, made: Claim) -> LastReplication? {
   claim (result is not none)
     == (other_samples(state, unsealed, made).analysis() is some(others)
       and others.group_size >= made.paper.result.group_size)
   claim if result is some(last) {
     last.target == made.number
-      and last.is_planned
-      and last.day == unsealed.game.day
       and other_samples(state, unsealed, made).analysis() is some(others)
       and last.group_size == others.group_size
       and last.has_held == (others.finding == made.paper.result.finding)
@@ -119,5 +118,9 @@ pub fn last_replication(state: State, unsealed: Unsealed, made: Claim) -> Replic
 
   others = try other_samples(state, unsealed, made).analysis()
   if not made.is_fairly_tested_by(others) { return none }
-  made.replication(paper: none, lab: "", day: unsealed.game.day, result: others, is_planned: true)
+  LastReplication {
+    target: made.number,
+    group_size: others.group_size,
+    has_held: made.holds_in(others),
+  }
 }

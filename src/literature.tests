@@ -1,3 +1,4 @@
+import ./scoring { Scoreboard, is_answered_by_defense, public_rulings, standing }
 import ./world
 
 fn result(finding: Direction) -> Analysis {
@@ -38,7 +39,11 @@ fn Literature.defend(edit self, target: Int, finding: Direction, group_size: Int
 }
 
 fn Literature.standings(self) -> List<Int> {
-  @claims.map(it => it.standing(with_answers(@replications)))
+  @claims.map(it => standing(it, public_rulings(@replications)))
+}
+
+fn Literature.reputation(self, lab: Str) -> Int {
+  Scoreboard(self, public_rulings(@replications)).reputation(lab)
 }
 
 // 2 and 3 build on 1, 4 builds on both of those, and 5 stands alone.
@@ -81,9 +86,12 @@ test "a defense answers earlier and later failures of its own claim, and of no o
   expect literature.standings() == [17, 6, 11, 13, 10]
   literature.retest(1, :raises)
   expect literature.standings() == [22, 6, 11, 13, 10]
-  expect with_answers(literature.replications).map(it => it.is_answered)
+  expect literature.replications.map(it => is_answered_by_defense(it, literature.replications))
     == [true, false, false, true, false]
-  expect literature.challenge_points("ann") == 0 and literature.challenge_points("bo") == 5
+
+  // A defense earns no challenger's points.
+  expect literature.reputation("ann") == literature.standings().sum()
+  expect literature.reputation("bo") == 5
 }
 
 test "a defense answers nothing unless it holds, and is twice as large" {

@@ -11,17 +11,6 @@ pub fn State.literature(self, game_id: Str) -> Literature {
     result.uses_of(number) == one_if(@is_in_debate(game_id, number))
   }
 
-  // A failed challenge is answered just if a defense of its claim has held, and is twice as large.
-  claim every tried in result.replications {
-    tried.is_answered
-      == (not tried.has_held and not tried.is_defense and result.replications.any(it => {
-        it.is_defense
-          and it.has_held
-          and it.target == tried.target
-          and it.group_size >= 2 * tried.group_size
-      }))
-  }
-
   var found = Literature {}
   for row in @papers.all_with_key(it => it.debate, game_id) {
     invariant every made in found.claims { @has_claim(game_id, made) }
@@ -34,7 +23,6 @@ pub fn State.literature(self, game_id: Str) -> Literature {
     found.add(row.key().1, row.value())
   }
 
-  found.replications = literature.with_answers(found.replications)
   found
 }
 
@@ -54,8 +42,7 @@ spec fn State.has_claim(self, game_id: Str, made: Claim) -> Bool {
 }
 
 spec fn State.has_replication(self, game_id: Str, tried: Replication) -> Bool {
-  tried.paper is some(number)
-    and @papers.row((game_id, number)) is some(paper)
+  @papers.row((game_id, tried.paper)) is some(paper)
     and paper.kind is :challenge(target) | :defense(target)
     and @papers.row((game_id, target)) is some(original)
     and original.kind is :discovery(_)

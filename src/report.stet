@@ -11,10 +11,11 @@ import ./games { Cursor }
 import ./game { LabKey }
 import ./hindsight { Comparison, Verdict }
 import ./journal { lab_name }
-import ./literature { at_reveal }
+import ./literature { Claim, Literature }
+import ./scoring { LastReplication, Scoreboard, final_rulings, public_rulings }
 import ./state { database, State, Unsealed }
 import ./studies { PredictionReply, analyses, prediction_reply }
-import ./world { Link }
+import ./world { Link, World }
 
 pub fn add_routes(edit router: http.Router<Text>) {
   router.with(
@@ -95,24 +96,44 @@ fn write_report(state: State, unsealed: Unsealed) -> Report {
     verdicts_with_shelved: tally(questions.map(it => it.verdict_with_shelved)),
   }
 
-  claims = judge_claims(state, unsealed)
+  scores = score_game(state, unsealed)
   Report {
     summary,
     links: truth.links,
     questions,
-    claims,
-    labs: judge_labs(state, unsealed, claims),
+    claims: judge_claims(state, unsealed, scores),
+    labs: judge_labs(state, unsealed, scores),
   }
 }
 
-fn judge_claims(state: State, unsealed: Unsealed) -> List<ClaimOutcome> {
-  (truth, literature) = (state.truth(unsealed), state.literature(unsealed.game_id))
+// A game's claims, scored as the class last saw them, and again with their last replications.
+data Scores {
+  literature: Literature,
+  last_replications: List<LastReplication>,
+  public: Scoreboard,
+  final: Scoreboard,
+}
+
+fn score_game(state: State, unsealed: Unsealed) -> Scores {
+  literature = state.literature(unsealed.game_id)
   last_replications =
     literature.claims.filter_map(made => hindsight.last_replication(state, unsealed, made))
-  all_replications = at_reveal(unsealed.game, literature.replications, last_replications)
+  public = Scoreboard(literature, public_rulings(literature.replications))
+  final =
+    Scoreboard(literature, final_rulings(unsealed.game, literature.replications, last_replications))
+  Scores { literature, last_replications, public, final }
+}
+
+fn is_true(made: Claim, truth: World) -> Bool {
+  made.direction() == direction_of(truth.effect(made.paper.cause, made.paper.outcome))
+}
+
+fn judge_claims(state: State, unsealed: Unsealed, scores: Scores) -> List<ClaimOutcome> {
+  truth = state.truth(unsealed)
+  Scores { literature, last_replications, .. } = scores
   literature.claims.map(made => {
-    true_effect = truth.effect(made.paper.cause, made.paper.outcome)
     defense = literature.replications.first_where(it => it.is_defense and it.target == made.number)
+    last = last_replications.first_where(it => it.target == made.number)
     ClaimOutcome {
       number: made.number,
       lab: lab_name(state, unsealed.game_id, made.paper.author),
@@ -121,24 +142,23 @@ fn judge_claims(state: State, unsealed: Unsealed) -> List<ClaimOutcome> {
       direction: made.direction(),
       planned: made.paper.is_planned,
       claimed_effect: made.paper.result.effect,
-      true_effect,
-      is_true: made.direction() == direction_of(true_effect),
+      true_effect: truth.effect(made.paper.cause, made.paper.outcome),
+      is_true: is_true(made, truth),
       defense_held: defense?.has_held,
       defense_effect: defense?.effect,
-      last_replication_held: last_replications.first_where(
-        it => it.target == made.number
-      )?.has_held,
-      standing: made.standing(literature.replications),
-      final_standing: made.standing(all_replications),
+      last_replication_held: last?.has_held,
+      standing: scores.public.standing(made),
+      final_standing: scores.final.standing(made),
     }
   })
 }
 
 // The winner comes first.
-fn judge_labs(state: State, unsealed: Unsealed, claims: [ClaimOutcome]) -> List<LabOutcome> {
-  literature = state.literature(unsealed.game_id)
+fn judge_labs(state: State, unsealed: Unsealed, scores: Scores) -> List<LabOutcome> {
+  truth = state.truth(unsealed)
   labs = state.labs.all().under(unsealed.game_id).to_list().map((((_, member_id), lab)) => {
-    own = claims.filter(it => it.lab == lab.name)
+    own = scores.literature.claims.filter(it => it.paper.author == member_id)
+    true_claims = own.count(made => is_true(made, truth))
     var sample_count = 0, shelved_samples = 0
     for row in state.all_studies(unsealed).under((unsealed.game_id, member_id)) {
       study = row.value()
@@ -148,12 +168,12 @@ fn judge_labs(state: State, unsealed: Unsealed, claims: [ClaimOutcome]) -> List<
 
     LabOutcome {
       lab: lab.name,
-      true_claims: own.count(it => it.is_true),
-      false_claims: own.count(it => not it.is_true),
+      true_claims,
+      false_claims: own.size - true_claims,
       published_samples: sample_count - shelved_samples,
       shelved_samples,
-      reputation: literature.reputation(member_id),
-      final_reputation: own.sum(it => it.final_standing) + literature.challenge_points(member_id),
+      reputation: scores.public.reputation(member_id),
+      final_reputation: scores.final.reputation(member_id),
     }
   })
 

@@ -1,6 +1,7 @@
 // These tests break each rule in `State.rules` on purpose. The routes never do, so nothing else
 // would notice if a rule were weakened or removed.
 import json
+import ./scoring { Scoreboard, public_rulings }
 
 // Returns whether the rules let `user_id` make this edit to `before`.
 fn allows(before: State, user_id: Str, make_edit: fn(edit State)) -> Bool {
@@ -477,7 +478,12 @@ test "a published defense can challenge the opposite claim, and is still pooled 
   expect pool.samples == 4
   expect state.publish_challenge(state.seat("g", "ann"), defense_key.2, target: 5) == 7
   expect state.published.total(question) == pool
-  expect state.literature("g").challenge_points("ann") == 2
+
+  // The challenge earns its 2 points, and the defense earns none.
+  debated = state.literature("g")
+  scores = Scoreboard(debated, public_rulings(debated.replications))
+  own_claims = debated.claims.filter(it => it.paper.author == "ann")
+  expect scores.reputation("ann") == own_claims.sum(it => scores.standing(it)) + 2
 }
 
 // ## Late challenges
