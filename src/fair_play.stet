@@ -56,22 +56,3 @@ fn State.has_defense_paper(self, key: StudyKey) -> Bool {
     and @papers.get((key.0, number))?.kind is some(:defense(target))
     and study.defends == target
 }
-
-spec fn State.is_challenge_by(self, lab: LabKey, number: Int, target: Int) -> Bool {
-  @papers.row((lab.0, number)) is some(paper)
-    and paper.author == lab.1
-    and paper.kind is :challenge(challenged)
-    and challenged == target
-}
-
-// The route looks for an earlier challenge among the papers, and the rule counts them in an index.
-proof fn State.counts_no_challenge(self, lab: LabKey, target: Int) {
-  require every number: Int { not @is_challenge_by(lab, number, target) }
-
-  spec found = @papers.rows_with(it => it.challenger, (lab.0, target, lab.1))
-  claim found.size() == 0
-
-  prove every key: PaperKey {
-    if found.has(key) { @is_challenge_by(lab, key.1, target) }
-  }
-}

@@ -1,5 +1,13 @@
 // The stored data, and the rules that every change to it has to follow.
-part access, bookkeeping, fair_play, notebooks, publishing, read_literature, secrecy, unsealing
+part access
+part bookkeeping
+part fair_play
+part lifecycle
+part notebooks
+part publishing
+part read_literature
+part secrecy
+part unsealing
 
 import error
 import random
@@ -360,39 +368,4 @@ fn is_from(study: Study, key: SampleKey, entry: Entry) -> Bool {
     and samples.get(key.2) is some(sample)
     and entry.group_size == sample.treated.size
     and entry.gap == sample.gap()
-}
-
-// Other modules can't edit `games`, so this is their only way to add one.
-pub fn State.add_game(edit self, creator: Creator, id: Str, take game: Game, take world: World) {
-  proved require game.instructor == creator.member_id
-
-  @games.insert(id, game)
-  @worlds.insert(id, world)
-}
-
-pub fn State.end_day(edit self, tx: Tx, id: Str) {
-  var game = @games.get(id) else panic("a game is never removed")
-  game.start_next_day(tx.now)
-  @games.put(id, game)
-  defenses = @run_studies(id, Random.bytes(32))
-  @publish_defenses(id, game.day, defenses)
-}
-
-// A study that's still running never gets its data.
-pub fn State.end_game(edit self, tx: Tx, id: Str, is_confirmed: Bool) {
-  // Without confirmation, a class loses none of its days.
-  claim if not is_confirmed and (old @games).get(id) is some(was) and was.day < was.days {
-    fails and identical(self, old self)
-  }
-
-  game = @games.get(id) else panic("a game is never removed")
-  if game.day < game.days and not is_confirmed {
-    fail error.conflict(
-      "a reveal can't be undone, and any running studies get no data. To end the game before its last day, send \{\"early\": true}",
-      code: "not_last_day",
-    )
-  }
-
-  @games.put(id, Game { ..game, is_revealed: true, day_ends_at: none })
-  for lab in @labs.all().under(id).keys() { @drawers_to_open.put(lab, tx.now) }
 }
