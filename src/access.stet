@@ -90,7 +90,3 @@ pub fn State.unseal(self, game_id: Str, member_id: Str) -> Unsealed {
 
   Unsealed { game_id, game }
 }
-
-fn may_end_day(game: Game, tx: Tx) -> Bool {
-  tx.user_id == game.instructor or (game.day_ends_at is some(due) and due <= tx.now)
-}

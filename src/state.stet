@@ -8,6 +8,8 @@ part publishing
 part read_literature
 part secrecy
 part unsealing
+part rules/game_rules
+part rules/study_rules
 
 import error
 import random
@@ -100,135 +102,20 @@ pub State is saved_state.Stored {
   fn rules(before: State, after: State, edit tx: Tx) {
     // A new table won't compile until it's listed here.
     State {
-      games,
-      labs,
+      games: _,
+      labs: _,
       papers,
       published,
       shelved,
       drawers_to_open: _,
-      worlds,
+      worlds: _,
       studies,
-      spending,
+      spending: _,
     } = after
 
-    settings_are_fixed = games.all_changes(before.games, (_, was, now) => match (was, now) {
-      (none, some(new)) => new.instructor == tx.user_id
-      (some(a), some(b)) => b
-        == Game { ..a, day: b.day, day_ends_at: b.day_ends_at, is_revealed: b.is_revealed }
-      _ => false
-    })
+    keep_game_rules(before, after, edit tx)
 
-    kept_settings =
-      tx.keeps_rule("a game keeps its instructor and its settings", settings_are_fixed)
-    proved require kept_settings
-
-    days_in_order = games.all_changes(before.games, (_, was, now) => match (was, now) {
-      (some(a), some(b)) => b.day == a.day or (b.day == a.day + 1 and may_end_day(a, tx))
-      _ => true
-    })
-
-    kept_days = tx.keeps_rule("a day ends on time, or when the instructor says", days_in_order)
-    proved require kept_days
-
-    time_to_play = games.all_changes(before.games, (_, was, now) => {
-      game = now else return true
-      due = game.day_ends_at else return true
-      if was?.day == game.day { return was?.day_ends_at == due }
-      due >= tx.now + Duration.from_seconds(30 * game.day_minutes)
-    })
-
-    kept_deadlines =
-      tx.keeps_rule("a deadline leaves at least half a day, and is never moved", time_to_play)
-    proved require kept_deadlines
-
-    instructor_reveals = games.all_changes(before.games, (_, was, now) => {
-      now?.is_revealed != true or was?.instructor == tx.user_id
-    })
-
-    kept_reveal = tx.keeps_rule("only the instructor reveals a game", instructor_reveals)
-    proved require kept_reveal
-
-    is_frozen = games.all_changes(before.games, (id, _, _) => not before.is_over(id))
-      and labs.all_changes(before.labs, (key, _, _) => not before.is_over(key.0))
-      and studies.all_changes(before.studies, (key, _, _) => not before.is_over(key.0))
-      and papers.all_changes(before.papers, (key, _, _) => not before.is_over(key.0))
-      and published.totals.all_changes(
-        before.published.totals,
-        (key, _, _) => not before.is_over(key.0),
-      )
-    kept_frozen = tx.keeps_rule("nothing changes after the reveal", is_frozen)
-    proved require kept_frozen
-
-    only_enrolled = labs.all_changes(before.labs, ((game_id, member_id), was, _) => {
-      was is none and games.get(game_id)?.instructor == tx.user_id and member_id != tx.user_id
-    })
-
-    kept_roster = tx.keeps_rule("only the instructor adds a lab, and can't play one", only_enrolled)
-    proved require kept_roster
-
-    truth_is_fixed = worlds.all_old_rows(before.worlds, _ => false)
-    kept_truth = tx.keeps_rule("a world never changes", truth_is_fixed)
-    proved require kept_truth
-
-    own_orders = studies.all_changes(before.studies, ((game_id, member_id, _), was, now) => {
-      was is not none or (now?.lab == (game_id, member_id) and member_id == tx.user_id)
-    })
-
-    kept_own_orders = tx.keeps_rule("a lab orders only its own studies", own_orders)
-    proved require kept_own_orders
-
-    data_is_fixed = studies.all_changes(before.studies, ((game_id, _, _), was, now) => {
-      day_ended = games.get(game_id)?.day != before.games.get(game_id)?.day
-      match (was, now) {
-        (none, some(new)) => new.samples is none
-        (some(a), some(b)) => b.design == a.design
-          and b.lab == a.lab
-          and (b.samples == a.samples or (a.samples is none and day_ended))
-        _ => false
-      }
-    })
-
-    kept_data = tx.keeps_rule("a study's data is drawn once, overnight", data_is_fixed)
-    proved require kept_data
-
-    honest_plans = studies.all_changes(before.studies, ((_, member_id, _), was, now) => {
-      data_exists = was?.samples is not none or now?.samples is not none
-      now?.prediction == was?.prediction
-        or (was?.prediction is none
-          and member_id == tx.user_id
-          and now?.prediction?.is_in_advance == not data_exists)
-    })
-
-    kept_plans =
-      tx.keeps_rule("a prediction is final, and in advance only before the data", honest_plans)
-    proved require kept_plans
-
-    paid_once = studies.totals_match(
-      before.studies,
-      key: study => study.lab,
-      amount: study => study.design.cost(),
-      totals: spending,
-      totals_before: before.spending,
-      total: spent => spent,
-    )
-    kept_paid_once = tx.keeps_rule("a lab has spent just what its studies cost", paid_once)
-    proved require kept_paid_once
-
-    within_grant = spending.all_changes(before.spending, ((game_id, _), _, spent) => {
-      games.get(game_id) is some(game) and (spent else 0) <= game.day * game.daily_grant
-    })
-
-    kept_within_grant = tx.keeps_rule("a lab spends no more than its grants", within_grant)
-    proved require kept_within_grant
-
-    own_choice = studies.all_changes(before.studies, ((_, member_id, _), was, now) => {
-      may_decide = member_id == tx.user_id or (was?.defends is not none and now?.fate == :published)
-      now?.fate == was?.fate or (may_decide and was?.fate != :published)
-    })
-
-    kept_own_choice =
-      tx.keeps_rule("a study is published by its lab or as a defense, and that's final", own_choice)
-    proved require kept_own_choice
+    keep_study_rules(before, after, edit tx)
 
     true_papers = papers.all_changes(before.papers, ((game_id, _), was, now) => {
       was is none
