@@ -42,34 +42,3 @@ pub fn Pools.total(self, question: QuestionKey) -> Evidence {
 pub fn Pools.papers(self, question: QuestionKey) -> List<Int> {
   @entries.all().under(question).values().filter_map(entry => entry.paper).sorted()
 }
-
-// Returns whether entries have only been added since `before`, and each pool has grown by just
-// what they hold.
-pub inline fn Pools.counts_each_once(self, before: Pools) -> Bool {
-  @entries.all_changes(before.entries, (key, was, now) => {
-    was is none and now?.question == (key.0, key.1, key.2)
-  })
-    and @adds_up(before, _ => 1, total => total.samples)
-    and @adds_up(before, entry => entry.group_size, total => total.group_size)
-    and @adds_up(before, entry => entry.gap, total => total.gap)
-    and @totals.all_changes(
-      before.totals,
-      (_, was, now) => (now?.samples else 0) > (was?.samples else 0),
-    )
-}
-
-inline fn Pools.adds_up(
-  self,
-  before: Pools,
-  amount: fn(Entry) -> Int,
-  total: fn(Evidence) -> Int,
-) -> Bool {
-  @entries.totals_match(
-    before.entries,
-    entry => entry.question,
-    amount,
-    @totals,
-    before.totals,
-    total,
-  )
-}

@@ -1,7 +1,5 @@
 // The stored data, and the rules that every change to it has to follow.
 part access
-part bookkeeping
-part fair_play
 part lifecycle
 part notebooks
 part publishing
@@ -10,13 +8,16 @@ part secrecy
 part unsealing
 part rules/game_rules
 part rules/study_rules
+part rules/paper_rules
+part rules/defense_rules
+part rules/pool_rules
 
 import error
 import random
 import sha256
 import server/saved_state { Tx }
 import server/store
-import ./evidence { Direction, Sample }
+import ./evidence { Direction, Evidence, Sample }
 import ./game { Game, Lab, LabKey }
 import ./literature { Claim, Literature, Replication }
 import ./paper { Footing, Paper }
@@ -98,13 +99,15 @@ pub const database = saved_state.Database<State>.new()
 pub State is saved_state.Stored {
   keeps_members = true
 
-  // This runs after every change, whichever route or job made it.
+  // This runs after every change, whichever route or job made it. The rules are in rules/, by
+  // subject. They don't call the code by which a route decides what's allowed, so that one slip
+  // can't change both.
   fn rules(before: State, after: State, edit tx: Tx) {
-    // A new table won't compile until it's listed here.
+    // A new table won't compile until it's listed here, as a reminder to give it rules.
     State {
       games: _,
       labs: _,
-      papers,
+      papers: _,
       published,
       shelved,
       drawers_to_open: _,
@@ -114,111 +117,14 @@ pub State is saved_state.Stored {
     } = after
 
     keep_game_rules(before, after, edit tx)
-
     keep_study_rules(before, after, edit tx)
+    keep_paper_rules(before, after, edit tx)
+    keep_defense_rules(before, after, edit tx)
+    keep_pool_rules(before, after, edit tx)
 
-    true_papers = papers.all_changes(before.papers, ((game_id, _), was, now) => {
-      was is none
-        and now is some(paper)
-        and (paper.author == tx.user_id or paper.kind is :defense(_))
-        and studies.get((game_id, paper.author, paper.study)) is some(study)
-        and reports(paper, study)
-    })
-
-    kept_papers = tx.keeps_rule("a paper is final, and is true to its study", true_papers)
-    proved require kept_papers
-
-    sound_claims = papers.all_changes(before.papers, ((game_id, _), _, now) => match now?.kind {
-      some(:discovery(footing)) =>
-        now?.result.finding != :no_effect and before.gives_footing(game_id, footing)
-      _ => true
-    })
-
-    kept_claims =
-      tx.keeps_rule("a claim is significant, and leans on its foundations", sound_claims)
-    proved require kept_claims
-
-    fair_challenges = papers.all_changes(before.papers, ((game_id, _), _, now) => {
-      paper = now else return true
-      :challenge(target) = paper.kind else return true
-      before.papers.get((game_id, target)) is some(original)
-        and may_challenge(paper, original)
-        and papers.count_by(it => it.challenger, (game_id, target, paper.author)) == 1
-    })
-
-    kept_challenges = tx.keeps_rule("a challenge is fair, and is its lab's first", fair_challenges)
-    proved require kept_challenges
-
-    fair_defenses = studies.all_changes(before.studies, ((game_id, _, _), was, now) => {
-      if was is not none { return now?.defends == was?.defends }
-      study = now else return true
-      target = study.defends else return true
-      before.papers.get((game_id, target)) is some(original)
-        and may_defend(study, original)
-        and studies.count_by(it => it.defense, (game_id, target)) == 1
-    })
-
-    kept_defenses =
-      tx.keeps_rule("a defense is ordered as one, is fair, and is its claim's first", fair_defenses)
-    proved require kept_defenses
-
-    never_held_back = studies.all_changes(before.studies, (key, was, now) => {
-      gets_data = was?.samples is none and now?.samples is not none
-      now?.defends is none or not gets_data or after.has_defense_paper(key)
-    })
-
-    kept_promises = tx.keeps_rule("a defense is published as its data is drawn", never_held_back)
-    proved require kept_promises
-
-    only_promised = papers.all_changes(before.papers, ((game_id, number), _, now) => {
-      paper = now else return true
-      :defense(target) = paper.kind else return true
-      key: StudyKey = (game_id, paper.author, paper.study)
-      studies.get(key) is some(study)
-        and study.defends == target
-        and after.first_paper_on(key, study) == number
-    })
-
-    kept_only_promised = tx.keeps_rule(
-      "a defense paper is the first on a study that was ordered as one",
-      only_promised,
-    )
-    proved require kept_only_promised
-
-    // That its study is published isn't enough, since the outcomes that it left out are shelved.
-    only_published = published.entries.all_changes(before.published.entries, (key, _, now) => {
-      now is some(entry) and after.is_pooled_by_paper(key, entry)
-    })
-
-    kept_only_published = tx.keeps_rule("a sample is pooled only by its paper", only_published)
-    proved require kept_only_published
-
-    all_pooled = papers.all_changes(before.papers, ((game_id, _), _, now) => {
-      now is some(paper)
-        and published.entries.has((game_id, paper.cause, paper.outcome, paper.author, paper.study))
-    })
-
-    kept_all_pooled = tx.keeps_rule("every paper's sample is pooled", all_pooled)
-    proved require kept_all_pooled
-
-    only_shelved = shelved.entries.all_changes(before.shelved.entries, (key, _, now) => {
-      before.is_over(key.0)
-        and not published.entries.has(key)
-        and studies.get((key.0, key.3, key.4)) is some(study)
-        and now is some(entry)
-        and is_from(study, key, entry)
-    })
-
-    kept_only_shelved =
-      tx.keeps_rule("an unpublished sample is pooled only after the reveal", only_shelved)
-    proved require kept_only_shelved
-
-    counted_once =
-      published.counts_each_once(before.published) and shelved.counts_each_once(before.shelved)
-    kept_counted_once = tx.keeps_rule("a pool counts each of its samples once", counted_once)
-    proved require kept_counted_once
-
-    // To check this on each change, the server would have to shuffle every sample a second time.
+    // This last rule is only proved, since checking it would shuffle every sample a second time. It
+    // has to stay in this function: without a `proved require` of its own, this couldn't pass the
+    // ones above on to be proved of each route and job (`stet doc 18.2`).
     if not tx.skips_proof {
       proved require shuffles_add_up(published, before.published, studies)
       proved require shuffles_add_up(shelved, before.shelved, studies)
@@ -227,32 +133,3 @@ pub State is saved_state.Stored {
 }
 
 fn State.is_over(self, game_id: Str) -> Bool { @games.get(game_id)?.is_revealed == true }
-
-fn reports(paper: Paper, study: Study) -> Bool {
-  was_predicted = study.prediction is some(prediction)
-    and prediction.is_in_advance
-    and prediction.outcome == paper.outcome
-    and (paper.kind is not :discovery(_) or prediction.expects == paper.result.finding)
-  study.fate == :published
-    and study.design.cause == paper.cause
-    and paper.is_planned == was_predicted
-    and study.samples?.get(paper.outcome) is some(sample)
-    and paper.result == sample.analysis()
-}
-
-fn State.is_pooled_by_paper(self, key: SampleKey, entry: Entry) -> Bool {
-  entry.paper is some(number)
-    and @papers.get((key.0, number)) is some(paper)
-    and (paper.cause, paper.outcome, paper.author, paper.study) == (key.1, key.2, key.3, key.4)
-    and @studies.get((key.0, key.3, key.4)) is some(study)
-    and study.fate == :published
-    and is_from(study, key, entry)
-}
-
-fn is_from(study: Study, key: SampleKey, entry: Entry) -> Bool {
-  study.design.cause == key.1
-    and study.samples is some(samples)
-    and samples.get(key.2) is some(sample)
-    and entry.group_size == sample.treated.size
-    and entry.gap == sample.gap()
-}
