@@ -2,7 +2,7 @@
 import json { Json }
 import ./evidence { Analysis, Evidence, describes }
 import ./game { LabKey }
-import ./pools { Pools }
+import ./pools { Pools, sample_key }
 import ./study { Study }
 import ./world { Variable }
 
@@ -33,7 +33,8 @@ fn stock_on(cause: Str, outcome: Str, lab: LabKey, notebook: [Study], published:
       })
   }
 
-  published_pool = published.total((lab.0, cause, outcome))
+  (game_id, member_id) = lab
+  published_pool = published.total((game_id, cause, outcome))
   var studies = List<Int>(), own = Evidence.empty(), combined = copy published_pool
   for at, study in notebook {
     invariant every number: Int {
@@ -47,7 +48,8 @@ fn stock_on(cause: Str, outcome: Str, lab: LabKey, notebook: [Study], published:
     own.add(found)
 
     // The study's fate won't do, since a published one may have left this outcome out.
-    if not published.entries.has((lab.0, cause, outcome, lab.1, number)) { combined.add(found) }
+    key = sample_key((game_id, member_id, number), cause, outcome)
+    if not published.has(key) { combined.add(found) }
   }
 
   Stock { studies, own, published: published_pool, combined }

@@ -6,7 +6,7 @@ part of state
 // Returns the new paper's number.
 pub fn State.publish_note(edit self, seat: Seat, number: Int, outcome: Variable) -> Int {
   paper = @draft(seat, number, outcome)
-  if @published.entries.has(sample_key(seat.lab.0, paper)) {
+  if @published.has(key_of_sample_in(seat.lab.0, paper)) {
     fail error.conflict("that result is already on the record", code: "already_published")
   }
 
@@ -87,7 +87,7 @@ fn State.publish_defenses(edit self, game_id: Str, day: Size, defenses: [StudyKe
     paper.kind = :defense(target)
     if key.0 != game_id
         or study.fate != :published
-        or @published.entries.has(sample_key(game_id, paper)) {
+        or @published.has(key_of_sample_in(game_id, paper)) {
       panic("the defense has only just been run")
     }
 
@@ -104,9 +104,10 @@ fn State.draft(self, seat: Seat, number: Int, outcome: Variable) -> Paper {
 }
 
 fn write_up(key: StudyKey, study: Study, outcome: Variable, day: Size) -> Paper {
+  (_, author, number) = key
   Paper {
-    author: key.1,
-    study: key.2,
+    author,
+    study: number,
     day,
     cause: study.design.cause,
     outcome,
@@ -141,12 +142,12 @@ inline fn State.publish(edit self, seat: Seat, paper: Paper) -> Int {
 inline fn State.add_paper(edit self, game_id: Str, paper: Paper, sample: Sample) -> Int {
   number = @papers.count_under(game_id) + 1
   @papers.insert((game_id, number), paper)
-  @published.add_once(sample_key(game_id, paper), sample, number)
+  @published.add_once(key_of_sample_in(game_id, paper), sample, number)
   number
 }
 
-fn sample_key(game_id: Str, paper: Paper) -> SampleKey {
-  (game_id, paper.cause, paper.outcome, paper.author, paper.study)
+fn key_of_sample_in(game_id: Str, paper: Paper) -> SampleKey {
+  sample_key((game_id, paper.author, paper.study), paper.cause, paper.outcome)
 }
 
 // ## For the proof that a lab challenges a claim only once

@@ -228,9 +228,10 @@ pub fn shelved_for(state: State, member_id: Str, game: Str, cursor: Cursor) -> S
   page = state.all_studies(unsealed).page<ShelvedStudy>(cursor.from, 10, (key, study) => {
     samples = state.shelved_samples(unsealed, key, study)
     if samples.is_empty() { return none }
+    (_, author, number) = key
     ShelvedStudy {
-      lab: lab_name(state, game, key.1),
-      number: key.2,
+      lab: lab_name(state, game, author),
+      number,
       cause: study.design.cause,
       prediction: prediction_reply(study),
       results: analyses(samples),

@@ -21,7 +21,7 @@ import ./evidence { Direction, Evidence, Sample }
 import ./game { Game, Lab, LabKey }
 import ./literature { Claim, Literature, Replication }
 import ./paper { Footing, Paper }
-import ./pools { Entry, Pools, QuestionKey, SampleKey }
+import ./pools { Entry, Pools, QuestionKey, SampleKey, sample_key }
 import ./study { Design, GroupSize, Study }
 import ./world { Variable, World }
 

@@ -20,8 +20,13 @@ pub fn State.sample_in(self, unsealed: Unsealed, paper: Paper) -> Sample {
   study?.samples?.get(paper.outcome) else panic("a paper reports a sample that exists")
 }
 
-// Returns a study's samples that no paper reports, by outcome. That includes the outcomes which a
-// published study left out.
+// Returns whether no paper reports a finished study's sample of this outcome. The report then
+// counts it as shelved, even if the study's other outcomes were published.
+fn State.is_unpublished(self, key: StudyKey, study: Study, outcome: Str) -> Bool {
+  not @published.has(sample_key(key, study.design.cause, outcome))
+}
+
+// Returns a study's unpublished samples, by outcome.
 pub fn State.shelved_samples(
   self,
   _unsealed: Unsealed,
@@ -29,9 +34,7 @@ pub fn State.shelved_samples(
   study: Study,
 ) -> Map<Text, Sample> {
   var samples = study.samples else return Map()
-  samples.retain(
-    (outcome, _) => not @published.entries.has((key.0, study.design.cause, outcome, key.1, key.2))
-  )
+  samples.retain((outcome, _) => @is_unpublished(key, study, outcome))
   samples
 }
 
@@ -43,10 +46,9 @@ pub fn State.open_drawer(edit self, lab: LabKey) {
     study = @studies.get(key) else panic("it has just been listed")
     if study.samples is none { continue }
     for outcome in study.design.outcomes {
-      sample_key: SampleKey = (key.0, study.design.cause, outcome, key.1, key.2)
-      if not @published.entries.has(sample_key) {
-        @shelved.add_once(sample_key, study.sample(outcome), paper: none)
-      }
+      if not @is_unpublished(key, study, outcome) { continue }
+      shelved_key = sample_key(key, study.design.cause, outcome)
+      @shelved.add_once(shelved_key, study.sample(outcome), paper: none)
     }
   }
 

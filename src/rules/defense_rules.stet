@@ -53,7 +53,8 @@ fn may_defend(defense: Study, original: Paper) -> Bool {
 // The paper that first reported a defense's one sample.
 fn State.first_paper_on(self, key: StudyKey, defense: Study) -> Int? {
   Design { cause, outcomes, .. } = defense.design
-  @published.entries.get((key.0, cause, outcomes[0], key.1, key.2))?.paper
+  (game_id, member_id, number) = key
+  @published.entries.get((game_id, cause, outcomes[0], member_id, number))?.paper
 }
 
 fn State.has_defense_paper(self, key: StudyKey) -> Bool {

@@ -21,11 +21,12 @@ inline fn keep_pool_rules(before: State, after: State, edit tx: Tx) {
   proved require kept_all_pooled
 
   only_shelved = shelved.entries.all_changes(before.shelved.entries, (key, _, now) => {
-    before.is_over(key.0)
+    (game_id, cause, outcome, member_id, number) = key
+    before.is_over(game_id)
       and not published.entries.has(key)
-      and studies.get((key.0, key.3, key.4)) is some(study)
+      and studies.get((game_id, member_id, number)) is some(study)
       and now is some(entry)
-      and is_from(study, key, entry)
+      and is_from(study, cause, outcome, entry)
   })
 
   kept_only_shelved =
@@ -39,18 +40,20 @@ inline fn keep_pool_rules(before: State, after: State, edit tx: Tx) {
 }
 
 fn State.is_pooled_by_paper(self, key: SampleKey, entry: Entry) -> Bool {
-  entry.paper is some(number)
-    and @papers.get((key.0, number)) is some(paper)
-    and (paper.cause, paper.outcome, paper.author, paper.study) == (key.1, key.2, key.3, key.4)
-    and @studies.get((key.0, key.3, key.4)) is some(study)
+  (game_id, cause, outcome, member_id, study_number) = key
+  entry.paper is some(paper_number)
+    and @papers.get((game_id, paper_number)) is some(paper)
+    and (paper.cause, paper.outcome) == (cause, outcome)
+    and (paper.author, paper.study) == (member_id, study_number)
+    and @studies.get((game_id, member_id, study_number)) is some(study)
     and study.fate == :published
-    and is_from(study, key, entry)
+    and is_from(study, cause, outcome, entry)
 }
 
-fn is_from(study: Study, key: SampleKey, entry: Entry) -> Bool {
-  study.design.cause == key.1
+fn is_from(study: Study, cause: Str, outcome: Str, entry: Entry) -> Bool {
+  study.design.cause == cause
     and study.samples is some(samples)
-    and samples.get(key.2) is some(sample)
+    and samples.get(outcome) is some(sample)
     and entry.group_size == sample.treated.size
     and entry.gap == sample.gap()
 }
@@ -58,8 +61,8 @@ fn is_from(study: Study, key: SampleKey, entry: Entry) -> Bool {
 // Returns whether entries have only been added since `before`, and each pool has grown by just
 // what they hold.
 inline fn counts_each_once(pools: Pools, before: Pools) -> Bool {
-  pools.entries.all_changes(before.entries, (key, was, now) => {
-    was is none and now?.question == (key.0, key.1, key.2)
+  pools.entries.all_changes(before.entries, ((game_id, cause, outcome, _, _), was, now) => {
+    was is none and now?.question == (game_id, cause, outcome)
   })
     and adds_up(pools, before, _ => 1, total => total.samples)
     and adds_up(pools, before, entry => entry.group_size, total => total.group_size)
@@ -110,12 +113,14 @@ spec fn pooled_shuffle(pools: Pools, question: QuestionKey, at: Int) -> Int {
 // A sample has just one key, so it can't be in this sum twice.
 spec fn sum_of_shuffles(pools: Pools, studies: Studies, question: QuestionKey, at: Int) -> Int {
   pools.entries.entries().sum(((key, _)) => {
-    if (key.0, key.1, key.2) == question { shuffle_of(studies, key, at) } else { 0 }
+    (game_id, cause, outcome, _, _) = key
+    if (game_id, cause, outcome) == question { shuffle_of(studies, key, at) } else { 0 }
   })
 }
 
 spec fn shuffle_of(studies: Studies, key: SampleKey, at: Int) -> Int {
-  sample = studies.row((key.0, key.3, key.4))?.samples?.get(key.2) else return 0
+  (game_id, _, outcome, member_id, number) = key
+  sample = studies.row((game_id, member_id, number))?.samples?.get(outcome) else return 0
   if sample.evidence() returns found { return found.shuffled_gaps.get(at) else 0 }
   0
 }
