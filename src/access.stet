@@ -7,8 +7,9 @@ pub data Instructors { names: List<Text> }
 // The right to create a game.
 pub check Creator { pub readonly member_id: Text }
 
-// Each name is looked up as a login's is, since two accounts can have the same `unicode.name_key`.
-// `by_name` would miss an account whose name is an email address.
+// A listed name means just the account that logs in by it, so this looks each one up. If it
+// compared names, a stranger could sign up with a look-alike of a listed one, and create games. And
+// with `by_name`, an instructor whose older account is named by an email address would be refused.
 pub fn Instructors.creator(self, tx: Tx) -> Creator {
   claim if succeeds { result.member_id == tx.user_id }
 

@@ -9,6 +9,7 @@ import server/jobs
 import server/saved_state { Tx }
 import server/verbs { Verbs }
 import ./game { DailyGrant, DayMinutes, Days, Game, Title }
+import ./paging { Cursor }
 import ./state { database, Instructors, State }
 import ./world { VariableCount, World }
 
@@ -109,8 +110,6 @@ fn show(caller: SignedIn<Text>, request: Request, game: Str) -> GameReply {
 pub fn game_for(state: State, member_id: Str, game: Str) -> GameReply {
   game_reply(game, state.viewer(game, member_id).game)
 }
-
-pub data Cursor is http.Query { from: Text = "" }
 
 // `next` continues `playing`, which has no quota.
 pub data GameList { teaching: List<GameReply>, playing: List<GameReply>, next: Text? }

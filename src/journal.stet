@@ -3,7 +3,7 @@ import json { Json }
 import server/http { Request, SignedIn }
 import server/verbs { Verbs }
 import ./evidence { Analysis }
-import ./games { Cursor }
+import ./paging { Cursor }
 import ./paper { Paper }
 import ./state { database, State }
 

@@ -7,11 +7,11 @@ import server/jobs
 import server/saved_state { Tx }
 import server/verbs { Verbs }
 import ./evidence { Analysis, Direction, Points, direction_of }
-import ./games { Cursor }
 import ./game { LabKey }
 import ./hindsight { Comparison, Verdict }
 import ./journal { lab_name }
 import ./literature { Claim, Literature }
+import ./paging { Cursor }
 import ./scoring { LastReplication, Scoreboard, final_rulings, public_rulings }
 import ./state { database, State, Unsealed }
 import ./studies { PredictionReply, analyses, prediction_reply }

@@ -8,6 +8,7 @@ import ./claims
 import ./games
 import ./journal
 import ./labs
+import ./paging { Cursor }
 import ./report
 import ./studies
 
@@ -32,7 +33,7 @@ pub fn standing_ignores_secrets(edit state: State, other: State, game_id: Str) -
 }
 
 // Who sends a GET, and every input that one can have.
-pub data Asked { member_id: Text, game: Text, number: Int, cursor: games.Cursor }
+pub data Asked { member_id: Text, game: Text, number: Int, cursor: Cursor }
 
 // A refusal can give a secret away too.
 type Outcome<T> = replied(T) | refused(error.Error)

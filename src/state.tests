@@ -573,7 +573,7 @@ fn record_after(shelved_counts: [FewStudies; 4]) -> State {
 
 fn public_record(state: State) -> List<Text> {
   [
-    json.encode(journal.papers_for(state, "prof", "g", games.Cursor {})),
+    json.encode(journal.papers_for(state, "prof", "g", Cursor {})),
     json.encode(journal.evidence_for(state, "prof", "g")),
     json.encode(claims.claims_for(state, "prof", "g")),
     json.encode(claims.standings_for(state, "prof", "g")),

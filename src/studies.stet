@@ -4,9 +4,9 @@ import json { Json }
 import server/http { Created, Reply, Request, Response, SignedIn }
 import server/verbs { Verbs }
 import ./evidence { Analysis, Direction, Sample }
-import ./games { Cursor }
-import ./state { database, State }
 import ./own_evidence { Summary }
+import ./paging { Cursor }
+import ./state { database, State }
 import ./study { Design, GroupSize, Outcomes, Study }
 import ./world { Variable }
 
