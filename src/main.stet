@@ -1,5 +1,5 @@
 // Publish or Replicate: a research game in which rival labs probe an invented world. NOTES.md lists
-// the rules that must always hold, and README.md says what makes sure of each.
+// the rules that must always hold, and AGENTS.md has a map of the source.
 import cores
 import settings
 import system
