@@ -63,7 +63,7 @@ spec fn is_at_stake(made: Claim, target: Int) -> Bool {
 // `target`.
 spec fn moves_fairly(made: Claim, target: Int, has_held: Bool, was: Int, now: Int) -> Bool {
   if not is_at_stake(made, target) {
-    now == was  // The fate of a claim that it doesn't lean on is nothing to it.
+    now == was  // A claim that it doesn't lean on has no effect on it.
   } else if has_held {
     now >= was  // A success never hurts.
   } else {
@@ -163,6 +163,7 @@ pub proof fn a_last_replication_moves_final_standing_fairly(
   }
 }
 
+// A step for the proofs above, which sets the published replications' share apart.
 proof fn final_standing_adds_up(
   game: Game,
   made: Claim,

@@ -45,6 +45,8 @@ pub fn State.open_drawer(edit self, lab: LabKey) {
   for key in @studies.all().under(lab).keys() {
     study = @studies.get(key) else panic("it has just been listed")
     if study.samples is none { continue }
+
+    // The rules' proofs can follow this loop, but not one over a list that's been filtered first.
     for outcome in study.design.outcomes {
       if not @is_unpublished(key, study, outcome) { continue }
       shelved_key = sample_key(key, study.design.cause, outcome)
